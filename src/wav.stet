@@ -1,0 +1,159 @@
+// Reads recordings from WAV files, and writes 16-bit mono ones. Samples are floats, with full scale
+// at 1.
+
+const header_size = 44
+
+// A WAV file counts its bytes, and its bytes per second, in 32 bits. These are the most that fit in
+// the files that we write.
+pub const max_length = ((1 << 32) - 1 - (header_size - 8)) / 2
+const max_rate = (1 << 31) - 1
+
+pub type Rate = Int where 1 <= it <= max_rate
+pub type Length = Int where 1 <= it <= max_length
+
+// Float samples may pass full scale, and some programs even store them as 16-bit values. Anything
+// larger than this isn't sound, and its energy could overflow.
+const max_sample: F32 = 65536.0
+
+pub table Encoding | tag: Int | size: Int {
+  unsigned8        | 1        | 1
+  signed16         | 1        | 2
+  signed24         | 1        | 3
+  signed32         | 1        | 4
+  float32          | 3        | 4
+  float64          | 3        | 8
+}
+
+pub table Problem | message: Str {
+  not_wav         | "it isn't a WAV file"
+  cut_short       | "the WAV file is cut short"
+  bad_format      | "the WAV file's format is missing or impossible"
+  unsupported     | "its samples aren't 8, 16, 24 or 32-bit PCM, or 32 or 64-bit floats"
+  empty           | "it has no samples"
+  too_long        | "it's too long to play back as a WAV file"
+  bad_sample      | "it has a sample that isn't a number, or is far beyond full scale"
+}
+
+pub data Format { encoding: Encoding, channels: Int, rate: Rate } where 1 <= channels <= 0xffff
+
+// The bytes that hold one sample of every channel.
+pub fn Format.stride(self) -> Int { @channels * @encoding.size }
+
+// Where a file's samples are, and how many each channel has.
+pub data Contents { format: Format, offset: Size, length: Length }
+
+// Finds the samples without reading them. `read` is given an offset and a size inside the file.
+pub fn locate<E>(file_size: Size, read: fn(Int, Int) -> List<u8> fails E) -> Contents {
+  riff = read(0, min(file_size, 12))
+  if riff.size < 12 or not (riff.starts_with("RIFF") and riff.ends_with("WAVE")) {
+    fail Problem.not_wav
+  }
+
+  var at = 12, found: Format? = none
+  while at + 8 <= file_size {
+    chunk = read(at, 8)
+    at += 8
+
+    // A program that writes to a pipe doesn't know the size, and stores all ones.
+    declared = chunk.load_le32(4)
+    size = if declared == 0xffff_ffff { file_size - at } else { Int(declared) }
+    if size > file_size - at { fail Problem.cut_short }
+    if chunk.starts_with("fmt ") { found = parse_format(read(at, min(size, 40))) }
+    if chunk.starts_with("data") {
+      format = found else fail Problem.bad_format
+      if size < format.stride() { fail Problem.empty }
+      length = Length.of(size / format.stride()) else fail Problem.too_long
+      return Contents { format, offset: at, length }
+    }
+
+    at += size + size % 2
+  }
+
+  fail Problem.cut_short
+}
+
+fn parse_format(chunk: [u8]) -> Format {
+  if chunk.size < 16 { fail Problem.bad_format }
+
+  // WAVE_FORMAT_EXTENSIBLE has the real tag further on.
+  tag = chunk.le16(if chunk.load_le16(0) == 0xfffe { 24 } else { 0 }) else fail Problem.bad_format
+  size = Int(chunk.load_le16(14)).ceil_div(8)
+  encoding = Encoding.all.first_where(known => known.tag == tag and known.size == size)
+    else fail Problem.unsupported
+  channels = Int(chunk.load_le16(2))
+  rate = Rate.of(chunk.load_le32(4)) else fail Problem.bad_format
+  if channels == 0 or chunk.load_le16(12) != channels * size { fail Problem.bad_format }
+  Format { encoding, channels, rate }
+}
+
+// Fills `samples` with the average of the channels.
+pub simd fn Format.decode(self, bytes: [u8], edit samples: [F32]) {
+  require bytes.size == samples.size * @stride()
+
+  match @encoding {
+    :unsigned8 => average(bytes, @channels, 1, edit samples, b => (F32(b[0]) - 128.0) / 128.0)
+    :signed16 =>
+      average(bytes, @channels, 2, edit samples, b => { F32(i16.wrap(b.load_le16(0))) / 32768.0 })
+    :signed24 => average(bytes, @channels, 3, edit samples, b => {
+      F32(i32.wrap((u32(b.load_le16(0)) << 8) | (u32(b[2]) << 24))) / 2147483648.0
+    })
+    :signed32 => average(bytes, @channels, 4, edit samples, b => {
+      F32(i32.wrap(b.load_le32(0))) / 2147483648.0
+    })
+    :float32 => average(bytes, @channels, 4, edit samples, b => F32.from_bits(b.load_le32(0)))
+    :float64 => average(bytes, @channels, 8, edit samples, b => F32(F64.from_bits(b.load_le64(0))))
+  }
+
+  if samples.count(sample => sample.abs() <= max_sample) < samples.size { fail Problem.bad_sample }
+}
+
+inline fn average(
+  bytes: [u8],
+  channels: Int,
+  size: Int,
+  edit samples: [F32],
+  load: fn([u8]) -> F32,
+) {
+  // Mono has a loop of its own, which can be vectorized.
+  if channels == 1 {
+    for i in 0..samples.size { samples[i] = load(bytes[i * size..i * size + size]) }
+    return
+  }
+
+  for i in 0..samples.size {
+    var total: F32 = 0.0
+    for at in i * channels..(i + 1) * channels { total += load(bytes[at * size..at * size + size]) }
+    samples[i] = total / F32(channels)
+  }
+}
+
+// The start of a 16-bit mono file.
+pub fn header(rate: Rate, length: Length) -> List<u8> {
+  var output = copy "RIFF".bytes
+  output.put_le32(u32(header_size - 8 + 2 * length))
+  output.extend("WAVEfmt ")
+  output.put_le32(16)
+  output.put_le16(u16(Encoding.signed16.tag))
+  output.put_le16(1)
+  output.put_le32(u32(rate))
+  output.put_le32(u32(2 * rate))
+  output.put_le16(2)
+  output.put_le16(16)
+  output.extend("data")
+  output.put_le32(u32(2 * length))
+  output
+}
+
+// The loudest sample that 16 bits can hold.
+pub const max_level: F32 = 32767.0 / 32768.0
+
+// Returns the samples, times `gain`, in 16 bits. The caller chooses a gain at which they fit.
+pub simd fn encode(samples: [F32], gain: F32) -> List<u8> {
+  var output = List.filled(2 * samples.size, u8(0))
+  for i, sample in samples {
+    level = (sample * gain * 32768.0).round_half_even().to_int_clamped(-32768, 32767)
+    output.store_le16(2 * i, u16.wrap(level))
+  }
+
+  output
+}

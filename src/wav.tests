@@ -1,0 +1,83 @@
+fn chunk(name: Str, body: [u8]) -> List<u8> {
+  concat([name.bytes, u32(body.size).le_bytes(), body, List.filled(body.size % 2, u8(0))])
+}
+
+fn format_body(tag: u16, channels: u16, bits: u16) -> List<u8> {
+  var body = List<u8>()
+  body.put_le16(tag)
+  body.put_le16(channels)
+  body.put_le32(8000)
+  body.put_le32(8000 * u32(channels * bits / 8))
+  body.put_le16(channels * bits / 8)
+  body.put_le16(bits)
+  body
+}
+
+fn riff(chunks: [List<u8>]) -> List<u8> { chunk("RIFF", concat(["WAVE", chunks.join([])])) }
+
+fn file_of(tag: u16, channels: u16, bits: u16, samples: [u8]) -> List<u8> {
+  riff([chunk("fmt ", format_body(tag, channels, bits)), chunk("data", samples)])
+}
+
+fn samples_in(file: [u8]) -> List<F32> {
+  contents = locate(file.size, (at, size) => copy file[at..at + size])
+  var samples = List.filled(contents.length, F32(0))
+  end = contents.offset + contents.length * contents.format.stride()
+  contents.format.decode(file[contents.offset..end], edit samples)
+  samples
+}
+
+test "every encoding has full scale at 1" {
+  expect samples_in(file_of(1, 1, 8, [0, 192])) == [-1.0, 0.5]
+  expect samples_in(file_of(1, 1, 16, [0, 0x80, 0, 0x40])) == [-1.0, 0.5]
+  expect samples_in(file_of(1, 1, 24, [0, 0, 0x80, 0, 0x80, 0x40])) == [-1.0, 0.50390625]
+  expect samples_in(file_of(1, 1, 32, [0, 0, 0, 0x80, 0, 0, 0, 0x40])) == [-1.0, 0.5]
+  expect samples_in(file_of(3, 1, 32, F32(-1.5).bits().le_bytes())) == [-1.5]
+  expect samples_in(file_of(3, 1, 64, F64(0.25).bits().le_bytes())) == [0.25]
+}
+
+test "channels are averaged" {
+  expect samples_in(file_of(1, 2, 8, [192, 128, 0, 64])) == [0.25, -0.75]
+}
+
+test "an extensible format is read, and other chunks are skipped" {
+  extension: List<u8> = [22, 0, 8, 0, 4, 0, 0, 0, 1, 0]
+  format = format_body(0xfffe, 1, 8) + extension + List.filled(14, u8(0))
+  file =
+    riff([chunk("bext", "odd"), chunk("fmt ", format), chunk("data", [192]), chunk("LIST", "x")])
+  expect samples_in(file) == [0.5]
+}
+
+test "a file that was written to a pipe is read to its end" {
+  var file = file_of(1, 1, 8, [192, 64])
+  file.store_le32(40, 0xffff_ffff)
+  expect samples_in(file) == [0.5, -0.5]
+}
+
+test "each problem is named" {
+  expect samples_in("ID3 and then an MP3") fails Problem.not_wav
+  expect samples_in(riff([chunk("data", [1, 2])])) fails Problem.bad_format
+  expect samples_in(file_of(1, 0, 16, [1, 2])) fails Problem.bad_format
+  expect samples_in(file_of(7, 1, 8, [1, 2])) fails Problem.unsupported
+  expect samples_in(file_of(1, 1, 16, [])) fails Problem.empty
+
+  sample = each(F32.nan(), F32.infinity(), F32(-1e30))
+  expect samples_in(file_of(3, 1, 32, sample.bits().le_bytes())) fails Problem.bad_sample
+}
+
+test "a file that's cut short anywhere is refused" {
+  file = file_of(1, 1, 16, [1, 2, 3, 4])
+  expect samples_in(file[..each(12..file.size)]) fails Problem.cut_short
+}
+
+test "a recording too long to write back is refused" {
+  var start = file_of(1, 1, 8, [])
+  start.store_le32(40, max_length + 1)
+  expect locate(1 << 32, (at, size) => copy start[at..at + size]) fails Problem.too_long
+}
+
+test "what's written is a plain 16-bit file" (first: i16, second: i16) {
+  samples = [F32(first) / 32768.0, F32(second) / 32768.0]
+  body = concat([u16.wrap(first).le_bytes(), u16.wrap(second).le_bytes()])
+  expect header(8000, 2) + encode(samples, 1.0) == file_of(1, 1, 16, body)
+}
