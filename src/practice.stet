@@ -1,0 +1,52 @@
+// The practice file: the word CHOIRMIX, a Practice in Stet's binary format, and a CRC-32 of both.
+import bytes { Bytes }
+import crc
+import ./mdct { Hop, block_frames }
+import ./shares { max_parts }
+import ./wav { Length, Rate }
+
+const magic = "CHOIRMIX"
+
+pub data Block { mix: List<u8> }
+
+pub data Practice { names: List<Text>, rate: Rate, length: Length, blocks: List<Block> }
+  where 1 <= names.size <= max_parts, blocks.size == block_count(rate, length)
+
+Practice is Bytes { is_saved = true }
+
+pub table Unreadable | message: Str {
+  not_practice       | "it isn't a practice file"
+  damaged            | "the practice file is damaged"
+}
+
+// Each sample needs the two frames that overlap it, so there's one more frame than there are hops.
+pub fn block_count(rate: Rate, length: Length) -> Int {
+  (length.ceil_div(mdct.hop_for(rate)) + 1).ceil_div(block_frames)
+}
+
+// The first sample that a frame covers. Frame 0 starts a hop before the song does.
+pub fn frame_start(frame: Int, hop: Hop) -> Int { (frame - 1) * hop }
+
+pub fn Practice.hop(self) -> Hop { mdct.hop_for(@rate) }
+
+pub fn Practice.encode(self) -> List<u8> {
+  var output = copy magic.bytes
+  bytes.encode_to(self, edit output)
+  output.put_le32(crc.crc32(0, output))
+  output
+}
+
+pub fn Practice.decode(file: [u8]) -> Practice {
+  // Nothing is played unless its checksum matches.
+  claim if succeeds {
+    file.size >= 4 and crc.crc32(0, file[..file.size - 4]) == file.load_le32(file.size - 4)
+  }
+
+  if not file.starts_with(magic) { fail Unreadable.not_practice }
+  end = file.size - 4
+  if end < magic.size or crc.crc32(0, file[..end]) != file.load_le32(end) {
+    fail Unreadable.damaged
+  }
+
+  bytes.try_decode<Practice>(file[magic.size..end]) else fail Unreadable.damaged
+}
