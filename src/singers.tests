@@ -1,0 +1,61 @@
+// Made-up recordings for the tests, at a low rate so that they're quick.
+import math { tau }
+import ./wav
+
+pub const rate = 3000
+
+// A pitch in Hz, held from one second to another. It has two harmonics, and fades in and out.
+pub data Note { pitch: F64, from: F64, to: F64, level: F64 = 0.15 }
+
+pub fn sing(notes: [Note], length: Int) -> List<F32> {
+  List.filled_by(length, n => {
+    time = F64(n) / F64(rate)
+    var sample = 0.0
+    for note in notes {
+      fade = (min(time - note.from, note.to - time) / 0.03).clamp(0.0, 1.0)
+      phase = tau * note.pitch * time
+      if fade > 0.0 {
+        sample += note.level * fade * (phase.sin() + 0.5 * (2.0 * phase).sin())
+      }
+    }
+
+    F32(sample)
+  })
+}
+
+// One note that lasts for the whole recording.
+pub fn hold(pitch: F64, length: Int, level: F64 = 0.15) -> List<F32> {
+  sing([Note { pitch, from: 0.0, to: F64(length) / F64(rate), level }], length)
+}
+
+pub fn wav_file(samples: [F32]) -> List<u8> {
+  wav.header(rate, samples.size) + wav.encode(samples, 1.0)
+}
+
+pub fn samples_of(file: [u8]) -> List<F32> {
+  file[44..].load_le16s(level => F32(i16.wrap(level)) / 32768.0)
+}
+
+// The exact mix of some parts, each at a gain.
+pub fn mixed(parts: [List<F32>], gains: [F32]) -> List<F32> {
+  var mix = List<F32>()
+  for part, samples in parts {
+    mix.grow_to(max(mix.size, samples.size), 0.0)
+    for n, sample in samples { mix[n] += gains[part] * sample }
+  }
+
+  mix
+}
+
+// How far the wanted sound is above the error, in decibels.
+pub fn closeness(heard: [F32], wanted: [F32]) -> F64 {
+  require heard.size == wanted.size
+
+  var signal = 0.0, error = 0.0
+  for n, sample in wanted {
+    signal += F64(sample).powi(2)
+    error += F64(sample - heard[n]).powi(2)
+  }
+
+  10.0 * (signal / error).log10()
+}
