@@ -1,0 +1,130 @@
+// A block's time-and-pitch grid. It's 16 frames by 128 bands of tiles, and a map's cells are
+// rectangles of them.
+import ./mdct { Hop, Row, block_frames }
+import ./shares { Energy, max_parts }
+
+pub const band_count = 128
+
+// The first bin of each band. A bin is about 11 Hz, so the bands are 22 Hz wide up to 1 kHz, and
+// about a quarter tone from there to 10 kHz. The last has all the rest.
+const band_starts: List<Int> = list_band_starts()
+
+fn list_band_starts() -> List<Int> {
+  var starts: List<Int> = [0]
+  for band in 1..band_count {
+    starts.push(starts[band - 1] + max(2, starts[band - 1] / 32))
+  }
+
+  starts
+}
+
+// Returns the bin at which a band starts, and the one below ends. At a low sample rate, the highest
+// bands are empty.
+pub fn band_edge(band: Int, hop: Hop) -> Int {
+  if band == band_count { hop } else { min(band_starts[band], hop) }
+}
+
+pub data Area { frame: Int, end_frame: Int, band: Int, end_band: Int }
+  where 0 <= frame < end_frame <= block_frames, 0 <= band < end_band <= band_count
+
+pub const whole_block = Area { frame: 0, end_frame: block_frames, band: 0, end_band: band_count }
+
+pub type Axis = time | pitch
+
+pub fn Area.can_split(self, axis: Axis) -> Bool {
+  match axis {
+    :time => @end_frame - @frame > 1
+    :pitch => @end_band - @band > 1
+  }
+}
+
+pub fn Area.halves(self, axis: Axis) -> (Area, Area) {
+  require @can_split(axis)
+
+  (frame, band) = ((@frame + @end_frame) / 2, (@band + @end_band) / 2)
+  match axis {
+    :time => (Area { ..self, end_frame: frame }, Area { ..self, frame })
+    :pitch => (Area { ..self, end_band: band }, Area { ..self, band })
+  }
+}
+
+// One part's energy in each tile, as it's measured.
+pub type Measured = [Row; band_count]
+
+// A voice's upper harmonics are weak, but they carry the words. So energy counts for more from
+// about 500 Hz up, by 3 dB an octave for three octaves.
+pub simd fn measure(rows: [Row], hop: Hop) -> Measured {
+  var measured = [[F32(0); block_frames]; band_count]
+  for band in 0..band_count {
+    lift = (F32(band_starts[band]) / 48.0).clamp(1.0, 8.0)
+    for row in rows[band_edge(band, hop)..band_edge(band + 1, hop)] {
+      for lane in 0..block_frames { measured[band][lane] += row[lane] * row[lane] * lift }
+    }
+  }
+
+  measured
+}
+
+const max_tile_energy = 1 << 36
+
+type TileEnergy = Int where 0 <= it <= max_tile_energy
+
+// Every part's energy in each tile, in whole units. `unit` is how much measured energy one is.
+pub data Tiles { of_part: List<[[TileEnergy; block_frames]; band_count]>, unit: F64 }
+  where 1 <= of_part.size <= max_parts
+
+// Energies are rounded up, so that a part that's only faint isn't taken to be silent.
+pub fn Tiles.of(parts: [Measured]) -> Tiles {
+  var loudest = F32.smallest_normal()
+  for measured in parts {
+    for row in measured {
+      for energy in row {
+        loudest = if energy > loudest { energy } else { loudest }
+      }
+    }
+  }
+
+  scale = F64(max_tile_energy) / F64(loudest)
+  var of_part = List.filled(parts.size, [[TileEnergy(0); block_frames]; band_count])
+  for part, measured in parts {
+    for band, row in measured {
+      for frame, energy in row {
+        of_part[part][band][frame] = (F64(energy) * scale).ceil().to_int_clamped(0, max_tile_energy)
+      }
+    }
+  }
+
+  Tiles { of_part, unit: 1.0 / scale }
+}
+
+pub fn Tiles.parts(self) -> Int { @of_part.size }
+
+pub spec fn is_silent(tiles: Tiles, part: Int, area: Area) -> Bool {
+  every band in area.band..area.end_band {
+    every frame in area.frame..area.end_frame { tiles.of_part[part][band][frame] == 0 }
+  }
+}
+
+pub fn Tiles.energy(self, part: Int, area: Area) -> Energy {
+  require 0 <= part < @parts()
+
+  claim (result == 0) == is_silent(self, part, area)
+
+  var total = 0
+  for band in area.band..area.end_band {
+    invariant (total == 0) == every b in area.band..band {
+      every f in area.frame..area.end_frame { @of_part[part][b][f] == 0 }
+    }
+
+    var in_band = 0
+    for frame in area.frame..area.end_frame {
+      invariant (in_band == 0) == every f in area.frame..frame { @of_part[part][band][f] == 0 }
+
+      in_band += @of_part[part][band][frame]
+    }
+
+    total += in_band
+  }
+
+  total
+}
