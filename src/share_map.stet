@@ -1,0 +1,64 @@
+// One block's map of which part holds what share, at each time and pitch.
+import cursor/bits
+import ./grid { Area, Tiles, is_silent }
+import ./layout { Layout }
+import ./shares { Energy, PartCount, Precision, Shares }
+
+pub data Cell { area: Area, shares: Shares }
+
+// There's a cell for each area that the layout keeps, in the same order.
+pub type ShareMap { layout: Layout, pub readonly cells: List<Cell> }
+
+// A part that's silent throughout the cell has no share of it, unless all are silent.
+spec fn respects_silence(cell: Cell, tiles: Tiles) -> Bool {
+  cell.shares.of_part.size == tiles.of_part.size and every part in 0..tiles.of_part.size {
+    if is_silent(tiles, part, cell.area) and cell.shares.of_part[part] != 0 {
+      every other in 0..tiles.of_part.size { is_silent(tiles, other, cell.area) }
+    }
+  }
+}
+
+// The shares come from the tiles alone, so they keep the rules whatever layout was proposed.
+pub fn ShareMap.measure(take layout: Layout, tiles: Tiles) -> ShareMap {
+  claim every cell in result.cells { respects_silence(cell, tiles) }
+
+  var cells = List<Cell>()
+  for (area, step) in layout.nodes {
+    if step is :keep(precision) { cells.push(measure_cell(area, precision, tiles)) }
+  }
+
+  ShareMap { layout, cells }
+}
+
+fn measure_cell(area: Area, precision: Precision, tiles: Tiles) -> Cell {
+  claim respects_silence(result, tiles)
+
+  energies = List.filled_by(tiles.parts(), part => tiles.energy(part, area))
+  Cell { area, shares: Shares.of(energies, precision) }
+}
+
+pub fn ShareMap.encode(self) -> List<u8> {
+  var output = bits.Writer.new()
+  @layout.write(edit output)
+  for cell in @cells { cell.shares.write(edit output) }
+  output.finish()
+}
+
+// Returns none if there are too few bytes, or too many.
+pub fn ShareMap.decode(stored: [u8], parts: PartCount) -> ShareMap? {
+  var input = bits.reader(stored)
+  map = ShareMap.read(edit input, parts) catch _ { return none }
+  if input.remaining() < 8 { map } else { none }
+}
+
+fn ShareMap.read(edit input: bits.Reader, parts: PartCount) -> ShareMap {
+  layout = Layout.read(edit input)
+  var cells = List<Cell>()
+  for (area, step) in layout.nodes {
+    if step is :keep(precision) {
+      cells.push(Cell { area, shares: Shares.read(edit input, parts, precision) })
+    }
+  }
+
+  ShareMap { layout, cells }
+}
