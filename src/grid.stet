@@ -128,3 +128,8 @@ pub fn Tiles.energy(self, part: Int, area: Area) -> Energy {
 
   total
 }
+
+// The energy of a sound at 60 dB below full scale, for as long as the area lasts.
+pub fn Tiles.hush(self, area: Area, hop: Hop) -> F64 {
+  1e-6 * F64((area.end_frame - area.frame) * hop) / @unit
+}
