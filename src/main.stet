@@ -3,22 +3,51 @@ import cli
 import io
 import system
 import ./base_mix { Quality }
+import ./describe
 import ./packer { Track }
 import ./player
-import ./practice { Practice }
+import ./practice { Practice, Unreadable }
 import ./shares { max_parts }
+import ./volumes { Volume }
 import ./wav
+
+const map_rate_per_part = 1000
 
 // Stores a choir's parts as one small practice file, and plays it back at any part volumes.
 type Command =
   | pack(recordings: Recordings, Pack)  // make a practice file from one WAV file for each part
+  | play(file: cli.File, Play)          // write a WAV file with the parts at the volumes you choose
   | base(file: cli.File, Base)          // write the base mix as a WAV file
+  | info(file: cli.File)                // show the parts, the length and the sizes
+  | cells(file: cli.File)               // list each cell of the maps, with its shares in 32nds
 
 type Recordings = List<cli.File> where 1 <= it.size <= max_parts, "give 1 to 255 recordings"
 
 data Pack {
   out: cli.File,         // the practice file to write
   quality: Quality = 5,  // how exact the mix is, from 1 to 10
+  map_rate: u32?,        // the most bits a second for the maps, by default 1000 for each part
+}
+
+data Play {
+  out: cli.File,                       // the WAV file to write
+  volume: List<NamedVolume>,           // a part's volume, such as alto=200
+  others: Volume = volumes.unchanged,  // the volume of the parts that aren't named
+}
+
+data NamedVolume { name: Text, volume: Volume }
+
+NamedVolume is Shown {
+  fn text(self) -> Text { "{@name}={@volume}" }
+}
+
+NamedVolume is FromText {
+  misfit = "must be a part's name and a whole percentage, such as alto=200"
+
+  fn read(text: Str) -> NamedVolume? {
+    (name, percent) = text.cut_last('=')
+    NamedVolume { name, volume: try Volume.of(try (try percent).parse_digits(10)) }
+  }
 }
 
 data Base {
@@ -26,7 +55,15 @@ data Base {
 }
 
 Command is cli.Cli
-Pack is cli.Cli { out as "-o --out FILE", quality as "-q --quality N" }
+
+Pack is cli.Cli {
+  out as "-o --out FILE", quality as "-q --quality N", map_rate as "--map-rate BITS"
+}
+
+Play is cli.Cli {
+  out as "-o --out FILE", volume as "-v --volume PART=PERCENT", others as "--others PERCENT"
+}
+
 Base is cli.Cli { out as "-o --out FILE" }
 
 // Why a run stops. A mistake is in the command line.
@@ -49,12 +86,18 @@ fn main() -> u8 {
 
 fn run(command: Command) {
   match command {
-    :pack(recordings, options) => pack(recordings, options.out.path(), options.quality)
+    :pack(recordings, options) => {
+      map_rate = options.map_rate else u32(map_rate_per_part * recordings.size)
+      pack(recordings, options.out.path(), packer.Settings { quality: options.quality, map_rate })
+    }
+    :play(file, options) => play(file, options.out.path(), options.volume, options.others)
     :base(file, options) => write_base(file, options.out.path())
+    :info(file) => with_practice(file, song => Console.print(describe.summary(song)))
+    :cells(file) => with_practice(file, song => io.with_stdout(add => describe.cells(song, add)))
   }
 }
 
-fn pack(recordings: Recordings, out: Path, quality: Quality) {
+fn pack(recordings: Recordings, out: Path, settings: packer.Settings) {
   // Without this, `pack -o *.wav` would replace the first recording.
   if out.display().lower_ascii().ends_with(".wav") {
     fail Failure.mistake("--out is the practice file, so its name can't end in .wav")
@@ -75,7 +118,6 @@ fn pack(recordings: Recordings, out: Path, quality: Quality) {
     files.push(file)
   }
 
-  settings = packer.Settings { quality }
   song = packer.pack(
     tracks,
     settings,
@@ -106,19 +148,43 @@ fn part_name(path: Str) -> Text {
   if stem.is_empty() { name } else { stem }
 }
 
+// Reads a practice file for `use`, and names the file if any of it turns out to be damaged.
+fn with_practice<E>(file: cli.File, use: fn(Practice) fails E | Unreadable) {
+  use(Practice.decode(io.read(file.path()))) catch Unreadable(reason) {
+    fail bad_file(file, reason.message)
+  }
+}
+
+fn play(file: cli.File, out: Path, named: [NamedVolume], others: Volume) {
+  refuse_to_overwrite(file, out)
+  with_practice(file, song => {
+    chosen = choose_volumes(song.names, named, others)
+    write_wav(player.at_volumes(song, chosen), out)
+  })
+}
+
+fn choose_volumes(names: [Text], named: [NamedVolume], others: Volume) -> List<Volume> {
+  var chosen = List.filled(names.size, others)
+  for NamedVolume { name, volume } in named {
+    part = names.find(name)
+      else fail Failure.mistake("there's no part named {name}; the parts are {names.join(", ")}")
+    chosen[part] = volume
+  }
+
+  chosen
+}
+
 fn write_base(file: cli.File, out: Path) {
   refuse_to_overwrite(file, out)
-  {
-    song = Practice.decode(io.read(file.path()))
-    gain = player.gain_to_fit(player.peak(song))
-    io.save_or_print(out, add => player.write_wav(song, gain, add))
-    if gain < 1.0 {
-      io.print_error(
-        "Turned everything down by {(-20.0 * gain.log10()).to_fixed(1)} dB, so that it doesn't clip."
-      )
-    }
-  } catch practice.Unreadable(reason) {
-    fail bad_file(file, reason.message)
+  with_practice(file, song => write_wav(player.base(song), out))
+}
+
+fn write_wav(playback: player.Playback, out: Path) {
+  gain = player.gain_to_fit(playback.peak())
+  io.save_or_print(out, add => playback.write_wav(gain, add))
+  if gain < 1.0 {
+    decibels = (-20.0 * gain.log10()).to_fixed(1)
+    io.print_error("Turned everything down by {decibels} dB, so that it doesn't clip.")
   }
 }
 

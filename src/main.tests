@@ -1,4 +1,5 @@
 // These tests run the real main on a simulated machine.
+import random
 import server/scenarios {
   CommandResult, check_all_or_nothing, read_file_bytes, run_command, write_file,
 }
@@ -37,6 +38,71 @@ test "the base mix is the sum of the parts, and as long as the longest" with sce
   })
 }
 
+test "play brings a part forward, and otherwise writes the base mix" with scenarios {
+  with_song(() => {
+    expect run_command("play song.choir -v alto=200 --others 50 -o out") == CommandResult {}
+    expect closeness(samples_of(bytes_in("out")), mixed([alto(), bass()], [2.0, 0.5])) > 25.0
+
+    expect run_command("base song.choir -o base.wav") == CommandResult {}
+    for options in ["", "-v bass=100", "-v bass=100 -v alto=100 --others 0"] {
+      expect run_command("play song.choir {options} -o out") == CommandResult {}
+      expect bytes_in("out") == bytes_in("base.wav")
+    }
+  })
+}
+
+test "a mistaken volume is refused" with scenarios {
+  with_song(() => {
+    expect run_command("play song.choir -v tenor=200 -o out")
+      == refusal(2, "there's no part named tenor; the parts are alto, bass")
+    for volume in ["alto", "alto=", "alto=-5", "alto=1.5", "alto=4294967296"] {
+      result = run_command("play song.choir -v {volume} -o out")
+      expect result.exit_code == 2 and result.stderr.contains("such as alto=200")
+    }
+
+    expect read_file_bytes("out") is none
+  })
+}
+
+test "info and cells show what's stored" with scenarios {
+  with_tool(() => {
+    write_file("rest.wav", wav_file(List.filled(1500, F32(0))))
+    write_file("tacet.wav", wav_file(List.filled(900, F32(0))))
+    expect run_command("pack rest.wav tacet.wav -o song.choir") == CommandResult {}
+    expect run_command("info song.choir").stdout.lines() == [
+      "parts   rest, tacet",
+      "length  0:00.5 at 3000 Hz",
+      "mix     0 bytes, 0.0 kbit/s",
+      "maps    1 byte, 0.0 kbit/s, 1 cell",
+    ]
+    expect run_command("cells song.choir").stdout.lines() == [
+      "from_s\tto_s\tlow_hz\thigh_hz\trest\ttacet",
+      "-0.043\t0.683\t0\t1500\t32\t0",
+    ]
+  })
+}
+
+// Returns how many bits a second the maps take.
+fn map_bits(recordings: Str, map_rate: Int) -> Int {
+  expect run_command("pack {recordings} --map-rate {map_rate} -o out") == CommandResult {}
+  song = Practice.decode(bytes_in("out"))
+  (8 * song.blocks.sum(block => block.map.size) * song.rate).ceil_div(song.length)
+}
+
+test "the maps keep to --map-rate, and only use it all if parts collide" with scenarios {
+  with_tool(() => {
+    // The step between one block's drafts may go unspent, so this needs several blocks.
+    var rng = random.new(1)
+    for name in ["sh.wav", "ss.wav"] {
+      write_file(name, wav_file(List.filled_by(15_000, _ => F32(rng.float() - 0.5))))
+    }
+
+    map_rate = each(160, 400, 2000)
+    expect map_rate / 2 < map_bits("sh.wav ss.wav", map_rate) <= map_rate
+    expect map_bits("alto.wav bass.wav", map_rate) <= min(map_rate, 1000)
+  })
+}
+
 test "a mix that would clip is turned down" with scenarios {
   with_tool(() => {
     loud = hold(440.0, 1500, 0.77)
@@ -54,7 +120,7 @@ test "an input is never overwritten" with scenarios {
     expect run_command("pack take -o ./take") == refusal(2, "--out would overwrite take")
     expect run_command("pack -o alto.wav bass.wav")
       == refusal(2, "--out is the practice file, so its name can't end in .wav")
-    expect run_command("base song.choir -o song.choir")
+    expect run_command("{each("base", "play")} song.choir -o song.choir")
       == refusal(2, "--out would overwrite song.choir")
     expect bytes_in("take") == wav_file(alto()) and bytes_in("alto.wav") == wav_file(alto())
   })
@@ -79,7 +145,7 @@ test "recordings that can't be packed are named" with scenarios {
 test "a damaged practice file is refused" with scenarios {
   with_song(() => {
     write_file("cut.choir", bytes_in("song.choir")[..200])
-    expect run_command("base cut.choir -o out")
+    expect run_command(each("base cut.choir -o out", "play cut.choir -o out", "info cut.choir"))
       == refusal(1, "cut.choir: the practice file is damaged")
     expect run_command("base alto.wav -o out") == refusal(1, "alto.wav: it isn't a practice file")
     expect read_file_bytes("out") is none

@@ -2,15 +2,21 @@
 // they needn't fit in memory, and works on a batch with all cores.
 import parallel
 import ./base_mix { Quality }
+import ./budget { Drafts }
+import ./grid { Measured, Tiles }
 import ./mdct { Row, Transform, block_frames }
+import ./planner
 import ./practice { Block, Practice }
+import ./share_map { ShareMap }
 import ./shares { max_parts }
 import ./wav
 
 const batch_blocks = 16
 
 pub data Track { name: Text, contents: wav.Contents }
-pub data Settings { quality: Quality }
+
+// `map_rate` is the most bits that the maps may take for each second, on average.
+pub data Settings { quality: Quality, map_rate: u32 }
 
 // Each case has the positions of the tracks at fault.
 pub type Refusal = same_name(Int, Int) | different_rates(Int, Int) | bad_track(Int, wav.Problem)
@@ -32,7 +38,7 @@ pub fn pack<E>(
   transform = Transform(mdct.hop_for(rate))
   count = practice.block_count(rate, length)
 
-  var blocks = List<Block>()
+  var mixes = List<List<u8>>(), drafts = List<Drafts>()
   for first in 0..count by batch_blocks {
     end = min(first + batch_blocks, count)
     from = practice.frame_start(first * block_frames, transform.hop)
@@ -42,11 +48,18 @@ pub fn pack<E>(
       excerpts.push(read_excerpt(track.contents, from, to, (at, size) => read(part, at, size)))
     }
 
-    blocks.append(parallel.filled_by(end - first, i => {
-      pack_block(first + i, excerpts, transform, settings)
-    }))
+    batch = parallel.filled_by(end - first, i => {
+      pack_block(first + i, excerpts, transform, settings.quality)
+    })
+
+    for (mix, maps) in take batch {
+      mixes.push(mix)
+      drafts.push(maps)
+    }
   }
 
+  maps = budget.choose(drafts, Int(settings.map_rate) * length / (8 * rate))
+  blocks = List.filled_by(count, i => Block { mix: mixes[i], map: maps[i] })
   Practice { names: tracks.map(track => track.name), rate, length, blocks }
 }
 
@@ -90,18 +103,32 @@ fn Excerpt.samples(self, from: Int, count: Int) -> List<F32> {
   samples
 }
 
-fn pack_block(index: Int, excerpts: [Excerpt], transform: Transform, settings: Settings) -> Block {
+// Returns the block's compressed mix, and the maps to choose from.
+fn pack_block(
+  index: Int,
+  excerpts: [Excerpt],
+  transform: Transform,
+  quality: Quality,
+) -> (List<u8>, Drafts) {
   from = practice.frame_start(index * block_frames, transform.hop)
-  var mix = List.filled(transform.hop, [F32(0); block_frames])
+  var mix = List.filled(transform.hop, [F32(0); block_frames]), measured = List<Measured>()
   for part, excerpt in excerpts {
     samples = excerpt.samples(from, mdct.block_span(transform.hop)) catch problem {
       fail Refusal.bad_track(part, problem)
     }
 
-    add_rows(edit mix, transform.forward(samples))
+    rows = transform.forward(samples)
+    measured.push(grid.measure(rows, transform.hop))
+    add_rows(edit mix, rows)
   }
 
-  Block { mix: base_mix.encode(mix, settings.quality) }
+  tiles = Tiles.of(measured)
+  var maps = List<List<u8>>()
+  for layout in take planner.propose(tiles, transform.hop) {
+    maps.push(ShareMap.measure(layout, tiles).encode())
+  }
+
+  (base_mix.encode(mix, quality), Drafts { maps })
 }
 
 simd fn add_rows(edit sums: [Row], rows: [Row]) {

@@ -1,17 +1,37 @@
 // Turns a practice file back into sound.
 import parallel
 import ./base_mix
-import ./mdct { Transform, block_frames }
+import ./grid
+import ./mdct { Hop, Row, Transform, block_frames }
 import ./practice { Practice, Unreadable }
+import ./volumes { Change, Volume }
 import ./wav
 
 const batch_blocks = 16
 
+// All that decides what's heard: the song, and the cells to change in each of its blocks.
+pub type Playback { song: read Practice, changes: List<List<Change>> }
+
+// The mix as it was stored, which doesn't depend on the maps.
+pub fn base(song: Practice) -> Playback {
+  Playback { song, changes: List.filled(song.blocks.size, List<Change>()) }
+}
+
+pub fn at_volumes(song: Practice, chosen: [Volume]) -> Playback {
+  require chosen.size == song.names.size
+
+  claim if succeeds and every volume in chosen { volume == 100 } { identical(result, base(song)) }
+
+  var changes = List<List<Change>>()
+  for index in 0..song.blocks.size { changes.push(volumes.changes(song.map(index), chosen)) }
+  Playback { song, changes }
+}
+
 // Returns the highest sample. The song is decoded once for this and again to be written, so that it
 // never has to be in memory.
-pub fn peak(song: Practice) -> F32 {
+pub fn Playback.peak(self) -> F32 {
   var highest: F32 = 0.0
-  each_stretch(song, samples => highest = max(highest, peak_of(samples)))
+  @each_stretch(samples => highest = max(highest, peak_of(samples)))
   highest
 }
 
@@ -20,32 +40,48 @@ pub fn gain_to_fit(peak: F32) -> F32 {
   if peak > wav.max_level { wav.max_level / peak } else { 1.0 }
 }
 
-pub fn write_wav<E>(song: Practice, gain: F32, add: fn([u8]) fails E) {
-  add(wav.header(song.rate, song.length))
-  each_stretch(song, samples => add(wav.encode(samples, gain)))
+pub fn Playback.write_wav<E>(self, gain: F32, add: fn([u8]) fails E) {
+  add(wav.header(@song.rate, @song.length))
+  @each_stretch(samples => add(wav.encode(samples, gain)))
 }
 
 // Calls `visit` with all of the song's samples, in order.
-fn each_stretch<E>(song: Practice, visit: fn([F32]) fails E) {
-  hop = song.hop()
+fn Playback.each_stretch<E>(self, visit: fn([F32]) fails E) {
+  hop = @song.hop()
   transform = Transform(hop)
   var overlap = List.filled(hop, F32(0))
-  for first in 0..song.blocks.size by batch_blocks {
-    count = min(batch_blocks, song.blocks.size - first)
-    var batch = parallel.filled_by(count, i => decode_block(song, first + i, transform))
+  for first in 0..@song.blocks.size by batch_blocks {
+    count = min(batch_blocks, @song.blocks.size - first)
+    var batch = parallel.filled_by(count, i => @decode_block(first + i, transform))
     for i, edit samples in batch {
       for n in 0..hop { samples[n] += overlap[n] }
       overlap.copy_from(samples[block_frames * hop..])
 
       start = practice.frame_start((first + i) * block_frames, hop)
-      visit(samples[max(-start, 0)..min(block_frames * hop, song.length - start)])
+      visit(samples[max(-start, 0)..min(block_frames * hop, @song.length - start)])
     }
   }
 }
 
-fn decode_block(song: Practice, index: Int, transform: Transform) -> List<F32> {
-  rows = base_mix.decode(song.blocks[index].mix, transform.hop) else fail Unreadable.damaged
+fn Playback.decode_block(self, index: Int, transform: Transform) -> List<F32> {
+  var rows = base_mix.decode(@song.blocks[index].mix, transform.hop) else fail Unreadable.damaged
+  apply(@changes[index], transform.hop, edit rows)
   transform.inverse(rows)
+}
+
+simd fn apply(changes: [Change], hop: Hop, edit rows: [Row]) {
+  var factors = [[F32(1); block_frames]; grid.band_count]
+  for Change { area, gain } in changes {
+    for band in area.band..area.end_band {
+      factors[band][area.frame..area.end_frame].fill(F32(gain) / F32(volumes.unity))
+    }
+  }
+
+  for band, factor in factors {
+    for edit row in rows[grid.band_edge(band, hop)..grid.band_edge(band + 1, hop)] {
+      for lane in 0..block_frames { row[lane] *= factor[lane] }
+    }
+  }
 }
 
 simd fn peak_of(samples: [F32]) -> F32 {

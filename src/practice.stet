@@ -2,12 +2,14 @@
 import bytes { Bytes }
 import crc
 import ./mdct { Hop, block_frames }
+import ./share_map { ShareMap }
 import ./shares { max_parts }
 import ./wav { Length, Rate }
 
 const magic = "CHOIRMIX"
 
-pub data Block { mix: List<u8> }
+// 16 frames of the song, as base_mix and share_map store them.
+pub data Block { mix: List<u8>, map: List<u8> }
 
 pub data Practice { names: List<Text>, rate: Rate, length: Length, blocks: List<Block> }
   where 1 <= names.size <= max_parts, blocks.size == block_count(rate, length)
@@ -28,6 +30,10 @@ pub fn block_count(rate: Rate, length: Length) -> Int {
 pub fn frame_start(frame: Int, hop: Hop) -> Int { (frame - 1) * hop }
 
 pub fn Practice.hop(self) -> Hop { mdct.hop_for(@rate) }
+
+pub fn Practice.map(self, block: Int) -> ShareMap {
+  ShareMap.decode(@blocks[block].map, @names.size) else fail Unreadable.damaged
+}
 
 pub fn Practice.encode(self) -> List<u8> {
   var output = copy magic.bytes

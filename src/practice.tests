@@ -1,5 +1,6 @@
 fn sample() -> Practice {
-  Practice { names: ["alto", "bass"], rate: 8000, length: 100, blocks: [Block { mix: [1, 2, 3] }] }
+  block = Block { mix: [1, 2, 3], map: [0] }
+  Practice { names: ["alto", "bass"], rate: 8000, length: 100, blocks: [block] }
 }
 
 fn with_checksum(body: [u8]) -> List<u8> { concat([body, crc.crc32(0, body).le_bytes()]) }

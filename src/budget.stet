@@ -1,0 +1,27 @@
+// Shares out the maps' bytes over the whole song.
+
+// A block's map at each price of a bit, from the coarsest to the finest.
+pub data Drafts { maps: List<List<u8>> } where maps.size > 0
+
+// Picks one draft for each block. All the blocks go down the prices together, so a byte buys about
+// as much in each, and what a solo doesn't need is left for the passages where parts collide.
+pub fn choose(blocks: [Drafts], budget: Int) -> List<List<u8>> {
+  claim result.size == blocks.size
+  claim every i in 0..blocks.size { blocks[i].maps.has(result[i]) }
+  claim result.sum(map => map.size) <= max(budget, blocks.sum(drafts => drafts.maps[0].size))
+
+  var chosen = blocks.map(drafts => drafts.maps[0])
+  var spent = chosen.sum(map => map.size)
+  rounds = blocks.map(drafts => drafts.maps.size).max() else return chosen
+  for round in 1..rounds {
+    for i, drafts in blocks {
+      invariant chosen.size == blocks.size and spent == chosen.sum(map => map.size)
+
+      finer = drafts.maps.get(round) else continue
+      total = spent - chosen[i].size + finer.size
+      if total <= budget { (chosen[i], spent) = (finer, total) }
+    }
+  }
+
+  chosen
+}

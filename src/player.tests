@@ -1,0 +1,92 @@
+import random
+import ./packer
+import ./singers { Note, closeness, hold, mixed, rate, samples_of, sing, wav_file }
+
+fn packed(parts: [List<F32>], map_rate: u32 = 4000) -> Practice {
+  files = parts.map(samples => wav_file(samples))
+  var tracks = List<packer.Track>()
+  for part, file in files {
+    contents = wav.locate(file.size, (at, size) => copy file[at..at + size])
+    tracks.push(packer.Track { name: "part {part + 1}", contents })
+  }
+
+  settings = packer.Settings { quality: 8, map_rate }
+  packer.pack(tracks, settings, (part, at, size) => copy files[part][at..at + size])
+}
+
+fn heard(playback: Playback) -> List<F32> {
+  var file = List<u8>()
+  playback.write_wav(gain_to_fit(playback.peak()), bytes => file.extend(bytes))
+  samples_of(file)
+}
+
+// Three parts whose harmonics never meet, though the upper two swap notes.
+fn trio() -> List<List<F32>> {
+  [
+    sing(
+      [Note { pitch: 523.0, from: 0.0, to: 0.9 }, Note { pitch: 392.0, from: 1.0, to: 2.0 }],
+      6000,
+    ),
+    sing(
+      [Note { pitch: 392.0, from: 0.0, to: 0.9 }, Note { pitch: 523.0, from: 1.0, to: 2.0 }],
+      6000,
+    ),
+    hold(131.0, 6000),
+  ]
+}
+
+test "with the volumes unchanged, playback is the base mix" {
+  var rng = random.new(1)
+  parts = List.filled_by(each(1, 3), _ => List.filled_by(2500, _ => F32(rng.float() - 0.5)))
+  song = packed(parts, each(0, 100_000))
+  expect heard(at_volumes(song, List.filled(parts.size, u32(100)))) == heard(base(song))
+}
+
+test "playback is close to a true mix of the recordings" {
+  percents: List<Volume> = each([100, 0, 0], [0, 100, 0], [0, 0, 100], [30, 250, 30], [0, 100, 100])
+  wanted = mixed(trio(), percents.map(percent => F32(percent) / 100.0))
+  song = packed(trio())
+  expect closeness(heard(at_volumes(song, percents)), wanted) > 25.0
+}
+
+test "a part that's 20 dB softer than the other can still be brought forward" {
+  soft = hold(523.0, 3000, 0.03)
+  song = packed([soft, hold(392.0, 3000, 0.3)])
+  expect closeness(heard(at_volumes(song, [1000, 0])), mixed([soft], [10.0])) > 20.0
+}
+
+test "turning up a part changes nothing while it rests" {
+  late = sing([Note { pitch: 392.0, from: 1.0, to: 2.0 }], 6000)
+  song = packed([late, hold(392.0, 6000, 0.05)], each(0, 4000))
+  (louder, plain) = (heard(at_volumes(song, [200, 100])), heard(base(song)))
+
+  // The frames that hold its first note reach up to two hops back.
+  rest = rate - 2 * song.hop()
+  expect louder[..rest] == plain[..rest] and louder[rate..] != plain[rate..]
+}
+
+test "the extreme volumes give silence, and a mix that doesn't clip" {
+  song = packed(trio())
+  expect heard(at_volumes(song, [0, 0, 0])).all(sample => sample == 0.0)
+
+  loudest = heard(at_volumes(song, List.filled(3, u32.max_value())))
+  plain = base(song)
+  expect peak_of(loudest) == wav.max_level
+  expect closeness(loudest, mixed([heard(plain)], [wav.max_level / plain.peak()])) > 60.0
+}
+
+test "every sample comes back, at the edges of a block and of a batch" {
+  length = each(1, 127, 128, 15 * 128, 15 * 128 + 1, 16 * 128, 255 * 128, 256 * 128 + 1)
+  samples = List.filled_by(length, n => (F32(n) / 3.0).cos() / 2.0)
+  song = packed([samples])
+  played = heard(base(song))
+  expect played.size == length
+  for n, sample in samples { expect played[n].is_near(sample, 0.03) }
+}
+
+test "a block that can't be read is refused, even if the file's checksum was good" {
+  song = packed([hold(440.0, 100)])
+  broken = Practice { ..song, blocks: [practice.Block { mix: [1], map: [] }] }
+  expect at_volumes(broken, [100]) fails Unreadable.damaged
+  expect base(broken).peak() fails Unreadable.damaged
+}
