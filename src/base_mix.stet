@@ -57,7 +57,7 @@ simd fn choose_steps(rows: [Row], quality: Quality) -> [u8; block_frames] {
 
   var codes = [u8(0); block_frames]
   for lane in 0..block_frames {
-    least = max(highest[lane] / F32(8 * quality), total[lane] / F32(256 * quality))
+    least = max(highest[lane] / F32(8 * quality), total[lane] / F32(384 * quality))
     codes[lane] = u8(steps.partition_point(step => step < least))
   }
 

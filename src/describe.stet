@@ -3,6 +3,7 @@ import printf
 import ./grid
 import ./mdct { block_frames }
 import ./practice { Practice }
+import ./separation { Passage }
 
 pub fn summary(song: Practice) -> Text {
   var cells = 0
@@ -33,8 +34,16 @@ pub fn cells<E>(song: Practice, add: fn([u8]) fails E) {
   }
 }
 
+pub fn passage(song: Practice, poor: Passage) -> Text {
+  from = max(practice.frame_start(poor.block * block_frames, song.hop()), 0)
+  to = min(practice.frame_start(poor.end_block * block_frames, song.hop()), song.length)
+  times = "{clock_time(song, from)}-{clock_time(song, to)}"
+  (part, rival) = (shown(song.names[poor.part]), shown(song.names[poor.rival]))
+  "{times}  {part} is poorly separated from {rival} ({poor.percent}% astray)"
+}
+
 // A name comes from someone else's file, so it mustn't be able to control the terminal.
-pub fn shown(name: Str) -> Text { printf.replace_control_chars(name) }
+fn shown(name: Str) -> Text { printf.replace_control_chars(name) }
 
 fn seconds(song: Practice, sample: Int) -> Text { (F64(sample) / F64(song.rate)).to_fixed(3) }
 

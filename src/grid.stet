@@ -1,18 +1,18 @@
-// A block's time-and-pitch grid. It's 16 frames by 128 bands of tiles, and a map's cells are
+// A block's time-and-pitch grid. It's 16 frames by 256 bands of tiles, and a map's cells are
 // rectangles of them.
 import ./mdct { Hop, Row, block_frames }
 import ./shares { Energy, max_parts }
 
-pub const band_count = 128
+pub const band_count = 256
 
-// The first bin of each band. A bin is about 11 Hz, so the bands are 22 Hz wide up to 1 kHz, and
-// about a quarter tone from there to 10 kHz. The last has all the rest.
+// The first bin of each band. A bin is about 11 Hz. Each is a band of its own up to 1.3 kHz, and
+// from there to 10 kHz a band is about a quarter of a semitone. The last has all the rest.
 const band_starts: List<Int> = list_band_starts()
 
 fn list_band_starts() -> List<Int> {
   var starts: List<Int> = [0]
   for band in 1..band_count {
-    starts.push(starts[band - 1] + max(2, starts[band - 1] / 32))
+    starts.push(starts[band - 1] + max(1, starts[band - 1] / 60))
   }
 
   starts
@@ -69,12 +69,13 @@ const max_tile_energy = 1 << 36
 
 type TileEnergy = Int where 0 <= it <= max_tile_energy
 
-// Every part's energy in each tile, in whole units. `unit` is how much measured energy one is.
-pub data Tiles { of_part: List<[[TileEnergy; block_frames]; band_count]>, unit: F64 }
+// Every part's energy in each tile, in whole units. `hush` is the energy, in those units, of a
+// whole block of sound at 60 dB below full scale.
+pub data Tiles { of_part: List<[[TileEnergy; block_frames]; band_count]>, hush: F64 }
   where 1 <= of_part.size <= max_parts
 
 // Energies are rounded up, so that a part that's only faint isn't taken to be silent.
-pub fn Tiles.of(parts: [Measured]) -> Tiles {
+pub fn Tiles.of(parts: [Measured], hop: Hop) -> Tiles {
   var loudest = F32.smallest_normal()
   for measured in parts {
     for row in measured {
@@ -94,7 +95,7 @@ pub fn Tiles.of(parts: [Measured]) -> Tiles {
     }
   }
 
-  Tiles { of_part, unit: 1.0 / scale }
+  Tiles { of_part, hush: 1e-6 * F64(block_frames * hop) * scale }
 }
 
 pub fn Tiles.parts(self) -> Int { @of_part.size }
@@ -127,9 +128,4 @@ pub fn Tiles.energy(self, part: Int, area: Area) -> Energy {
   }
 
   total
-}
-
-// The energy of a sound at 60 dB below full scale, for as long as the area lasts.
-pub fn Tiles.hush(self, area: Area, hop: Hop) -> F64 {
-  1e-6 * F64((area.end_frame - area.frame) * hop) / @unit
 }

@@ -16,12 +16,13 @@ test "at 44.1 kHz, no band is empty and the last starts near 10 kHz" {
 
 test "a bin's energy goes to its own tile, and counts for more in the treble" {
   low = measured_with(5, 3, 2.0)
-  expect low[2][3] == 4.0 and low.count(row => row.any(energy => energy > 0.0)) == 1
-  expect measured_with(2047, 0, 2.0)[127][0] == 32.0
+  expect low[5][3] == 4.0 and low.count(row => row.any(energy => energy > 0.0)) == 1
+  expect measured_with(2047, 0, 2.0)[255][0] == 32.0
 }
 
 test "a faint part isn't silent, and a silent one is" {
-  tiles = Tiles.of([measured_with(5, 3, 1e9), measured_with(5, 3, 1e-9), measured_with(5, 3, 0.0)])
+  tiles =
+    Tiles.of([measured_with(5, 3, 1e9), measured_with(5, 3, 1e-9), measured_with(5, 3, 0.0)], 2048)
   expect [0, 1, 2].map(part => Int(tiles.energy(part, whole_block))) == [1 << 36, 1, 0]
 
   (early, late) = whole_block.halves(:time)
@@ -29,5 +30,5 @@ test "a faint part isn't silent, and a silent one is" {
 }
 
 test "a block can be all silence" {
-  expect Tiles.of([measured_with(0, 0, 0.0)]).energy(0, whole_block) == 0
+  expect Tiles.of([measured_with(0, 0, 0.0)], 2048).energy(0, whole_block) == 0
 }

@@ -16,7 +16,7 @@ fn finest() -> Layout {
 }
 
 fn covers_each_tile_once(layout: Layout) -> Bool {
-  var covered = [[0; 16]; 128]
+  var covered = [[0; 16]; 256]
   for (area, step) in layout.nodes {
     if step is :split(_) { continue }
     for band in area.band..area.end_band {
@@ -24,7 +24,7 @@ fn covers_each_tile_once(layout: Layout) -> Bool {
     }
   }
 
-  covered == [[1; 16]; 128]
+  covered == [[1; 16]; 256]
 }
 
 fn read_back(layout: Layout) -> Layout {
@@ -44,7 +44,7 @@ test "a layout reads back" (steps: List<Step>) {
 }
 
 test "the finest layout has a cell for each tile" {
-  expect finest().nodes.size == 2 * 16 * 128 - 1
+  expect finest().nodes.size == 2 * 16 * 256 - 1
   expect covers_each_tile_once(finest()) and read_back(finest()) == finest()
 }
 

@@ -7,6 +7,7 @@ import ./describe
 import ./packer { Track }
 import ./player
 import ./practice { Practice, Unreadable }
+import ./separation
 import ./shares { max_parts }
 import ./volumes { Volume }
 import ./wav
@@ -160,6 +161,9 @@ fn play(file: cli.File, out: Path, named: [NamedVolume], others: Volume) {
   with_practice(file, song => {
     chosen = choose_volumes(song.names, named, others)
     write_wav(player.at_volumes(song, chosen), out)
+    for poor in separation.poor_passages(song, chosen) {
+      io.print_error(describe.passage(song, poor))
+    }
   })
 }
 

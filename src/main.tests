@@ -51,6 +51,20 @@ test "play brings a part forward, and otherwise writes the base mix" with scenar
   })
 }
 
+test "play reports the passages where separation is poor" with scenarios {
+  with_tool(() => {
+    write_file("tenor.wav", wav_file(alto()))
+    expect run_command("pack alto.wav tenor.wav bass.wav -o song.choir") == CommandResult {}
+    result = run_command("play song.choir -v tenor=150 -o out")
+    expect result.exit_code == 0
+      and result.stderr.lines() == [
+        "0:00.0-0:01.0  alto is poorly separated from tenor (50% astray)",
+        "0:00.0-0:01.0  tenor is poorly separated from alto (50% astray)",
+      ]
+    expect run_command("play song.choir -v bass=150 -o out") == CommandResult {}
+  })
+}
+
 test "a mistaken volume is refused" with scenarios {
   with_song(() => {
     expect run_command("play song.choir -v tenor=200 -o out")
@@ -73,7 +87,7 @@ test "info and cells show what's stored" with scenarios {
       "parts   rest, tacet",
       "length  0:00.5 at 3000 Hz",
       "mix     0 bytes, 0.0 kbit/s",
-      "maps    1 byte, 0.0 kbit/s, 1 cell",
+      "maps    2 bytes, 0.0 kbit/s, 1 cell",
     ]
     expect run_command("cells song.choir").stdout.lines() == [
       "from_s\tto_s\tlow_hz\thigh_hz\trest\ttacet",

@@ -122,11 +122,9 @@ fn pack_block(
     add_rows(edit mix, rows)
   }
 
-  tiles = Tiles.of(measured)
+  tiles = Tiles.of(measured, transform.hop)
   var maps = List<List<u8>>()
-  for layout in take planner.propose(tiles, transform.hop) {
-    maps.push(ShareMap.measure(layout, tiles).encode())
-  }
+  for layout in take planner.propose(tiles) { maps.push(ShareMap.measure(layout, tiles).encode()) }
 
   (base_mix.encode(mix, quality), Drafts { maps })
 }

@@ -8,7 +8,7 @@
 import arrays
 import ./grid { Area, Axis, Tiles, band_count }
 import ./layout { Layout, Step, step_code }
-import ./mdct { Hop, block_frames }
+import ./mdct { block_frames }
 import ./shares { Energy, Precision }
 
 pub const price_count = 16
@@ -61,15 +61,15 @@ inline fn Best.consider(edit self, step: Int, base: [F32; price_count], bits: In
 }
 
 // Returns the cheapest layout at each price, from the coarsest to the finest.
-pub fn propose(tiles: Tiles, hop: Hop) -> List<Layout> {
-  best = search(tiles, hop)
+pub fn propose(tiles: Tiles) -> List<Layout> {
+  best = search(tiles)
   List.filled_by(price_count, lane => Layout.grow(area => steps[best[node_of(area)].step[lane]]))
 }
 
-simd fn search(tiles: Tiles, hop: Hop) -> List<Best> {
+simd fn search(tiles: Tiles) -> List<Best> {
   parts = tiles.parts()
   sums = sum_areas(tiles)
-  weights = part_weights(tiles, hop)
+  weights = part_weights(tiles)
   rests = find_rests(sums, parts)
   var found = List.filled(time_nodes * pitch_nodes, Best {}), counts = List.filled(parts, u8(0))
   for pitch in reverse 1..pitch_nodes {
@@ -125,9 +125,9 @@ fn sum_areas(tiles: Tiles) -> List<Energy> {
 
 // A part's error is measured against its own energy, so that a soft part is served as well as a
 // loud one. That stops at 20 dB below the choir, and at a hush, or room noise would take the bits.
-fn part_weights(tiles: Tiles, hop: Hop) -> List<F32> {
+fn part_weights(tiles: Tiles) -> List<F32> {
   energies = List.filled_by(tiles.parts(), part => F64(tiles.energy(part, grid.whole_block)))
-  least = energies.sum() / 100.0 + tiles.hush(grid.whole_block, hop)
+  least = energies.sum() / 100.0 + tiles.hush
   energies.map(energy => F32(1.0 / (energy + least)))
 }
 

@@ -3,7 +3,7 @@ import ./sample_tiles { tiles_where }
 import ./share_map { Cell, ShareMap }
 
 fn maps_of(tiles: Tiles) -> List<ShareMap> {
-  propose(tiles, 2048).map(layout => ShareMap.measure(layout, tiles))
+  propose(tiles).map(layout => ShareMap.measure(layout, tiles))
 }
 
 fn finest_cells(tiles: Tiles) -> List<Cell> { maps_of(tiles)[price_count - 1].cells }
@@ -21,7 +21,7 @@ fn plain_cell_cost(tiles: Tiles, area: Area, precision: Precision, price: F64) -
   counts = of_part.map(share => u8(share * precision.slices / 32))
   bits = step_code(area, :keep(precision)).1 + shares.stored_bits(counts, precision.slices)
   var cost = price * F64(bits)
-  for soloist, weight in part_weights(tiles, 2048) {
+  for soloist, weight in part_weights(tiles) {
     for part, energy in energies {
       wanted = if part == soloist { 1.0 } else { 0.0 }
       cost += F64(weight) * (F64(of_part[soloist]) / 32.0 - wanted).powi(2) * F64(energy)
@@ -56,7 +56,7 @@ fn plain_best(tiles: Tiles, area: Area, price: F64, edit known: Map<Area, F64>) 
 
 test "each layout costs as little as a plain search can find" {
   tiles = patchy(each(1..4))
-  layouts = propose(tiles, 2048)
+  layouts = propose(tiles)
   for lane in [0, 5, 10, 15] {
     price = F64(prices[lane])
     var cost = 0.0, known = Map<Area, F64>()

@@ -2,12 +2,19 @@
 import cursor/bits
 import ./grid { Area, Tiles, is_silent }
 import ./layout { Layout }
-import ./shares { Energy, PartCount, Precision, Shares }
+import ./shares { Energy, PartCount, Precision, Shares, whole }
 
 pub data Cell { area: Area, shares: Shares }
 
-// There's a cell for each area that the layout keeps, in the same order.
-pub type ShareMap { layout: Layout, pub readonly cells: List<Cell> }
+// There's a cell for each area that the layout keeps, in the same order. `follows` says, for
+// each part, how much of its sound in the block answers to each part's volume. If the separation
+// were perfect, it would all answer to its own. The cells can't show that, so it's measured while
+// the recordings are at hand.
+pub type ShareMap {
+  layout: Layout,
+  pub readonly cells: List<Cell>,
+  pub readonly follows: List<Shares>,
+}
 
 // A part that's silent throughout the cell has no share of it, unless all are silent.
 spec fn respects_silence(cell: Cell, tiles: Tiles) -> Bool {
@@ -27,7 +34,9 @@ pub fn ShareMap.measure(take layout: Layout, tiles: Tiles) -> ShareMap {
     if step is :keep(precision) { cells.push(measure_cell(area, precision, tiles)) }
   }
 
-  ShareMap { layout, cells }
+  faint = faint_energy(tiles)
+  follows = List.filled_by(tiles.parts(), part => measure_follows(part, cells, tiles, faint))
+  ShareMap { layout, cells, follows }
 }
 
 fn measure_cell(area: Area, precision: Precision, tiles: Tiles) -> Cell {
@@ -37,10 +46,32 @@ fn measure_cell(area: Area, precision: Precision, tiles: Tiles) -> Cell {
   Cell { area, shares: Shares.of(energies, precision) }
 }
 
+// A part with less energy than this is taken to be room noise, with nothing to separate. It's 30 dB
+// below the choir, or a hush.
+fn faint_energy(tiles: Tiles) -> F64 {
+  choir = List.filled_by(tiles.parts(), part => F64(tiles.energy(part, grid.whole_block))).sum()
+  max(choir / 1000.0, tiles.hush)
+}
+
+fn measure_follows(part: Int, cells: [Cell], tiles: Tiles, faint: F64) -> Shares {
+  var followed = List.filled(tiles.parts(), 0)
+  if F64(tiles.energy(part, grid.whole_block)) > faint {
+    for cell in cells {
+      energy = tiles.energy(part, cell.area)
+      for other, share in cell.shares.of_part { followed[other] += energy * share }
+    }
+  } else {
+    followed[part] = whole
+  }
+
+  Shares.of(followed.map(amount => Energy(amount / whole)), :fine)
+}
+
 pub fn ShareMap.encode(self) -> List<u8> {
   var output = bits.Writer.new()
   @layout.write(edit output)
   for cell in @cells { cell.shares.write(edit output) }
+  for shares in @follows { shares.write(edit output) }
   output.finish()
 }
 
@@ -60,5 +91,7 @@ fn ShareMap.read(edit input: bits.Reader, parts: PartCount) -> ShareMap {
     }
   }
 
-  ShareMap { layout, cells }
+  var follows = List<Shares>()
+  for _ in 0..parts { follows.push(Shares.read(edit input, parts, :fine)) }
+  ShareMap { layout, cells, follows }
 }
