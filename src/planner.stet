@@ -44,6 +44,7 @@ fn halves_at(time: Int, pitch: Int, axis: Axis) -> (Int, Int) {
   }
 }
 
+// The precisions in their order, and then the axes in theirs.
 const steps: [Step; 5] = [:keep(:solo), :keep(:coarse), :keep(:fine), :split(:time), :split(:pitch)]
 
 // An area's lowest cost at each price, and the position in `steps` of the step that gives it.
@@ -77,22 +78,22 @@ simd fn search(tiles: Tiles) -> List<Best> {
       (node, area) = (node_at(time, pitch), area_at(time, pitch))
       energies = sums[node * parts..(node + 1) * parts]
       var best = Best {}
-      for i, step in steps {
-        step_bits = step_code(area, step).1
-        match step {
-          :keep(precision) => {
-            shares.apportion(energies, precision.slices, edit counts)
-            error = cell_error(energies, counts, precision, weights, rests[time])
-            bits = step_bits + shares.stored_bits(counts, precision.slices)
-            best.consider(i, [error; price_count], bits)
-          }
-          :split(axis) => if area.can_split(axis) {
-            (first, second) = halves_at(time, pitch, axis)
-            var both = copy found[first].cost
-            for lane in 0..price_count { both[lane] += found[second].cost[lane] }
-            best.consider(i, both, step_bits)
-          }
-        }
+      for precision in Precision.all {
+        shares.apportion(energies, precision.slices, edit counts)
+        error = cell_error(energies, counts, precision, weights, rests[time])
+        bits = step_code(area, :keep(precision)).1 + shares.stored_bits(counts, precision.slices)
+        best.consider(Int(precision), [error; price_count], bits)
+
+        // Most areas are quiet, or belong to one part. Finer shares can't earn their bits there.
+        if error < prices[price_count - 1] { break }
+      }
+
+      for axis in Axis.all {
+        if not area.can_split(axis) { continue }
+        (first, second) = halves_at(time, pitch, axis)
+        var both = copy found[first].cost
+        for lane in 0..price_count { both[lane] += found[second].cost[lane] }
+        best.consider(Precision.all.size + Int(axis), both, step_code(area, :split(axis)).1)
       }
 
       found[node] = best
