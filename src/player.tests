@@ -78,3 +78,20 @@ test "a block that can't be read is refused, even if the file's checksum was goo
   expect at_volumes(broken, [100]) fails Unreadable.damaged
   expect base(broken).peak() fails Unreadable.damaged
 }
+
+fn small_song() -> Practice {
+  map: List<u8> = [0b11_010_010, 0b01_111_101, 0b00_01000_0]
+  block = practice.Block { mix: List.filled_by(60, i => u8(4 * i)), map }
+  Practice { names: ["alto", "bass"], rate: 1000, length: 500, blocks: [block] }
+}
+
+expect at_volumes(small_song(), [200, 100]).changes[0].size == 2
+
+// A checksum stops accidents, but anyone can give a bad file a good one.
+test "no change to a block makes the player panic" (in_map: Bool, position: u16, byte: u8) {
+  var song = small_song()
+  edit stored = if in_map { song.blocks[0].map } else { song.blocks[0].mix }
+  stored[position % stored.size] = byte
+  playback = at_volumes(song, [u32.max_value(), 0]) catch Unreadable(_) { return }
+  expect heard(playback).size == song.length
+}

@@ -81,3 +81,9 @@ test "what's written is a plain 16-bit file" (first: i16, second: i16) {
   body = concat([u16.wrap(first).le_bytes(), u16.wrap(second).le_bytes()])
   expect header(8000, 2) + encode(samples, 1.0) == file_of(1, 1, 16, body)
 }
+
+test "no change to a header makes the reader panic" (position: u8, byte: u8) {
+  var file = file_of(3, 2, 32, List.filled(24, u8(0)))
+  file[position % file.size] = byte
+  _ = samples_in(file) catch Problem(_) { return }
+}

@@ -1,0 +1,65 @@
+#!/usr/bin/env python3
+"""Runs the built program, $PROGRAM, on a four-part chorale at 44.1 kHz, in an empty folder."""
+import os
+import subprocess
+import sys
+
+sys.dont_write_bytecode = True
+from chorale import PARTS, closeness, load, save, sing
+
+
+def run(*arguments):
+    return subprocess.run([os.environ["PROGRAM"], *arguments], capture_output=True, check=True)
+
+
+def contents(path):
+    with open(path, "rb") as file:
+        return file.read()
+
+
+voices = [sing(part) for part in range(4)]
+recordings = [f"{name}.wav" for name in PARTS]
+for path, voice in zip(recordings, voices):
+    save(path, voice)
+
+run("pack", *recordings, "-o", "song.choir")
+assert os.path.getsize("song.choir") < sum(map(os.path.getsize, recordings)) / 40
+
+run("base", "song.choir", "-o", "base.wav")
+assert closeness(load("base.wav"), [sum(samples) for samples in zip(*voices)]) > 25
+
+# The WAV can go down a pipe.
+unchanged = run("play", "song.choir", "-o", "/dev/stdout")
+assert unchanged.stdout == contents("base.wav") and unchanged.stderr == b""
+
+# Each singer can bring their part forward. The base mix is under 2 dB from what they want.
+for part, name in enumerate(PARTS):
+    played = run("play", "song.choir", "-v", f"{name}=120", "--others", "40", "-o", "out.wav")
+    wanted = [0.4 * sum(samples) + 0.8 * samples[part] for samples in zip(*voices)]
+    assert closeness(load("out.wav"), wanted) > 10, name
+    has_unison = b"0:08.1-0:11.1  tenor is poorly separated from alto" in played.stderr
+    assert has_unison == (name in ["alto", "tenor"]), played.stderr
+
+# The soprano rests from 0:13 to 0:15.
+for line in run("cells", "song.choir").stdout.splitlines()[1:]:
+    start, end, _, _, *shares = map(float, line.split(b"\t"))
+    assert sum(shares) == 32, line
+    assert shares[0] == 0 or not 13 <= start < end <= 15, line
+
+# Ten minutes take many batches.
+for path, voice in zip(recordings, voices):
+    save(path, voice, repeats=38)
+run("pack", *recordings, "-o", "long.choir")
+run("base", "long.choir", "-o", "base.wav")
+run("play", "long.choir", "-o", "out.wav")
+assert contents("out.wav") == contents("base.wav")
+ending = load("base.wav")[-len(voices[0]):]
+assert closeness(ending, [sum(samples) for samples in zip(*voices)]) > 25
+
+# The most parts.
+crowd = [f"singer {n}.wav" for n in range(255)]
+for n, path in enumerate(crowd):
+    save(path, voices[n % 4][2000 * n:2000 * n + 30_000])
+run("pack", *crowd, "-o", "crowd.choir")
+run("play", "crowd.choir", "-v", "singer 254=300", "-o", "out.wav")
+assert len(load("out.wav")) == 30_000

@@ -1,5 +1,0 @@
-#!/bin/sh
-# Tries the built program, $PROGRAM, in an empty folder.
-set -e
-
-"$PROGRAM" --help | grep -q pack
