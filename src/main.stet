@@ -26,7 +26,7 @@ type Recordings = List<cli.File> where 1 <= it.size <= max_parts, "give 1 to 255
 
 data Pack {
   out: cli.File,         // the practice file to write
-  quality: Quality = 5,  // how exact the mix is, from 1 to 10
+  quality: Quality = 5,  // how exact the mix is
   map_rate: u32?,        // the most bits a second for the maps, by default 1000 for each part
 }
 

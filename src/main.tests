@@ -151,6 +151,13 @@ test "recordings that can't be packed are named" with scenarios {
       == refusal(1, "alto.wav and fast.wav have different sample rates")
     expect run_command("pack alto.wav ./alto.wav -o out")
       == refusal(2, "alto.wav and ./alto.wav would have the same part name")
+
+    // This is 32-bit floats, whose one sample is a NaN.
+    var broken = wav.header(3000, 2) + List.filled(4, u8(0xff))
+    for (at, value) in [(20, 3), (32, 4), (34, 32)] { broken.store_le16(at, u16(value)) }
+    write_file("nan.wav", broken)
+    expect run_command("pack alto.wav nan.wav -o out")
+      == refusal(1, "nan.wav: it has a sample that isn't a number, or is far beyond full scale")
     expect run_command("pack alto.wav -q 11 -o out").exit_code == 2
     expect read_file_bytes("out") is none
   })

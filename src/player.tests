@@ -1,3 +1,4 @@
+import math { pi, tau }
 import random
 import ./packed { packed }
 import ./singers { Note, closeness, hold, mixed, rate, samples_of, sing }
@@ -94,4 +95,17 @@ test "no change to a block makes the player panic" (in_map: Bool, position: u16,
   stored[position % stored.size] = byte
   playback = at_volumes(song, [u32.max_value(), 0]) catch Unreadable(_) { return }
   expect heard(playback).size == song.length
+}
+
+// Singers keep their files, so a change to the bands or the codes mustn't go unnoticed. This one
+// has two parts, which swell and fade at 440 Hz and 150 Hz.
+const first_version: [u8] = embed "../test/first-version.choir"
+
+test "a file from the first version still plays" {
+  song = Practice.decode(first_version)
+  alone = List.filled_by(600, n => {
+    F32(5000.0 / 32768.0 * (tau * 440.0 * F64(n) / 3000.0).sin() * (pi * F64(n) / 600.0).sin())
+  })
+
+  expect closeness(heard(at_volumes(song, [100, 0])), alone) > 25.0
 }

@@ -31,6 +31,14 @@ pub fn Shares.of(energies: [Energy], precision: Precision) -> Shares {
     if energies[i] == 0 and energies.sum() > 0 { result.of_part[i] == 0 }
   }
 
+  // Each share is less than one slice from the part's exact share.
+  claim every i in 0..energies.size {
+    if energies.sum() > 0 {
+      (whole * energies[i] - result.of_part[i] * energies.sum()).abs()
+        < whole / precision.slices * energies.sum()
+    }
+  }
+
   var counts = List.filled(energies.size, u8(0))
   apportion(energies, precision.slices, edit counts)
   Shares.from_counts(counts, precision)
