@@ -7,6 +7,7 @@
   recording are averaged.
 - **What is "silent"?** Here it's having no energy at all. Room noise isn't silence, though it's
   normally too quiet to get a share.
+- **Should the player make sound itself?** It writes a 16-bit WAV file, which can be /dev/stdout.
 
 ## Rules that must always hold
 1. The shares in every cell add up to exactly one whole.
@@ -15,3 +16,25 @@
 4. The maps stay as small as I asked, unless even the coarsest maps are larger.
 5. A damaged practice file is refused, and never played as noise.
 6. My recordings are never overwritten, and a run that fails leaves no half-written file.
+
+## Other rules
+- A part is named after its file, without the folder or the extension. Names must differ, and
+  `--volume` must match one exactly. If a part is named twice there, the last volume wins.
+- There are 1 to 255 parts. They all start together, and shorter ones are padded with silence.
+- A recording must be a file and not a pipe. One that's empty or cut short is refused, and so is
+  one with a sample that isn't a number or is over 65,536 times full scale.
+- A song must fit in a 16-bit WAV file, which is 13 hours at 44.1 kHz.
+- `pack` refuses an output whose name ends in .wav, in case it's a recording. Any other output is
+  replaced, unless it's an input.
+- Shares are shares of energy, with the treble counted up to 9 dB more. They're stored in 32nds, in
+  quarters, or as one part having it all. Where all the parts are silent, the first has it all.
+- A rest is never merged with singing, so turning up a resting part changes nothing until about a
+  tenth of a second before it comes in.
+- Cells don't cross blocks, which last 0.74 s at 44.1 kHz. `cells` shows all the time that a cell
+  touches, so neighbors overlap, and the first and last reach beyond the song.
+- A passage is poor for a part if more than a fifth of its sound follows parts at other volumes, so
+  equal volumes report nothing. It's judged a block at a time. A part isn't judged where it's 30 dB
+  below the choir, or 60 dB below full scale.
+- If the output would clip, all of it is turned down just enough, and a message says so.
+- The exit code is 0 even with poor passages, 1 for a file that can't be used, and 2 for a mistake
+  in the command line.
