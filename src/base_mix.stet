@@ -4,7 +4,6 @@
 // sign. So weak bins are stored more finely than strong ones, and a quiet part is still there when
 // it's turned up. A block is a byte for each frame's step, and then the range-coded levels, a row
 // at a time from the lowest bin. A block that's all zeros takes no bytes.
-import arrays
 import ./mdct { Hop, Row, block_frames }
 import ./range_coder { Decoder, Encoder, Model }
 
@@ -19,7 +18,7 @@ type Levels = [i8; block_frames]
 
 pub fn encode(rows: [Row], quality: Quality) -> List<u8> {
   codes = choose_steps(rows, quality)
-  levels = quantize(rows, arrays.map(codes, code => steps[code]))
+  levels = quantize(rows, steps_of(codes))
   if levels.all(row => is_zero(row)) { return [] }
   concat([codes, encode_levels(levels)])
 }
@@ -29,9 +28,7 @@ pub simd fn decode(stored: [u8], hop: Hop) -> List<Row>? {
   var rows = List.filled(hop, [F32(0); block_frames])
   if stored.is_empty() { return rows }
 
-  codes = try stored.slice(0, block_frames)
-  var step = [F32(0); block_frames]
-  for lane in 0..block_frames { step[lane] = steps[codes[lane]] }
+  step = steps_of(try stored.slice(0, block_frames))
   decode_levels(stored[block_frames..], hop, (bin, levels) => {
     for lane in 0..block_frames {
       root = F32(levels[lane]) * step[lane]
@@ -40,6 +37,12 @@ pub simd fn decode(stored: [u8], hop: Hop) -> List<Row>? {
   })
 
   rows
+}
+
+fn steps_of(codes: [u8]) -> Row {
+  var step = [F32(0); block_frames]
+  for lane in 0..block_frames { step[lane] = steps[codes[lane]] }
+  step
 }
 
 // Each frame gets the finest step that keeps within two limits. The first is on its highest level,

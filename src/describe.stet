@@ -9,11 +9,13 @@ pub fn summary(song: Practice) -> Text {
   var cells = 0
   for index in 0..song.blocks.size { cells += song.map(index).cells.size }
 
+  mix = size_and_rate(song, song.blocks.sum(block => block.mix.size))
+  maps = size_and_rate(song, song.blocks.sum(block => block.map.size))
   """
     parts   {song.names.map(name => shown(name)).join(", ")}
     length  {clock_time(song, song.length)} at {song.rate} Hz
-    mix     {size_and_rate(song, song.blocks.sum(block => block.mix.size))}
-    maps    {size_and_rate(song, song.blocks.sum(block => block.map.size))}, {cells.with_noun("cell", "cells")}
+    mix     {mix}
+    maps    {maps}, {cells.with_noun("cell", "cells")}
     """
 }
 

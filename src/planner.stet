@@ -5,7 +5,6 @@
 // best layouts of the two. So cells merge where the shares barely change, and stay small and exact
 // where parts collide. This finds the cheapest layout at 16 prices at once, one in each vector
 // lane, and leaves the choice among them until the whole song has been seen.
-import arrays
 import ./grid { Area, Axis, Tiles, band_count }
 import ./layout { Layout, Step, step_code }
 import ./mdct { block_frames }
@@ -15,7 +14,13 @@ pub const price_count = 16
 
 // A bit's price, from the highest to the lowest. An error of 1 is as loud as the part that it's in.
 // The lowest isn't 0, so cells that barely differ are merged however many bits are spare.
-const prices: [F32; price_count] = arrays.filled_by(i => F32(-3 - i).exp2())
+const prices: [F32; price_count] = list_prices()
+
+fn list_prices() -> [F32; price_count] {
+  var halving = [F32(0); price_count]
+  for lane in 0..price_count { halving[lane] = F32(-3 - lane).exp2() }
+  halving
+}
 
 // Every area that halving can reach has a number for its frames and one for its bands. The whole
 // range is 1, and the halves of n are 2n and 2n + 1.
