@@ -15,7 +15,7 @@
 3. A part that's silent throughout a cell gets no share of it, unless all the parts are silent.
 4. The maps stay as small as I asked, unless even the coarsest maps are larger.
 5. A damaged practice file is refused, and never played as noise.
-6. My recordings are never overwritten, and a run that fails leaves no half-written file.
+6. A command never overwrites a file that it reads, and one that fails leaves no half-written file.
 
 ## Other rules
 - A part is named after its file, without the folder or the extension. Names must differ, and
