@@ -6,7 +6,7 @@
 - **Does the director need stereo?** The spec doesn't say. The mix is mono, and the channels of a
   recording are averaged.
 - **What is "silent"?** Here it's having no energy at all. Room noise isn't silence, though it's
-  normally too quiet to get a share.
+  normally too quiet to get a share, and nor is the faintest sample that a float can hold.
 - **Should the player make sound itself?** It writes a 16-bit WAV file, which can be /dev/stdout.
 
 ## Rules that must always hold

@@ -51,18 +51,50 @@ pub fn Area.halves(self, axis: Axis) -> (Area, Area) {
 // One part's energy in each tile, as it's measured.
 pub type Measured = [Row; band_count]
 
+// Whether all the bins of a tile are zero.
+pub spec fn is_blank(rows: [Row], hop: Hop, band: Int, frame: Int) -> Bool {
+  every bin in band_edge(band, hop)..band_edge(band + 1, hop) { rows[bin][frame] == 0.0 }
+}
+
 // A voice's upper harmonics are weak, but they carry the words. So energy counts for more from
 // about 500 Hz up, by 3 dB an octave for three octaves.
 pub simd fn measure(rows: [Row], hop: Hop) -> Measured {
-  var measured = [[F32(0); block_frames]; band_count]
-  for band in 0..band_count {
-    lift = (F32(band_starts[band]) / 48.0).clamp(1.0, 8.0)
-    for row in rows[band_edge(band, hop)..band_edge(band + 1, hop)] {
-      for lane in 0..block_frames { measured[band][lane] += row[lane] * row[lane] * lift }
+  require rows.size == hop
+
+  claim every band in 0..band_count {
+    every frame in 0..block_frames {
+      (result[band][frame] == 0.0) == is_blank(rows, hop, band, frame)
     }
   }
 
+  var measured = [[F32(0); block_frames]; band_count]
+  for band in 0..band_count {
+    lift = (F32(band_starts[band]) / 48.0).clamp(1.0, 8.0)
+    measured[band] = measure_band(rows[band_edge(band, hop)..band_edge(band + 1, hop)], lift)
+  }
+
   measured
+}
+
+inline fn measure_band(rows: [Row], lift: F32) -> Row {
+  claim every frame in 0..block_frames {
+    (result[frame] == 0.0) == every row in rows { row[frame] == 0.0 }
+  }
+
+  var energy = [F32(0); block_frames], sounding = [u32(0); block_frames]
+  for row in rows {
+    for lane in 0..block_frames {
+      energy[lane] += row[lane] * row[lane] * lift
+      sounding[lane] = if row[lane] != 0.0 { 1 } else { sounding[lane] }
+    }
+  }
+
+  // The square of a faint bin rounds to zero, which would pass for silence.
+  for lane in 0..block_frames {
+    energy[lane] = if sounding[lane] == 0 { 0.0 } else { max(energy[lane], F32.smallest_normal()) }
+  }
+
+  energy
 }
 
 const max_tile_energy = 1 << 36
@@ -76,6 +108,15 @@ pub data Tiles { of_part: List<[[TileEnergy; block_frames]; band_count]>, hush: 
 
 // Energies are rounded up, so that a part that's only faint isn't taken to be silent.
 pub fn Tiles.of(parts: [Measured], hop: Hop) -> Tiles {
+  claim result.of_part.size == parts.size
+  claim every part in 0..parts.size {
+    every band in 0..band_count {
+      every frame in 0..block_frames {
+        (result.of_part[part][band][frame] == 0) == (parts[part][band][frame] == 0.0)
+      }
+    }
+  }
+
   var loudest = F32.smallest_normal()
   for measured in parts {
     for row in measured {
@@ -90,7 +131,8 @@ pub fn Tiles.of(parts: [Measured], hop: Hop) -> Tiles {
   for part, measured in parts {
     for band, row in measured {
       for frame, energy in row {
-        of_part[part][band][frame] = (F64(energy) * scale).ceil().to_int_clamped(0, max_tile_energy)
+        units = (F64(energy) * scale).ceil().to_int_clamped(1, max_tile_energy)
+        of_part[part][band][frame] = if energy == 0.0 { 0 } else { units }
       }
     }
   }

@@ -29,6 +29,12 @@ test "a faint part isn't silent, and a silent one is" {
   expect tiles.energy(1, early) == 1 and tiles.energy(1, late) == 0
 }
 
+test "a bin whose square is too small for a float isn't silent" {
+  faint = measured_with(each(0, 300, 2047), 3, each(1e-25, -1e-45))
+  tiles = Tiles.of([measured_with(0, 0, each(0.0, 1e9)), faint], 2048)
+  expect tiles.energy(1, whole_block) > 0
+}
+
 test "a block can be all silence" {
   expect Tiles.of([measured_with(0, 0, 0.0)], 2048).energy(0, whole_block) == 0
 }

@@ -1,4 +1,5 @@
 // These tests run the real main on a simulated machine.
+import math { tau }
 import random
 import server/scenarios {
   CommandResult, check_all_or_nothing, read_file_bytes, run_command, write_file,
@@ -93,6 +94,31 @@ test "info and cells show what's stored" with scenarios {
       "from_s\tto_s\tlow_hz\thigh_hz\trest\ttacet",
       "-0.043\t0.683\t0\t1500\t32\t0",
     ]
+  })
+}
+
+// A recording at 8 kHz, in floats of 4 or 8 bytes.
+fn float_tone(height: F64, size: Int) -> List<u8> {
+  length = 4000
+  var file = wav.header(8000, length * size / 2)
+  for (at, value) in [(20, 3), (32, size), (34, 8 * size)] { file.store_le16(at, u16(value)) }
+  for n in 0..length {
+    sample = height * (tau * 440.0 * F64(n) / 8000.0).sin()
+    if size == 4 { file.put_le32(F32(sample).bits()) } else { file.put_le64(sample.bits()) }
+  }
+
+  file
+}
+
+// These used to round to zero: when they were squared, when they were windowed, and when they were
+// read.
+test "a silent part gets no share, however faint the other part is" with scenarios {
+  (height, size) = each((1e-25, 4), (1.5e-45, 4), (1e-300, 8))
+  with_tool(() => {
+    write_file("silent.wav", float_tone(0.0, size))
+    write_file("faint.wav", float_tone(height, size))
+    expect run_command("pack silent.wav faint.wav -o song.choir") == CommandResult {}
+    expect run_command("cells song.choir").stdout.lines()[1..] == ["-0.064\t1.024\t0\t4000\t0\t32"]
   })
 }
 

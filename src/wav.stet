@@ -15,6 +15,9 @@ pub type Length = Int where 1 <= it <= max_length
 // larger than this isn't sound, and its energy could overflow.
 const max_sample: F32 = 65536.0
 
+// This is 600 dB below full scale. Anything fainter could round to zero in the transform.
+const min_sample = 1e-30
+
 pub table Encoding | tag: Int | size: Int {
   unsigned8        | 1        | 1
   signed16         | 1        | 2
@@ -91,17 +94,17 @@ pub simd fn Format.decode(self, bytes: [u8], edit samples: [F32]) {
   require bytes.size == samples.size * @stride()
 
   match @encoding {
-    :unsigned8 => average(bytes, @channels, 1, edit samples, b => (F32(b[0]) - 128.0) / 128.0)
+    :unsigned8 => average(bytes, @channels, 1, edit samples, b => (F64(b[0]) - 128.0) / 128.0)
     :signed16 =>
-      average(bytes, @channels, 2, edit samples, b => { F32(i16.wrap(b.load_le16(0))) / 32768.0 })
+      average(bytes, @channels, 2, edit samples, b => { F64(i16.wrap(b.load_le16(0))) / 32768.0 })
     :signed24 => average(bytes, @channels, 3, edit samples, b => {
-      F32(i32.wrap((u32(b.load_le16(0)) << 8) | (u32(b[2]) << 24))) / 2147483648.0
+      F64(i32.wrap((u32(b.load_le16(0)) << 8) | (u32(b[2]) << 24))) / 2147483648.0
     })
     :signed32 => average(bytes, @channels, 4, edit samples, b => {
-      F32(i32.wrap(b.load_le32(0))) / 2147483648.0
+      F64(i32.wrap(b.load_le32(0))) / 2147483648.0
     })
-    :float32 => average(bytes, @channels, 4, edit samples, b => F32.from_bits(b.load_le32(0)))
-    :float64 => average(bytes, @channels, 8, edit samples, b => F32(F64.from_bits(b.load_le64(0))))
+    :float32 => average(bytes, @channels, 4, edit samples, b => F64(F32.from_bits(b.load_le32(0))))
+    :float64 => average(bytes, @channels, 8, edit samples, b => F64.from_bits(b.load_le64(0)))
   }
 
   if samples.count(sample => sample.abs() <= max_sample) < samples.size { fail Problem.bad_sample }
@@ -112,19 +115,32 @@ inline fn average(
   channels: Int,
   size: Int,
   edit samples: [F32],
-  load: fn([u8]) -> F32,
+  load: fn([u8]) -> F64,
 ) {
   // Mono has a loop of its own, which can be vectorized.
   if channels == 1 {
-    for i in 0..samples.size { samples[i] = load(bytes[i * size..i * size + size]) }
+    for i in 0..samples.size {
+      samples[i] = F32(above_silence(load(bytes[i * size..i * size + size])))
+    }
+
     return
   }
 
   for i in 0..samples.size {
-    var total: F32 = 0.0
-    for at in i * channels..(i + 1) * channels { total += load(bytes[at * size..at * size + size]) }
-    samples[i] = total / F32(channels)
+    var total = 0.0
+    for at in i * channels..(i + 1) * channels {
+      sample = load(bytes[at * size..at * size + size])
+      if sample.abs() > F64(max_sample) { fail Problem.bad_sample }
+      total += sample
+    }
+
+    samples[i] = F32(above_silence(total) / F64(channels))
   }
+}
+
+// Raises a sample that's too faint to work with, so that it isn't taken for silence.
+inline fn above_silence(sample: F64) -> F64 {
+  if sample != 0.0 and sample.abs() < min_sample { min_sample.copysign(sample) } else { sample }
 }
 
 // The start of a 16-bit mono file.

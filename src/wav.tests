@@ -40,6 +40,17 @@ test "channels are averaged" {
   expect samples_in(file_of(1, 2, 8, [192, 128, 0, 64])) == [0.25, -0.75]
 }
 
+test "a sample isn't lost, however faint it is or however nearly its channels cancel" {
+  expect samples_in(file_of(3, 1, 64, F64(-5e-324).bits().le_bytes())) == [-1e-30]
+  expect samples_in(file_of(3, 2, 32, [1, 0, 0, 0, 0, 0, 0, 0])) == [0.5e-30]
+  expect samples_in(file_of(1, 2, 32, [1, 0, 0, 0x40, 0, 0, 0, 0xc0])) == [F32(-32).exp2()]
+}
+
+test "a sample far beyond full scale is refused, even if another channel cancels it" {
+  pair = concat([F32(1e30).bits().le_bytes(), F32(-1e30).bits().le_bytes()])
+  expect samples_in(file_of(3, 2, 32, pair)) fails Problem.bad_sample
+}
+
 test "an extensible format is read, and other chunks are skipped" {
   extension: List<u8> = [22, 0, 8, 0, 4, 0, 0, 0, 1, 0]
   format = format_body(0xfffe, 1, 8) + extension + List.filled(14, u8(0))
