@@ -9,12 +9,12 @@ import ./wav
 
 const batch_blocks = 16
 
-// All that decides what's heard: the song, and the cells to change in each of its blocks.
-pub type Playback { song: read Practice, changes: List<List<Change>> }
+// All that decides what's heard.
+pub type Playback { song: read Practice, chosen: List<Volume> }
 
 // The mix as it was stored, which doesn't depend on the maps.
 pub fn base(song: Practice) -> Playback {
-  Playback { song, changes: List.filled(song.blocks.size, List<Change>()) }
+  Playback { song, chosen: List.filled(song.names.size, Volume(volumes.unchanged)) }
 }
 
 pub fn at_volumes(song: Practice, chosen: [Volume]) -> Playback {
@@ -22,9 +22,15 @@ pub fn at_volumes(song: Practice, chosen: [Volume]) -> Playback {
 
   claim if succeeds and every volume in chosen { volume == 100 } { identical(result, base(song)) }
 
-  var changes = List<List<Change>>()
-  for index in 0..song.blocks.size { changes.push(volumes.changes(song.map(index), chosen)) }
-  Playback { song, changes }
+  // A damaged map is refused now, whatever the volumes are.
+  parallel.each_index(song.blocks.size, index => _ = song.map(index))
+  Playback { song, chosen }
+}
+
+// The cells to change in a block. They're worked out each time, since a long song has millions.
+fn Playback.changes(self, index: Int) -> List<Change> {
+  if @chosen.all(volume => volume == volumes.unchanged) { return [] }
+  volumes.changes(@song.map(index), @chosen)
 }
 
 // Returns the highest sample. The song is decoded once for this and again to be written, so that it
@@ -65,7 +71,7 @@ fn Playback.each_stretch<E>(self, visit: fn([F32]) fails E) {
 
 fn Playback.decode_block(self, index: Int, transform: Transform) -> List<F32> {
   var rows = base_mix.decode(@song.blocks[index].mix, transform.hop) else fail Unreadable.damaged
-  apply(@changes[index], transform.hop, edit rows)
+  apply(@changes(index), transform.hop, edit rows)
   transform.inverse(rows)
 }
 

@@ -86,7 +86,7 @@ fn small_song() -> Practice {
   Practice { names: ["alto", "bass"], rate: 1000, length: 500, blocks: [block] }
 }
 
-expect at_volumes(small_song(), [200, 100]).changes[0].size == 2
+expect at_volumes(small_song(), [200, 100]).changes(0).size == 2
 
 // A checksum stops accidents, but anyone can give a bad file a good one.
 test "no change to a block makes the player panic" (in_map: Bool, position: u16, byte: u8) {
