@@ -14,6 +14,13 @@ test "at 44.1 kHz, no band is empty and the last starts near 10 kHz" {
   expect 9000 < band_edge(band_count - 1, 2048) * 22_050 / 2048 < 11_000
 }
 
+// They're part of the file format, and the first version's file only reaches the lower half.
+test "the bands are where the first version put them" {
+  edges = List.filled_by(band_count, band => band_edge(band, 2048))
+  expect [120, 121, 150, 200, 255].map(band => edges[band]) == [120, 122, 180, 378, 894]
+  expect edges.sum() == 58_336
+}
+
 test "a bin's energy goes to its own tile, and counts for more in the treble" {
   low = measured_with(5, 3, 2.0)
   expect low[5][3] == 4.0 and low.count(row => row.any(energy => energy > 0.0)) == 1

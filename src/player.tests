@@ -1,5 +1,7 @@
 import math { pi, tau }
 import random
+import ./describe
+import ./drawn_songs { drawn_song }
 import ./packed { packed }
 import ./singers { Note, closeness, hold, mixed, rate, samples_of, sing }
 
@@ -29,6 +31,57 @@ test "with the volumes unchanged, playback is the base mix" {
   parts = List.filled_by(each(1, 3), _ => List.filled_by(2500, _ => F32(rng.float() - 0.5)))
   song = packed(parts, each(0, 100_000))
   expect heard(at_volumes(song, List.filled(parts.size, u32(100)))) == heard(base(song))
+}
+
+// Plays a song by what `cells` prints, with no use of the bands or the gains that the player has.
+fn plain_playback(song: Practice, chosen: [Volume]) -> List<F32> {
+  hop = song.hop()
+  var blocks = song.blocks.map(block => base_mix.decode(block.mix, hop) else panic("it's sound"))
+  var listing = List<u8>(), scaled = 0
+  describe.cells(song, line => listing.extend(line))
+  for line in listing.utf8_lossy().lines()[1..] {
+    numbers = line.split('\t').map(word => word.to_float() else panic("it's a number"))
+    hops =
+      numbers[..2].map(time => (time * F64(song.rate) / F64(hop)).round().to_int_clamped(-1, 99))
+
+    // The hertz are rounded down.
+    bins =
+      numbers[2..4].map(hertz => (hertz.to_int_clamped(0, song.rate) * 2 * hop).ceil_div(song.rate))
+    var gain = 0.0
+    for part, share in numbers[4..] { gain += share / 32.0 * F64(chosen[part]) / 100.0 }
+    for frame in hops[0] + 1..hops[1] {
+      for bin in bins[0]..bins[1] {
+        blocks[frame / 16][bin][frame % 16] *= F32(gain)
+        scaled += 1
+      }
+    }
+  }
+
+  expect scaled == blocks.size * 16 * hop
+  var samples = List.filled((blocks.size * 16 + 1) * hop, F32(0))
+  for index, rows in blocks {
+    for n, sample in Transform(hop).inverse(rows) { samples[index * 16 * hop + n] += sample }
+  }
+
+  copy samples[hop..hop + song.length]
+}
+
+fn plays_as_listed(song: Practice, chosen: [Volume]) -> Bool {
+  (played, wanted) = (heard(at_volumes(song, chosen)), plain_playback(song, chosen))
+
+  // Rounding to 16 bits accounts for half a step.
+  played.size == wanted.size
+    and every n, sample in played { sample.is_near(wanted[n], 0.51 / 32768.0) }
+}
+
+test "every cell plays at the volume that its listed shares give it, at the usual rates" {
+  song = drawn_song(1, each(8000, 22_050, 44_100, 48_000, 96_000, 192_000), 3, 2)
+  expect plays_as_listed(song, [200, 50, 0])
+}
+
+test "so does every cell of a drawn song" (seed: u32, percents: [u8; 4]) {
+  chosen = percents[..1 + seed % 4].map(percent => Volume(percent))
+  expect plays_as_listed(drawn_song(seed, 44_100, chosen.size, 1), chosen)
 }
 
 test "playback is close to a true mix of the recordings" {
