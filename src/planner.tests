@@ -91,10 +91,34 @@ test "the bits go where the parts collide" {
 }
 
 test "a resting part has no share, even in the coarsest map" {
+  (parts, resting) = each((2, 0), (2, 1), (3, 1), (3, 2))
   entry = each(1, 7, 15)
-  tiles = tiles_where(2, (part, _, frame) => if part == 0 and frame < entry { 0.0 } else { 1.0 })
+  tiles = tiles_where(parts, (part, _, frame) => if part == resting and frame < entry {
+    0.0
+  } else {
+    1.0
+  })
+
   for map in maps_of(tiles) {
-    expect map.cells.all(cell => cell.area.frame >= entry or cell.shares.of_part[0] == 0)
+    expect map.cells.all(cell => cell.area.frame >= entry or cell.shares.of_part[resting] == 0)
+  }
+}
+
+// Each part has a bit for each frame, which is set if it rests there.
+test "no map merges a rest with singing, whoever rests and whenever" (rests: [u16; 4], seed: u8) {
+  var rng = random.new(seed)
+  tiles = tiles_where(4, (part, band, frame) => {
+    if (rests[part] >> frame) & 1 == 1 or band >= 8 { 0.0 } else { 0.01 + rng.float().powi(4) }
+  })
+
+  for map in maps_of(tiles) {
+    for Cell { area, shares } in map.cells {
+      for frame in area.frame..area.end_frame {
+        is_resting = rests.map(frames => (frames >> frame) & 1 == 1)
+        if area.band >= 8 or is_resting.all(rests_here => rests_here) { continue }
+        expect every part, share in shares.of_part { share == 0 or not is_resting[part] }
+      }
+    }
   }
 }
 

@@ -99,8 +99,12 @@ test "a part that's 20 dB softer than the other can still be brought forward" {
 
 test "turning up a part changes nothing while it rests" {
   late = sing([Note { pitch: 392.0, from: 1.0, to: 2.0 }], 6000)
-  song = packed([late, hold(392.0, 6000, 0.05)], each(0, 4000))
-  (louder, plain) = (heard(at_volumes(song, [200, 100])), heard(base(song)))
+  var parts: List<List<F32>> = [hold(392.0, 6000, 0.05)], chosen: List<Volume> = [100]
+  position = each(0, 1)
+  parts.insert(position, late)
+  chosen.insert(position, 200)
+  song = packed(parts, each(0, 4000))
+  (louder, plain) = (heard(at_volumes(song, chosen)), heard(base(song)))
 
   // The frames that hold its first note reach up to two hops back.
   rest = rate - 2 * song.hop()
