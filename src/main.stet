@@ -167,7 +167,22 @@ fn play(file: cli.File, out: Path, named: [NamedVolume], others: Volume) {
   })
 }
 
+// The last volume that's given for a name, or `others` if there's none.
+spec fn last_volume(name: Str, named: [NamedVolume], others: Volume) -> Volume {
+  last = named.last() else return others
+  if last.name == name { last.volume } else { last_volume(name, named[..named.size - 1], others) }
+}
+
 fn choose_volumes(names: [Text], named: [NamedVolume], others: Volume) -> List<Volume> {
+  claim succeeds == every given in named { names.has(given.name) }
+  claim if succeeds {
+    result.size == names.size and every part in 0..names.size {
+      if not names[..part].has(names[part]) {
+        result[part] == last_volume(names[part], named, others)
+      }
+    }
+  }
+
   var chosen = List.filled(names.size, others)
   for NamedVolume { name, volume } in named {
     part = names.find(name)

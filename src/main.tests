@@ -66,6 +66,20 @@ test "play reports the passages where separation is poor" with scenarios {
   })
 }
 
+test "the last volume for a part wins, and --others is only for the rest" with scenarios {
+  with_song(() => {
+    expect run_command("play song.choir -v alto=200 -v bass=50 -o wanted") == CommandResult {}
+    for options in [
+      "-v alto=0 -v bass=50 -v alto=200",
+      "-v alto=300 -v alto=200 --others 50",
+      "--others 200 -v bass=50",
+    ] {
+      expect run_command("play song.choir {options} -o out") == CommandResult {}
+      expect bytes_in("out") == bytes_in("wanted")
+    }
+  })
+}
+
 test "a mistaken volume is refused" with scenarios {
   with_song(() => {
     expect run_command("play song.choir -v tenor=200 -o out")
@@ -140,6 +154,37 @@ test "the maps keep to --map-rate, and only use it all if parts collide" with sc
     map_rate = each(160, 400, 2000)
     expect map_rate / 2 < map_bits("sh.wav ss.wav", map_rate) <= map_rate
     expect map_bits("alto.wav bass.wav", map_rate) <= min(map_rate, 1000)
+  })
+}
+
+test "by default, the maps have 1,000 bits a second for each part" with scenarios {
+  with_tool(() => {
+    var rng = random.new(1)
+    names = List.filled_by(each(2, 3), part => "{part}.wav")
+    for name in names {
+      write_file(name, wav_file(List.filled_by(15_000, _ => F32(rng.float() - 0.5))))
+    }
+
+    expect run_command("pack {names.join(" ")} -o default") == CommandResult {}
+    expect map_bits(names.join(" "), 1000 * names.size) > 750 * names.size
+    expect bytes_in("default") == bytes_in("out")
+
+    // These parts would use more.
+    expect map_bits(names.join(" "), 1300 * names.size) > 1000 * names.size
+  })
+}
+
+test "a higher --quality gives a larger and more exact mix, and 5 is the default" with scenarios {
+  with_song(() => {
+    var last_size = 0, last_closeness = 0.0
+    for quality in [1, 4, 5, 6, 10] {
+      expect run_command("pack alto.wav bass.wav --quality {quality} -o out") == CommandResult {}
+      expect (bytes_in("out") == bytes_in("song.choir")) == (quality == 5)
+      expect run_command("base out -o base.wav") == CommandResult {}
+      close = closeness(samples_of(bytes_in("base.wav")), mixed([alto(), bass()], [1.0, 1.0]))
+      expect bytes_in("out").size > last_size and close > last_closeness
+      (last_size, last_closeness) = (bytes_in("out").size, close)
+    }
   })
 }
 
