@@ -1,3 +1,4 @@
+import ./drawn_songs { drawn_song }
 import ./packed { packed }
 import ./singers { Note, hold, sing }
 
@@ -39,6 +40,64 @@ test "maps too coarse to separate anything are reported as that" {
   parts = [hold(523.0, 3000), hold(330.0, 3000)]
   expect poor_passages(packed(parts, 0), [200, 100]).size == 2
   expect poor_passages(packed(parts), [200, 100]).is_empty()
+}
+
+test "a part is judged down to 30 dB below the choir, and 60 dB below full scale" {
+  // This note's mean square is 0.625 of its level's square, so 0.00126 is at 60 dB. It fills a
+  // block.
+  (level, other, is_judged) =
+    each((0.0106, 0.3, true), (0.0085, 0.3, false), (0.0015, 0.01, true), (0.0011, 0.01, false))
+  song = packed([hold(200.0, 1920, level), hold(200.0, 1920, other)])
+  expect poor_passages(song, [400, 100]).any(found => found.part == 0) == is_judged
+}
+
+// The report as NOTES.md gives it, a block at a time. A tie for the rival goes to the earlier part.
+fn plain_report(song: Practice, chosen: [Volume]) -> List<Passage> {
+  follows = List.filled_by(song.blocks.size, block => song.map(block).follows)
+  var report = List<Passage>()
+  for block in 0..follows.size {
+    for part in 0..chosen.size {
+      is_bad = follows.map(shares => plain_astray([shares], part, chosen).sum() >= 7)
+      if not is_bad[block] or (block > 0 and is_bad[block - 1]) { continue }
+
+      var end_block = block, rival = 0
+      while end_block < is_bad.size and is_bad[end_block] { end_block += 1 }
+      astray = plain_astray(follows[block..end_block], part, chosen)
+      for other, amount in astray {
+        if amount > astray[rival] { rival = other }
+      }
+
+      percent = 100 * astray.sum() / 32 / (end_block - block)
+      report.push(Passage { part, block, end_block, percent, rival })
+    }
+  }
+
+  report
+}
+
+fn plain_astray(blocks: [List<Shares>], part: Int, chosen: [Volume]) -> List<Int> {
+  var astray = List.filled(chosen.size, 0)
+  for follows in blocks {
+    for other, share in follows[part].of_part {
+      if chosen[other] != chosen[part] { astray[other] += share }
+    }
+  }
+
+  astray
+}
+
+type Level = soft | plain | loud
+
+test "the report on a drawn song is the plain one" (seed: u32, levels: [Level; 5]) {
+  chosen = levels[..2 + seed % 4].map(level => Volume(100 * Int(level)))
+  song = drawn_song(seed, 1000, chosen.size, 8)
+  expect poor_passages(song, chosen) == plain_report(song, chosen)
+}
+
+test "so is the report on a long song, where passages start at all times and rivals change" {
+  song = drawn_song(1, 1000, 4, 60)
+  report = poor_passages(song, [0, 50, 100, 200])
+  expect report == plain_report(song, [0, 50, 100, 200]) and report.size > 30
 }
 
 expect is_poor([0, 3, 4]) and not is_poor([0, 3, 3])
