@@ -7,38 +7,118 @@ import ./volumes { Volume }
 // isn't its own, and more of that follows `rival`'s than any other part's.
 pub data Passage { part: Int, block: Int, end_block: Int, percent: Int, rival: Int }
 
-// Returns them in the order that they start.
+// How many 32nds of one part's sound in one block go astray to each part.
+type Stray = List<u8>
+
 pub fn poor_passages(song: Practice, chosen: [Volume]) -> List<Passage> {
-  var strays = List.filled(chosen.size, List<List<u8>>())
+  var strays = List.filled(chosen.size, List<Stray>())
   for index in 0..song.blocks.size {
     for part, follows in song.map(index).follows { strays[part].push(stray(part, follows, chosen)) }
   }
 
-  var passages = List<Passage>()
-  for part, blocks in strays {
-    var start = 0
-    for run in blocks.chunks_by(block => is_poor(block)) {
-      if is_poor(run[0]) { passages.push(summarize(part, start, run)) }
-      start += run.size
-    }
-  }
-
-  passages.sorted_by(passage => passage.block)
+  find_passages(strays)
 }
 
-// Returns how much of a part's sound goes astray to each part. Following a part that has the same
-// volume does no harm.
-fn stray(part: Int, follows: Shares, chosen: [Volume]) -> List<u8> {
+// Following a part that has the same volume does no harm.
+fn stray(part: Int, follows: Shares, chosen: [Volume]) -> Stray {
+  claim result.size == chosen.size
+  claim every other in 0..chosen.size {
+    result[other] == if chosen[other] == chosen[part] { 0 } else { follows.of_part[other] }
+  }
+
   List.filled_by(chosen.size, other => {
     if chosen[other] == chosen[part] { 0 } else { follows.of_part[other] }
   })
 }
 
+spec fn is_over_a_fifth(stray: [u8]) -> Bool { stray.sum() >= 7 }
+
+// The passage's blocks are all poor, and those on either side aren't.
+spec fn is_whole_run(passage: Passage, blocks: [Stray]) -> Bool {
+  0 <= passage.block < passage.end_block <= blocks.size
+    and every block in passage.block..passage.end_block { is_over_a_fifth(blocks[block]) }
+    and (passage.block == 0 or not is_over_a_fifth(blocks[passage.block - 1]))
+    and (passage.end_block == blocks.size or not is_over_a_fifth(blocks[passage.end_block]))
+}
+
+spec fn taken_by(other: Int, run: [Stray]) -> Int { run.sum(stray => stray.get(other) else 0) }
+
+// Over the whole run, no part takes more than the rival.
+spec fn is_worst(rival: Int, run: [Stray]) -> Bool {
+  run.size > 0
+    and 0 <= rival < run[0].size
+    and every other in 0..run[0].size { taken_by(other, run) <= taken_by(rival, run) }
+}
+
+spec fn is_right(passage: Passage, blocks: [Stray]) -> Bool {
+  is_whole_run(passage, blocks)
+    and is_worst(passage.rival, blocks[passage.block..passage.end_block])
+}
+
+spec fn is_reported(part: Int, block: Int, passages: [Passage]) -> Bool {
+  any passage in passages {
+    passage.part == part and passage.block <= block < passage.end_block
+  }
+}
+
+// `strays` has a list of blocks for each part.
+fn find_passages(strays: [List<Stray>]) -> List<Passage> {
+  claim every passage in result {
+    0 <= passage.part < strays.size and is_right(passage, strays[passage.part])
+  }
+
+  // No poor block goes unreported.
+  claim every part, blocks in strays {
+    every block, stray in blocks {
+      if is_over_a_fifth(stray) { is_reported(part, block, result) }
+    }
+  }
+
+  // They're in the order that they start.
+  claim every i in 1..result.size { result[i - 1].block <= result[i].block }
+
+  var passages = List<Passage>()
+  for part, blocks in strays { passages.append(passages_of(part, blocks)) }
+  passages.sorted_by(passage => passage.block)
+}
+
+fn passages_of(part: Int, blocks: [Stray]) -> List<Passage> {
+  claim every passage in result { passage.part == part and is_right(passage, blocks) }
+  claim every block, stray in blocks {
+    if is_over_a_fifth(stray) { is_reported(part, block, result) }
+  }
+
+  var passages = List<Passage>(), start = 0
+  for block, stray in blocks {
+    invariant 0 <= start <= block
+    invariant every k in start..block { is_over_a_fifth(blocks[k]) }
+    invariant start == 0 or not is_over_a_fifth(blocks[start - 1])
+    invariant every passage in passages { passage.part == part and is_right(passage, blocks) }
+    invariant every k in 0..start {
+      if is_over_a_fifth(blocks[k]) { is_reported(part, k, passages) }
+    }
+
+    if is_poor(stray) { continue }
+    if start < block { passages.push(summarize(part, start, blocks[start..block])) }
+    start = block + 1
+  }
+
+  if start < blocks.size { passages.push(summarize(part, start, blocks[start..])) }
+  passages
+}
+
 // More than a fifth astray means that the part, played alone, is under 7 dB above its error. Two
 // equal parts in unison have from a quarter to a half astray, depending on how fine the map is.
-fn is_poor(stray: [u8]) -> Bool { 5 * stray.sum(share => Int(share)) > whole }
+fn is_poor(stray: [u8]) -> Bool {
+  claim result == is_over_a_fifth(stray)
 
-fn summarize(part: Int, block: Int, run: [List<u8>]) -> Passage {
+  5 * stray.sum(share => Int(share)) > whole
+}
+
+fn summarize(part: Int, block: Int, run: [Stray]) -> Passage {
+  claim result.part == part and result.block == block and result.end_block == block + run.size
+  claim is_worst(result.rival, run)
+
   totals = List.filled_by(run[0].size, other => run.sum(stray => Int(stray[other])))
   Passage {
     part,
