@@ -29,6 +29,10 @@ pub data Area { frame: Int, end_frame: Int, band: Int, end_band: Int }
 
 pub const whole_block = Area { frame: 0, end_frame: block_frames, band: 0, end_band: band_count }
 
+pub spec fn Area.holds(self, band: Int, frame: Int) -> Bool {
+  @band <= band < @end_band and @frame <= frame < @end_frame
+}
+
 pub type Axis = time | pitch
 
 pub fn Area.can_split(self, axis: Axis) -> Bool {

@@ -1,28 +1,75 @@
 // How a block's grid is cut into cells: a tree, in which each area is either kept as one cell or
 // halved in time or in pitch.
 import cursor/bits
-import ./grid { Area, Axis }
+import ./grid { Area, Axis, band_count }
+import ./mdct { block_frames }
 import ./shares { Precision }
 
 pub type Step = keep(Precision) | split(Axis)
 
 // The tree's nodes, each before its two halves.
 pub type Layout { pub readonly nodes: List<(Area, Step)> }
+  claim is_walk(@nodes) and waiting_after(@nodes).is_empty()
+  // Every tile is in exactly one cell.
+  claim every band in 0..band_count {
+    every frame in 0..block_frames { cells_at(@nodes, band, frame) == 1 }
+  }
 
-// Builds a layout from the whole block down, asking `choose` about each area.
-pub fn Layout.grow<E>(choose: fn(Area) -> Step fails E) -> Layout {
-  var nodes = List<(Area, Step)>(), waiting: List<Area> = [grid.whole_block]
-  while waiting.pop() is some(area) {
-    step = choose(area)
-    nodes.push((area, step))
-    if step is :split(axis) {
-      (first, second) = area.halves(axis)
-      waiting.push(second)
-      waiting.push(first)
+// The areas that are still to be visited after some nodes, with the next one last.
+spec fn waiting_after(nodes: [(Area, Step)]) -> [Area] {
+  (area, step) = nodes.last() else return [grid.whole_block]
+  before = waiting_after(nodes[..nodes.size - 1])
+  others = before[..max(before.size - 1, 0)]
+  if step is :split(axis) and area.can_split(axis) {
+    others + [area.halves(axis).1, area.halves(axis).0]
+  } else {
+    others
+  }
+}
+
+// Each node is the area that was next, and is only split where it can be.
+spec fn is_walk(nodes: [(Area, Step)]) -> Bool {
+  every i in 0..nodes.size {
+    waiting_after(nodes[..i]).last() == nodes[i].0 and is_possible(nodes[i].0, nodes[i].1)
+  }
+}
+
+spec fn is_possible(area: Area, step: Step) -> Bool {
+  if step is :split(axis) { area.can_split(axis) } else { true }
+}
+
+// How many of the areas that are kept hold a tile.
+pub spec fn cells_at(nodes: [(Area, Step)], band: Int, frame: Int) -> Int {
+  nodes.count(node => node.1 is :keep(_) and node.0.holds(band, frame))
+}
+
+// A layout that's being built, from the whole block down.
+type Walk { nodes: List<(Area, Step)> = [], waiting: List<Area> = [grid.whole_block] }
+  claim is_walk(@nodes) and @waiting == waiting_after(@nodes)
+  claim every band in 0..band_count {
+    every frame in 0..block_frames {
+      cells_at(@nodes, band, frame) + @waiting.count(area => area.holds(band, frame)) == 1
     }
   }
 
-  Layout { nodes }
+// Takes a step on the next area.
+inline fn Walk.advance(edit self, step: Step) {
+  claim (old @waiting).last() is some(area) and @nodes == old @nodes + [(area, step)]
+
+  area = @waiting.pop() else panic("an area is waiting")
+  @nodes.push((area, step))
+  if step is :split(axis) {
+    (first, second) = area.halves(axis)
+    @waiting.push(second)
+    @waiting.push(first)
+  }
+}
+
+// Builds a layout, asking `choose` about each area.
+pub fn Layout.grow<E>(choose: fn(Area) -> Step fails E) -> Layout {
+  var walk = Walk {}
+  while walk.waiting.last() is some(area) { walk.advance(choose(area)) }
+  Layout { nodes: walk.nodes }
 }
 
 // Returns a step's code and its length. A step is a bit for whether to split, and then the axis or

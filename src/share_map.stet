@@ -1,7 +1,8 @@
 // One block's map of which part holds what share, at each time and pitch.
 import cursor/bits
-import ./grid { Area, Tiles, is_silent }
-import ./layout { Layout }
+import ./grid { Area, Tiles, band_count, is_silent }
+import ./layout { Layout, Step, cells_at }
+import ./mdct { block_frames }
 import ./shares { Energy, PartCount, Precision, Shares, whole }
 
 pub data Cell { area: Area, shares: Shares }
@@ -14,6 +15,53 @@ pub type ShareMap {
   layout: Layout,
   pub readonly cells: List<Cell>,
   pub readonly follows: List<Shares>,
+}
+  claim fills(@cells, @layout.nodes)
+  // Every tile is in exactly one cell.
+  claim every band in 0..band_count {
+    every frame in 0..block_frames { @cells.count(cell => cell.area.holds(band, frame)) == 1 }
+  }
+
+// The areas that a layout keeps, each with its precision.
+spec fn kept(nodes: [(Area, Step)]) -> [(Area, Precision)] {
+  (area, step) = nodes.last() else return []
+  kept(nodes[..nodes.size - 1]) + if step is :keep(precision) { [(area, precision)] } else { [] }
+}
+
+spec fn fills(cells: [Cell], nodes: [(Area, Step)]) -> Bool {
+  cells.size == kept(nodes).size
+    and every i, cell in cells { kept(nodes)[i] == (cell.area, cell.shares.precision) }
+}
+
+proof fn same_cover(cells: [Cell], nodes: [(Area, Step)], band: Int, frame: Int) {
+  require fills(cells, nodes)
+
+  claim cells.count(cell => cell.area.holds(band, frame)) == cells_at(nodes, band, frame)
+
+  if nodes.last() is some((_, step)) {
+    fewer = if step is :keep(_) { cells[..cells.size - 1] } else { cells }
+    same_cover(fewer, nodes[..nodes.size - 1], band, frame)
+  }
+}
+
+fn ShareMap.new(
+  take layout: Layout,
+  take cells: List<Cell>,
+  take follows: List<Shares>,
+) -> ShareMap {
+  proved require fills(cells, layout.nodes)
+
+  claim result.layout == old layout and result.cells == old cells and result.follows == old follows
+
+  prove every band in 0..band_count {
+    every frame in 0..block_frames {
+      cells.count(cell => cell.area.holds(band, frame)) == cells_at(layout.nodes, band, frame)
+    }
+  } by {
+    same_cover(cells, layout.nodes, band, frame)
+  }
+
+  ShareMap { layout, cells, follows }
 }
 
 // A part that's silent throughout the cell has no share of it, unless all are silent.
@@ -30,17 +78,20 @@ pub fn ShareMap.measure(take layout: Layout, tiles: Tiles) -> ShareMap {
   claim every cell in result.cells { respects_silence(cell, tiles) }
 
   var cells = List<Cell>()
-  for (area, step) in layout.nodes {
+  for at, (area, step) in layout.nodes {
+    invariant fills(cells, layout.nodes[..at])
+
     if step is :keep(precision) { cells.push(measure_cell(area, precision, tiles)) }
   }
 
   faint = faint_energy(tiles)
   follows = List.filled_by(tiles.parts(), part => measure_follows(part, cells, tiles, faint))
-  ShareMap { layout, cells, follows }
+  ShareMap(layout, cells, follows)
 }
 
 fn measure_cell(area: Area, precision: Precision, tiles: Tiles) -> Cell {
   claim respects_silence(result, tiles)
+  claim result.area == area and result.shares.precision == precision
 
   energies = List.filled_by(tiles.parts(), part => tiles.energy(part, area))
   Cell { area, shares: Shares.of(energies, precision) }
@@ -85,7 +136,9 @@ pub fn ShareMap.decode(stored: [u8], parts: PartCount) -> ShareMap? {
 fn ShareMap.read(edit input: bits.Reader, parts: PartCount) -> ShareMap {
   layout = Layout.read(edit input)
   var cells = List<Cell>()
-  for (area, step) in layout.nodes {
+  for at, (area, step) in layout.nodes {
+    invariant fills(cells, layout.nodes[..at])
+
     if step is :keep(precision) {
       cells.push(Cell { area, shares: Shares.read(edit input, parts, precision) })
     }
@@ -93,5 +146,5 @@ fn ShareMap.read(edit input: bits.Reader, parts: PartCount) -> ShareMap {
 
   var follows = List<Shares>()
   for _ in 0..parts { follows.push(Shares.read(edit input, parts, :fine)) }
-  ShareMap { layout, cells, follows }
+  ShareMap(layout, cells, follows)
 }

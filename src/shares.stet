@@ -146,7 +146,9 @@ pub fn stored_bits(counts: [u8], slices: Int) -> Int {
 }
 
 pub fn Shares.read(edit input: bits.Reader, parts: PartCount, precision: Precision) -> Shares {
-  claim if succeeds { result.of_part.size == parts }
+  claim if succeeds {
+    result.of_part.size == parts and result.precision == precision
+  }
 
   var counts = List<u8>(), left = precision.slices
   for _ in 1..parts {
