@@ -77,6 +77,10 @@ pub inline fn Reader.number(edit self, length: Int) -> Int {
     0 <= result < 1 << length and old @rest == digits(result, length) + @rest
   }
 
+  claim every next in 0..1 << length {
+    if digits(next, length).is_prefix_of(old @rest) { succeeds and result == next }
+  }
+
   var value = 0
   for done in 0..length {
     invariant 0 <= value < 1 << done and old @rest == digits(value, done) + @rest
@@ -84,10 +88,16 @@ pub inline fn Reader.number(edit self, length: Int) -> Int {
     value = 2 * value + Int(@bit())
   }
 
+  prove every other in 0..1 << length {
+    if digits(other, length) == digits(value, length) { other == value }
+  } by {
+    digits_differ(other, value, length)
+  }
+
   value
 }
 
-pub proof fn digits_differ(a: Int, b: Int, length: Int) {
+proof fn digits_differ(a: Int, b: Int, length: Int) {
   require 0 <= length <= 8, 0 <= a < 1 << length, 0 <= b < 1 << length
   decreases length
 

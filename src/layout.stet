@@ -1,6 +1,6 @@
 // How a block's grid is cut into cells: a tree, in which each area is either kept as one cell or
 // halved in time or in pitch.
-import cursor/bits
+import ./bit_list { Reader, digits }
 import ./grid { Area, Axis, band_count }
 import ./mdct { block_frames }
 import ./shares { Precision }
@@ -86,22 +86,97 @@ pub inline fn step_code(area: Area, step: Step) -> (Int, Int) {
 
 fn ways_to_split(area: Area) -> Int { Int(area.can_split(:time)) + Int(area.can_split(:pitch)) }
 
-pub fn Layout.write(self, edit output: bits.Writer) {
-  for (area, step) in @nodes {
+spec fn node_code(node: (Area, Step)) -> [Bool] {
+  (code, length) = step_code(node.0, node.1)
+  digits(code, length)
+}
+
+// The bits that store a layout.
+pub spec fn Layout.code(self) -> [Bool] { @nodes.flat_map(node_code) }
+
+pub fn Layout.write(self, edit output: List<Bool>) {
+  claim output == old output + @code()
+
+  for at, (area, step) in @nodes {
+    invariant output == old output + @nodes[..at].flat_map(node_code)
+
     (code, length) = step_code(area, step)
-    output.put(code, length)
+    bit_list.put(edit output, code, length)
   }
 }
 
-pub fn Layout.read(edit input: bits.Reader) -> Layout {
-  Layout.grow(area => {
-    ways = ways_to_split(area)
-    if ways > 0 and input.unsigned(1) == 1 {
-      in_time = if ways == 2 { input.unsigned(1) == 0 } else { area.can_split(:time) }
-      return :split(if in_time { :time } else { :pitch })
+pub fn Layout.read(edit input: Reader) -> Layout {
+  claim every layout: Layout {
+    if layout.code().is_prefix_of(old input.rest) {
+      succeeds and result == layout and old input.rest == layout.code() + input.rest
+    }
+  }
+
+  var walk = Walk {}
+  while walk.waiting.last() is some(area) {
+    invariant old input.rest == walk.nodes.flat_map(node_code) + input.rest
+    invariant every layout: Layout {
+      if layout.code().is_prefix_of(old input.rest) { walk.nodes.is_prefix_of(layout.nodes) }
     }
 
-    if input.unsigned(1) == 0 { return :keep(:solo) }
-    :keep(if input.unsigned(1) == 0 { :coarse } else { :fine })
-  })
+    prove every layout: Layout {
+      if layout.code().is_prefix_of(old input.rest) {
+        layout.nodes.get(walk.nodes.size) is some(node)
+          and node.0 == area
+          and is_possible(area, node.1)
+          and node_code(node).is_prefix_of(input.rest)
+      }
+    } by {
+      next_node(layout, walk.nodes, input.rest)
+    }
+
+    walk.advance(read_step(edit input, area))
+  }
+
+  prove every layout: Layout {
+    if layout.code().is_prefix_of(old input.rest) { walk.nodes == layout.nodes }
+  } by {
+    next_node(layout, walk.nodes, input.rest)
+  }
+
+  Layout { nodes: walk.nodes }
+}
+
+// Partway through a layout's code, the next bits are those of the area that's waiting.
+proof fn next_node(layout: Layout, done: [(Area, Step)], rest: [Bool]) {
+  require done.is_prefix_of(layout.nodes)
+  require layout.code().is_prefix_of(done.flat_map(node_code) + rest)
+
+  claim match layout.nodes.get(done.size) {
+    some(node) => waiting_after(done).last() == node.0
+      and is_possible(node.0, node.1)
+      and node_code(node).is_prefix_of(rest)
+    none => done == layout.nodes and waiting_after(done).is_empty()
+  }
+
+  prove done == layout.nodes[..done.size]
+
+  if layout.nodes.get(done.size) is some(node) {
+    later = layout.nodes[done.size + 1..]
+    prove layout.nodes == done + [node] + later
+    prove layout.code() == done.flat_map(node_code) + node_code(node) + later.flat_map(node_code)
+  }
+}
+
+inline fn read_step(edit input: Reader, area: Area) -> Step {
+  claim if succeeds { old input.rest == node_code((area, result)) + input.rest }
+  claim every step: Step {
+    if is_possible(area, step) and node_code((area, step)).is_prefix_of(old input.rest) {
+      succeeds and result == step
+    }
+  }
+
+  ways = ways_to_split(area)
+  if ways > 0 and input.bit() {
+    in_time = if ways == 2 { not input.bit() } else { area.can_split(:time) }
+    return :split(if in_time { :time } else { :pitch })
+  }
+
+  if not input.bit() { return :keep(:solo) }
+  :keep(if input.bit() { :fine } else { :coarse })
 }

@@ -28,10 +28,9 @@ fn covers_each_tile_once(layout: Layout) -> Bool {
 }
 
 fn read_back(layout: Layout) -> Layout {
-  var output = bits.Writer.new()
+  var output = List<Bool>()
   layout.write(edit output)
-  stored = output.finish()
-  var input = bits.reader(stored)
+  var input = Reader(output)
   Layout.read(edit input)
 }
 
@@ -49,7 +48,8 @@ test "the finest layout has a cell for each tile" {
 }
 
 test "any bits that can be read give cells that cover the block" (stored: List<u8>) {
-  var input = bits.reader(stored)
+  bits = bit_list.unpack(stored)
+  var input = Reader(bits)
   layout = Layout.read(edit input) catch _ { return }
   expect covers_each_tile_once(layout)
 }

@@ -1,5 +1,5 @@
 // One block's map of which part holds what share, at each time and pitch.
-import cursor/bits
+import ./bit_list { Reader }
 import ./grid { Area, Tiles, band_count, is_silent }
 import ./layout { Layout, Step, cells_at }
 import ./mdct { block_frames }
@@ -119,21 +119,22 @@ fn measure_follows(part: Int, cells: [Cell], tiles: Tiles, faint: F64) -> Shares
 }
 
 pub fn ShareMap.encode(self) -> List<u8> {
-  var output = bits.Writer.new()
+  var output = List<Bool>()
   @layout.write(edit output)
   for cell in @cells { cell.shares.write(edit output) }
   for shares in @follows { shares.write(edit output) }
-  output.finish()
+  bit_list.pack(output)
 }
 
 // Returns none if there are too few bytes, or too many.
 pub fn ShareMap.decode(stored: [u8], parts: PartCount) -> ShareMap? {
-  var input = bits.reader(stored)
+  bits = bit_list.unpack(stored)
+  var input = Reader(bits)
   map = ShareMap.read(edit input, parts) catch _ { return none }
-  if input.remaining() < 8 { map } else { none }
+  if input.rest.size < 8 { map } else { none }
 }
 
-fn ShareMap.read(edit input: bits.Reader, parts: PartCount) -> ShareMap {
+fn ShareMap.read(edit input: Reader, parts: PartCount) -> ShareMap {
   layout = Layout.read(edit input)
   var cells = List<Cell>()
   for at, (area, step) in layout.nodes {

@@ -1,5 +1,5 @@
 // How one whole is divided among the parts.
-import cursor/bits
+import ./bit_list { Reader, digits }
 
 // Shares are counted in 32nds, so that they add up exactly.
 pub const whole = 32
@@ -21,6 +21,7 @@ pub table Precision | slices: Int {
 pub type Shares { pub readonly precision: Precision, pub readonly of_part: List<u8> }
   // No code can make shares that add up to anything else, whether it measures or reads them.
   claim @of_part.sum() == whole
+  claim every share in @of_part { share % (whole / @precision.slices) == 0 }
 
 // Divides the whole in proportion to the energies.
 pub fn Shares.of(energies: [Energy], precision: Precision) -> Shares {
@@ -122,14 +123,60 @@ fn most_owed(energies: [Energy], slices: Int, total: Int, counts: [u8]) -> Int {
   best
 }
 
-// Writes how many slices each part has, until none are left. The last part isn't written, since it
-// has the rest.
-pub fn Shares.write(self, edit output: bits.Writer) {
+// The bits that store how many slices each part has, until none are left. The last part isn't
+// stored, since it has the rest.
+pub spec fn Shares.code(self) -> [Bool] { @code_before(@of_part.size - 1) }
+
+spec fn Shares.code_before(self, end: Int) -> [Bool] {
+  decreases end
+
+  if not (0 < end <= @of_part.size) { return [] }
+  @code_before(end - 1) + count_digits(@count(end - 1), @left_at(end - 1))
+}
+
+spec fn Shares.count(self, part: Int) -> Int {
+  (@of_part.get(part) else 0) / (whole / @precision.slices)
+}
+
+// The slices that the parts before this one leave.
+spec fn Shares.left_at(self, part: Int) -> Int {
+  decreases part
+
+  if part <= 0 { @precision.slices } else { @left_at(part - 1) - @count(part - 1) }
+}
+
+proof fn counts_fit(shares: Shares, part: Int) {
+  require 0 <= part < shares.of_part.size
+  decreases part
+
+  claim shares.left_at(part) * (whole / shares.precision.slices)
+    == whole - shares.of_part[..part].sum()
+  claim 0 <= shares.count(part) <= shares.left_at(part) <= whole
+  claim if part == shares.of_part.size - 1 { shares.count(part) == shares.left_at(part) }
+
+  if part > 0 { counts_fit(shares, part - 1) }
+}
+
+proof fn code_goes_on(shares: Shares, part: Int, end: Int) {
+  require 0 <= part <= end <= shares.of_part.size
+  decreases end
+
+  claim shares.code_before(part).is_prefix_of(shares.code_before(end))
+
+  if part < end { code_goes_on(shares, part, end - 1) }
+}
+
+pub fn Shares.write(self, edit output: List<Bool>) {
+  claim output == old output + @code()
+
   slice = whole / @precision.slices
   var left = @precision.slices
-  for share in @of_part[..@of_part.size - 1] {
+  for part, share in @of_part[..@of_part.size - 1] {
+    invariant left == @left_at(part) and output == old output + @code_before(part)
+
+    proof counts_fit(self, part)
     (code, length) = count_code(share / slice, left)
-    output.put(code, length)
+    bit_list.put(edit output, code, length)
     left -= share / slice
   }
 }
@@ -145,26 +192,65 @@ pub fn stored_bits(counts: [u8], slices: Int) -> Int {
   total
 }
 
-pub fn Shares.read(edit input: bits.Reader, parts: PartCount, precision: Precision) -> Shares {
+pub fn Shares.read(edit input: Reader, parts: PartCount, precision: Precision) -> Shares {
   claim if succeeds {
     result.of_part.size == parts and result.precision == precision
   }
 
+  claim every shares: Shares {
+    if shares.is_next(old input.rest, parts, precision) {
+      succeeds and result == shares and old input.rest == shares.code() + input.rest
+    }
+  }
+
   var counts = List<u8>(), left = precision.slices
-  for _ in 1..parts {
+  for part in 0..parts - 1 {
+    invariant counts.size == part and left == precision.slices - counts.sum() and left >= 0
+    invariant every shares: Shares {
+      if shares.is_next(old input.rest, parts, precision) {
+        left == shares.left_at(part)
+          and every k in 0..part { counts[k] == shares.count(k) }
+          and old input.rest == shares.code_before(part) + input.rest
+      }
+    }
+
+    prove every shares: Shares {
+      if shares.is_next(old input.rest, parts, precision) {
+        0 <= shares.count(part) <= left
+          and count_digits(shares.count(part), left).is_prefix_of(input.rest)
+      }
+    } by {
+      counts_fit(shares, part)
+      code_goes_on(shares, part + 1, parts - 1)
+    }
+
     count = read_count(edit input, left)
     counts.push(u8(count))
     left -= count
+  }
+
+  prove every shares: Shares {
+    if shares.is_next(old input.rest, parts, precision) { shares.count(parts - 1) == left }
+  } by {
+    counts_fit(shares, parts - 1)
   }
 
   counts.push(u8(left))
   Shares.from_counts(counts, precision)
 }
 
+pub spec fn Shares.is_next(self, bits: [Bool], parts: Int, precision: Precision) -> Bool {
+  @of_part.size == parts and @precision == precision and @code().is_prefix_of(bits)
+}
+
 // A count from 0 to `most` has a truncated binary code, in which the smallest counts are one bit
 // shorter than the others. Returns the shorter length, and how many counts have it.
 fn short_codes(most: Int) -> (Int, Int) {
   require 0 <= most <= whole
+
+  claim 0 <= result.0 <= 5
+    and 1 <= result.1 <= 1 << result.0
+    and result.1 + most + 1 == 2 << result.0
 
   length = u8(most + 1).bit_width() - 1
   (length, (2 << length) - (most + 1))
@@ -176,10 +262,21 @@ fn count_code(count: Int, most: Int) -> (Int, Int) {
   if count < short { (count, length) } else { (count + short, length + 1) }
 }
 
-fn read_count(edit input: bits.Reader, most: Int) -> Int {
+spec fn count_digits(count: Int, most: Int) -> [Bool] {
+  if not (0 <= count <= most <= whole) { return [] }
+  (code, length) = count_code(count, most)
+  digits(code, length)
+}
+
+fn read_count(edit input: Reader, most: Int) -> Int {
   claim if succeeds { 0 <= result <= most }
+  claim every count in 0..=most {
+    if count_digits(count, most).is_prefix_of(old input.rest) {
+      succeeds and result == count and old input.rest == count_digits(count, most) + input.rest
+    }
+  }
 
   (length, short) = short_codes(most)
-  start = input.unsigned(length)
-  if start < short { start } else { 2 * start + input.unsigned(1) - short }
+  start = input.number(length)
+  if start < short { start } else { 2 * start + Int(input.bit()) - short }
 }

@@ -24,14 +24,13 @@ test "shares read back, from as many bits as were predicted" (
   precision: Precision,
 ) {
   shares = Shares.of(energies, precision)
-  var output = bits.Writer.new()
+  var output = List<Bool>()
   shares.write(edit output)
-  stored = output.finish()
 
-  var input = bits.reader(stored)
+  var input = Reader(output)
   expect Shares.read(edit input, energies.size, precision) == shares
 
   var counts = List.filled(energies.size, u8(0))
   apportion(energies, precision.slices, edit counts)
-  expect input.position == stored_bits(counts, precision.slices)
+  expect input.rest.is_empty() and output.size == stored_bits(counts, precision.slices)
 }
