@@ -1,9 +1,9 @@
 // One block's map of which part holds what share, at each time and pitch.
-import ./bit_list { Reader }
+import ./bit_list { Reader, stores }
 import ./grid { Area, Tiles, band_count, is_silent }
 import ./layout { Layout, Step, cells_at }
 import ./mdct { block_frames }
-import ./shares { Energy, PartCount, Precision, Shares, whole }
+import ./shares { Energy, PartCount, Precision, Shares, max_parts, whole }
 
 pub data Cell { area: Area, shares: Shares }
 
@@ -16,7 +16,7 @@ pub type ShareMap {
   pub readonly cells: List<Cell>,
   pub readonly follows: List<Shares>,
 }
-  claim fills(@cells, @layout.nodes)
+  claim fills(@cells, @layout.nodes) and have_same_parts(@cells, @follows)
   // Every tile is in exactly one cell.
   claim every band in 0..band_count {
     every frame in 0..block_frames { @cells.count(cell => cell.area.holds(band, frame)) == 1 }
@@ -31,6 +31,12 @@ spec fn kept(nodes: [(Area, Step)]) -> [(Area, Precision)] {
 spec fn fills(cells: [Cell], nodes: [(Area, Step)]) -> Bool {
   cells.size == kept(nodes).size
     and every i, cell in cells { kept(nodes)[i] == (cell.area, cell.shares.precision) }
+}
+
+spec fn have_same_parts(cells: [Cell], follows: [Shares]) -> Bool {
+  1 <= follows.size <= max_parts
+    and every cell in cells { cell.shares.of_part.size == follows.size }
+    and are_fine(follows, follows.size)
 }
 
 proof fn same_cover(cells: [Cell], nodes: [(Area, Step)], band: Int, frame: Int) {
@@ -49,7 +55,7 @@ fn ShareMap.new(
   take cells: List<Cell>,
   take follows: List<Shares>,
 ) -> ShareMap {
-  proved require fills(cells, layout.nodes)
+  proved require fills(cells, layout.nodes) and have_same_parts(cells, follows)
 
   claim result.layout == old layout and result.cells == old cells and result.follows == old follows
 
@@ -75,6 +81,7 @@ spec fn respects_silence(cell: Cell, tiles: Tiles) -> Bool {
 
 // The shares come from the tiles alone, so they keep the rules whatever layout was proposed.
 pub fn ShareMap.measure(take layout: Layout, tiles: Tiles) -> ShareMap {
+  claim result.follows.size == tiles.of_part.size
   claim every cell in result.cells { respects_silence(cell, tiles) }
 
   var cells = List<Cell>()
@@ -105,6 +112,8 @@ fn faint_energy(tiles: Tiles) -> F64 {
 }
 
 fn measure_follows(part: Int, cells: [Cell], tiles: Tiles, faint: F64) -> Shares {
+  claim result.of_part.size == tiles.of_part.size and result.precision is :fine
+
   var followed = List.filled(tiles.parts(), 0)
   if F64(tiles.energy(part, grid.whole_block)) > faint {
     for cell in cells {
@@ -118,34 +127,158 @@ fn measure_follows(part: Int, cells: [Cell], tiles: Tiles, faint: F64) -> Shares
   Shares.of(followed.map(amount => Energy(amount / whole)), :fine)
 }
 
+// The bits that store a map.
+pub spec fn ShareMap.code(self) -> [Bool] {
+  @layout.code() + cells_code(@cells) + follows_code(@follows)
+}
+
+spec fn cells_code(cells: [Cell]) -> [Bool] { cells.flat_map(cell => cell.shares.code()) }
+spec fn follows_code(follows: [Shares]) -> [Bool] { follows.flat_map(shares => shares.code()) }
+
 pub fn ShareMap.encode(self) -> List<u8> {
+  claim stores(result, @code())
+
   var output = List<Bool>()
   @layout.write(edit output)
-  for cell in @cells { cell.shares.write(edit output) }
-  for shares in @follows { shares.write(edit output) }
+  for at, cell in @cells {
+    invariant output == @layout.code() + cells_code(@cells[..at])
+
+    cell.shares.write(edit output)
+  }
+
+  for at, shares in @follows {
+    invariant output == @layout.code() + cells_code(@cells) + follows_code(@follows[..at])
+
+    shares.write(edit output)
+  }
+
   bit_list.pack(output)
 }
 
 // Returns none if there are too few bytes, or too many.
 pub fn ShareMap.decode(stored: [u8], parts: PartCount) -> ShareMap? {
+  claim if result is some(map) { map.follows.size == parts }
+  claim every map: ShareMap {
+    if map.follows.size == parts and stores(stored, map.code()) { result == map }
+  }
+
   bits = bit_list.unpack(stored)
+  prove every map: ShareMap {
+    if stores(stored, map.code()) { map.code().is_prefix_of(bits) }
+  }
+
   var input = Reader(bits)
   map = ShareMap.read(edit input, parts) catch _ { return none }
   if input.rest.size < 8 { map } else { none }
 }
 
-fn ShareMap.read(edit input: Reader, parts: PartCount) -> ShareMap {
-  layout = Layout.read(edit input)
-  var cells = List<Cell>()
-  for at, (area, step) in layout.nodes {
-    invariant fills(cells, layout.nodes[..at])
+pub proof fn reads_back(map: ShareMap) {
+  claim ShareMap.decode(map.encode(), map.follows.size) == map
+}
 
-    if step is :keep(precision) {
-      cells.push(Cell { area, shares: Shares.read(edit input, parts, precision) })
+fn ShareMap.read(edit input: Reader, parts: PartCount) -> ShareMap {
+  claim if succeeds { result.follows.size == parts }
+  claim every map: ShareMap {
+    if map.follows.size == parts and map.code().is_prefix_of(old input.rest) {
+      succeeds and result == map and old input.rest == map.code() + input.rest
     }
   }
 
-  var follows = List<Shares>()
-  for _ in 0..parts { follows.push(Shares.read(edit input, parts, :fine)) }
-  ShareMap(layout, cells, follows)
+  layout = Layout.read(edit input)
+  cells = read_cells(edit input, layout.nodes, parts)
+  ShareMap(layout, cells, read_follows(edit input, parts))
+}
+
+spec fn are_next(cells: [Cell], bits: [Bool], nodes: [(Area, Step)], parts: Int) -> Bool {
+  fills(cells, nodes)
+    and every cell in cells { cell.shares.of_part.size == parts }
+    and cells_code(cells).is_prefix_of(bits)
+}
+
+fn read_cells(edit input: Reader, nodes: [(Area, Step)], parts: PartCount) -> List<Cell> {
+  claim if succeeds {
+    fills(result, nodes) and every cell in result { cell.shares.of_part.size == parts }
+  }
+
+  claim every cells: List<Cell> {
+    if are_next(cells, old input.rest, nodes, parts) {
+      succeeds and result == cells and old input.rest == cells_code(cells) + input.rest
+    }
+  }
+
+  var found = List<Cell>()
+  for at, (area, step) in nodes {
+    invariant fills(found, nodes[..at])
+      and every cell in found { cell.shares.of_part.size == parts }
+    invariant every cells: List<Cell> {
+      if are_next(cells, old input.rest, nodes, parts) {
+        found.is_prefix_of(cells) and old input.rest == cells_code(found) + input.rest
+      }
+    }
+
+    :keep(precision) = step else continue
+    prove kept(nodes).get(found.size) == (area, precision) by { kept_goes_on(nodes, at + 1) }
+    prove every cells: List<Cell> {
+      if are_next(cells, old input.rest, nodes, parts) {
+        found.size < cells.size
+          and cells[found.size].area == area
+          and cells[found.size].shares.is_next(input.rest, parts, precision)
+      }
+    } by {
+      prove cells == found + [cells[found.size]] + cells[found.size + 1..]
+    }
+
+    found.push(Cell { area, shares: Shares.read(edit input, parts, precision) })
+  }
+
+  found
+}
+
+proof fn kept_goes_on(nodes: [(Area, Step)], end: Int) {
+  require 0 <= end <= nodes.size
+
+  claim kept(nodes[..end]).is_prefix_of(kept(nodes))
+
+  if end < nodes.size { kept_goes_on(nodes[..nodes.size - 1], end) }
+}
+
+spec fn are_fine(follows: [Shares], parts: Int) -> Bool {
+  every shares in follows { shares.of_part.size == parts and shares.precision is :fine }
+}
+
+fn read_follows(edit input: Reader, parts: PartCount) -> List<Shares> {
+  claim if succeeds { result.size == parts and are_fine(result, parts) }
+  claim every follows: List<Shares> {
+    if follows.size == parts
+        and are_fine(follows, parts)
+        and follows_code(follows).is_prefix_of(old input.rest) {
+      succeeds and result == follows and old input.rest == follows_code(follows) + input.rest
+    }
+  }
+
+  var found = List<Shares>()
+  for part in 0..parts {
+    invariant found.size == part and are_fine(found, parts)
+    invariant every follows: List<Shares> {
+      if follows.size == parts
+          and are_fine(follows, parts)
+          and follows_code(follows).is_prefix_of(old input.rest) {
+        found == follows[..part] and old input.rest == follows_code(found) + input.rest
+      }
+    }
+
+    prove every follows: List<Shares> {
+      if follows.size == parts
+          and are_fine(follows, parts)
+          and follows_code(follows).is_prefix_of(old input.rest) {
+        follows[part].is_next(input.rest, parts, :fine)
+      }
+    } by {
+      prove follows == found + [follows[part]] + follows[part + 1..]
+    }
+
+    found.push(Shares.read(edit input, parts, :fine))
+  }
+
+  found
 }
