@@ -3,13 +3,14 @@
 import parallel
 import ./base_mix { Quality }
 import ./budget { Drafts }
-import ./grid { Measured, Tiles }
-import ./mdct { Row, Transform, block_frames }
+import ./grid { Area, Measured, Tiles, band_count, is_blank, is_silent }
+import ./layout { Layout }
+import ./mdct { Hop, Row, Transform, block_frames }
 import ./planner
 import ./practice { Block, Practice }
-import ./share_map { ShareMap }
+import ./share_map { ShareMap, respects_silence }
 import ./shares { max_parts }
-import ./wav
+import ./wav { Length, Rate }
 
 const batch_blocks = 16
 
@@ -58,9 +59,19 @@ pub fn pack<E>(
     }
   }
 
-  maps = budget.choose(drafts, Int(settings.map_rate) * length / (8 * rate))
+  maps = choose_maps(drafts, settings.map_rate, rate, length)
   blocks = List.filled_by(count, i => Block { mix: mixes[i], map: maps[i] })
   Practice { names: tracks.map(track => track.name), rate, length, blocks }
+}
+
+fn choose_maps(drafts: [Drafts], map_rate: u32, rate: Rate, length: Length) -> List<List<u8>> {
+  claim result.size == drafts.size and every i, map in result { drafts[i].maps.has(map) }
+
+  // The maps' bits, over the song's seconds, keep to the rate. Or else the coarsest maps wouldn't.
+  claim 8 * result.sum(map => map.size) * rate <= map_rate * length
+    or result.sum(map => map.size) <= drafts.sum(block => block.maps[0].size)
+
+  budget.choose(drafts, Int(map_rate) * length / (8 * rate))
 }
 
 fn check_tracks(tracks: [Track]) {
@@ -103,6 +114,32 @@ fn Excerpt.samples(self, from: Int, count: Int) -> List<F32> {
   samples
 }
 
+// A part's bins in a block.
+fn Excerpt.spectrum(self, index: Int, transform: Transform) -> List<Row> {
+  claim if succeeds { result.size == transform.hop }
+
+  from = practice.frame_start(index * block_frames, transform.hop)
+  transform.forward(@samples(from, mdct.block_span(transform.hop)))
+}
+
+// Whether a part has nothing in any bin of an area.
+spec fn has_no_sound(rows: [Row], hop: Hop, area: Area) -> Bool {
+  every band in area.band..area.end_band {
+    every frame in area.frame..area.end_frame { is_blank(rows, hop, band, frame) }
+  }
+}
+
+// A part that's silent throughout a cell has no share of it, unless all are silent.
+spec fn gives_silence_nothing(map: ShareMap, spectra: [List<Row>], hop: Hop) -> Bool {
+  map.follows.size == spectra.size and every cell in map.cells {
+    every part, rows in spectra {
+      if has_no_sound(rows, hop, cell.area) and cell.shares.of_part[part] != 0 {
+        every other in spectra { has_no_sound(other, hop, cell.area) }
+      }
+    }
+  }
+}
+
 // Returns the block's compressed mix, and the maps to choose from.
 fn pack_block(
   index: Int,
@@ -110,23 +147,78 @@ fn pack_block(
   transform: Transform,
   quality: Quality,
 ) -> (List<u8>, Drafts) {
-  from = practice.frame_start(index * block_frames, transform.hop)
+  // Whichever map is chosen, what the player reads from its bytes keeps the rule about silence.
+  claim every spectra: List<List<Row>> {
+    if succeeds and spectra.size == excerpts.size and every part, excerpt in excerpts {
+      excerpt.spectrum(index, transform) returns rows and identical(rows, spectra[part])
+    } {
+      every stored in result.1.maps {
+        ShareMap.decode(stored, excerpts.size) is some(map)
+          and gives_silence_nothing(map, spectra, transform.hop)
+      }
+    }
+  }
+
   var mix = List.filled(transform.hop, [F32(0); block_frames]), measured = List<Measured>()
   for part, excerpt in excerpts {
-    samples = excerpt.samples(from, mdct.block_span(transform.hop)) catch problem {
+    rows = excerpt.spectrum(index, transform) catch problem {
       fail Refusal.bad_track(part, problem)
     }
 
-    rows = transform.forward(samples)
     measured.push(grid.measure(rows, transform.hop))
     add_rows(edit mix, rows)
   }
 
-  tiles = Tiles.of(measured, transform.hop)
-  var maps = List<List<u8>>()
-  for layout in take planner.propose(tiles) { maps.push(ShareMap.measure(layout, tiles).encode()) }
+  (base_mix.encode(mix, quality), draft_maps(measured, transform.hop))
+}
 
-  (base_mix.encode(mix, quality), Drafts { maps })
+// The energies are zero just where the spectra are.
+spec fn are_measures(measured: [Measured], spectra: [List<Row>], hop: Hop) -> Bool {
+  spectra.size == measured.size
+    and every part, rows in spectra { is_measure(measured[part], rows, hop) }
+}
+
+spec fn is_measure(measured: Measured, rows: [Row], hop: Hop) -> Bool {
+  rows.size == hop and every band in 0..band_count {
+    every frame in 0..block_frames {
+      (measured[band][frame] == 0.0) == is_blank(rows, hop, band, frame)
+    }
+  }
+}
+
+spec fn are_tiles_of(tiles: Tiles, spectra: [List<Row>], hop: Hop) -> Bool {
+  opaque
+  spectra.size == tiles.of_part.size and every part, rows in spectra {
+    rows.size == hop and every area: Area {
+      is_silent(tiles, part, area) == has_no_sound(rows, hop, area)
+    }
+  }
+}
+
+fn draft_maps(measured: [Measured], hop: Hop) -> Drafts {
+  claim every spectra: List<List<Row>> {
+    if are_measures(measured, spectra, hop) {
+      every stored in result.maps {
+        ShareMap.decode(stored, spectra.size) is some(map)
+          and gives_silence_nothing(map, spectra, hop)
+      }
+    }
+  }
+
+  tiles = Tiles.of(measured, hop)
+  prove every spectra: List<List<Row>> {
+    if are_measures(measured, spectra, hop) { are_tiles_of(tiles, spectra, hop) }
+  }
+
+  Drafts { maps: planner.propose(tiles).map(layout => draft_map(layout, tiles)) }
+}
+
+fn draft_map(layout: Layout, tiles: Tiles) -> List<u8> {
+  claim ShareMap.decode(result, tiles.of_part.size) is some(map)
+    and map.follows.size == tiles.of_part.size
+    and every cell in map.cells { respects_silence(cell, tiles) }
+
+  ShareMap.measure(layout, tiles).encode()
 }
 
 simd fn add_rows(edit sums: [Row], rows: [Row]) {

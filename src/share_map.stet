@@ -71,7 +71,7 @@ fn ShareMap.new(
 }
 
 // A part that's silent throughout the cell has no share of it, unless all are silent.
-spec fn respects_silence(cell: Cell, tiles: Tiles) -> Bool {
+pub spec fn respects_silence(cell: Cell, tiles: Tiles) -> Bool {
   cell.shares.of_part.size == tiles.of_part.size and every part in 0..tiles.of_part.size {
     if is_silent(tiles, part, cell.area) and cell.shares.of_part[part] != 0 {
       every other in 0..tiles.of_part.size { is_silent(tiles, other, cell.area) }
