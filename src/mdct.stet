@@ -22,8 +22,11 @@ pub fn hop_for(rate: Int) -> Hop {
 // How many samples a block's frames touch.
 pub fn block_span(hop: Hop) -> Int { (block_frames + 1) * hop }
 
+// This rules out an infinity or a NaN, so that silence times a factor is still silence.
+type Factor = F32 where -1.0 <= it <= 1.0
+
 // A point on the unit circle, `angle` radians clockwise from 1.
-data Turn { re: F32, im: F32 }
+data Turn { re: Factor, im: Factor }
 
 fn Turn.new(angle: F64) -> Turn { Turn { re: F32(angle.cos()), im: F32(-angle.sin()) } }
 
@@ -33,7 +36,7 @@ const zeros: Row = [F32(0); block_frames]
 
 pub type Transform {
   pub readonly hop: Hop,
-  window: List<F32>,  // the rising half, which includes the transform's scale
+  window: List<Factor>,  // the rising half, which includes the transform's scale
   twists: List<Turn>,
   roots: List<Turn>,
   bit_reversed: List<u16>,
@@ -52,9 +55,30 @@ pub fn Transform.new(hop: Hop) -> Transform {
   }
 }
 
+pub spec fn has_no_samples(samples: [F32], frame: Int, hop: Hop) -> Bool {
+  every n, sample in samples {
+    if frame * hop <= n < (frame + 2) * hop { sample == 0.0 }
+  }
+}
+
+pub spec fn has_no_bins(rows: [Row], frame: Int) -> Bool {
+  0 <= frame < block_frames and every row in rows { row[frame] == 0.0 }
+}
+
+spec fn ComplexRow.is_zero(self, frame: Int) -> Bool {
+  0 <= frame < block_frames and @re[frame] == 0.0 and @im[frame] == 0.0
+}
+
 // Returns a row for each bin.
 pub simd fn Transform.forward(self, samples: [F32]) -> List<Row> {
   require samples.size == block_span(@hop)
+
+  claim result.size == @hop
+
+  // A frame whose samples are all zero has nothing in any bin, whatever the other frames hold.
+  claim every frame in 0..block_frames {
+    if has_no_samples(samples, frame, @hop) { has_no_bins(result, frame) }
+  }
 
   hop = @hop
   half = hop / 2
@@ -62,10 +86,22 @@ pub simd fn Transform.forward(self, samples: [F32]) -> List<Row> {
 
   // Window each frame and fold it in half. Going 16 rows at a time keeps them in the cache.
   for start in 0..half by 16 {
+    invariant rows.size == hop and every frame in 0..block_frames {
+      if has_no_samples(samples, frame, hop) { has_no_bins(rows, frame) }
+    }
+
     for lane in 0..block_frames {
+      invariant rows.size == hop and every frame in 0..block_frames {
+        if has_no_samples(samples, frame, hop) { has_no_bins(rows, frame) }
+      }
+
       early = samples[lane * hop..(lane + 1) * hop]
       late = samples[(lane + 1) * hop..(lane + 2) * hop]
       for n in start..start + 16 {
+        invariant rows.size == hop and every frame in 0..block_frames {
+          if has_no_samples(samples, frame, hop) { has_no_bins(rows, frame) }
+        }
+
         mirror = hop - 1 - n
         rows[half + n][lane] = early[n] * @window[n] - early[mirror] * @window[mirror]
         rows[half - 1 - n][lane] = -late[n] * @window[mirror] - late[mirror] * @window[n]
@@ -106,17 +142,45 @@ pub simd fn Transform.inverse(self, take rows: List<Row>) -> List<F32> {
 simd fn Transform.cosine_transform(self, edit rows: [Row]) {
   require rows.size == @hop
 
+  claim every frame in 0..block_frames {
+    if has_no_bins(old rows, frame) { has_no_bins(rows, frame) }
+  }
+
   var points = List.filled(@hop / 2, ComplexRow { re: zeros, im: zeros })
   for n, twist in @twists {
+    invariant every frame in 0..block_frames {
+      if has_no_bins(old rows, frame) {
+        every known in points { known.is_zero(frame) }
+      }
+    }
+
     point = ComplexRow { re: rows[2 * n], im: rows[@hop - 1 - 2 * n] }
     points[@bit_reversed[n]] = point.turned(twist)
   }
 
   var span = 1
   while span < points.size {
+    invariant every frame in 0..block_frames {
+      if has_no_bins(old rows, frame) {
+        every known in points { known.is_zero(frame) }
+      }
+    }
+
     root_step = @roots.size / span
     for start in 0..points.size by 2 * span {
+      invariant every frame in 0..block_frames {
+        if has_no_bins(old rows, frame) {
+          every known in points { known.is_zero(frame) }
+        }
+      }
+
       for n in 0..span {
+        invariant every frame in 0..block_frames {
+          if has_no_bins(old rows, frame) {
+            every known in points { known.is_zero(frame) }
+          }
+        }
+
         even = points[start + n]
         odd = points[start + span + n].turned(@roots[n * root_step])
         points[start + n] = even.plus(odd, 1.0)
@@ -128,6 +192,10 @@ simd fn Transform.cosine_transform(self, edit rows: [Row]) {
   }
 
   for n, twist in @twists {
+    invariant every frame in 0..block_frames {
+      if has_no_bins(old rows, frame) { has_no_bins(rows, frame) }
+    }
+
     point = points[n].turned(twist)
     rows[2 * n] = point.re
     for lane in 0..block_frames { rows[@hop - 1 - 2 * n][lane] = -point.im[lane] }
@@ -135,6 +203,10 @@ simd fn Transform.cosine_transform(self, edit rows: [Row]) {
 }
 
 inline fn ComplexRow.turned(self, turn: Turn) -> ComplexRow {
+  claim every frame in 0..block_frames {
+    if @is_zero(frame) { result.is_zero(frame) }
+  }
+
   var re = zeros, im = zeros
   for lane in 0..block_frames {
     re[lane] = @re[lane] * turn.re - @im[lane] * turn.im
@@ -144,7 +216,11 @@ inline fn ComplexRow.turned(self, turn: Turn) -> ComplexRow {
   ComplexRow { re, im }
 }
 
-inline fn ComplexRow.plus(self, other: ComplexRow, sign: F32) -> ComplexRow {
+inline fn ComplexRow.plus(self, other: ComplexRow, sign: Factor) -> ComplexRow {
+  claim every frame in 0..block_frames {
+    if @is_zero(frame) and other.is_zero(frame) { result.is_zero(frame) }
+  }
+
   var re = zeros, im = zeros
   for lane in 0..block_frames {
     re[lane] = @re[lane] + sign * other.re[lane]

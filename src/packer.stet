@@ -114,12 +114,27 @@ fn Excerpt.samples(self, from: Int, count: Int) -> List<F32> {
   samples
 }
 
+// A part's samples for all the frames of a block.
+fn Excerpt.block_samples(self, index: Int, hop: Hop) -> List<F32> {
+  @samples(practice.frame_start(index * block_frames, hop), mdct.block_span(hop))
+}
+
 // A part's bins in a block.
 fn Excerpt.spectrum(self, index: Int, transform: Transform) -> List<Row> {
   claim if succeeds { result.size == transform.hop }
 
-  from = practice.frame_start(index * block_frames, transform.hop)
-  transform.forward(@samples(from, mdct.block_span(transform.hop)))
+  // A part whose samples are zero for all of an area's time counts as silent there.
+  claim if succeeds and @block_samples(index, transform.hop) returns samples {
+    every area: Area {
+      if every frame in area.frame..area.end_frame {
+        mdct.has_no_samples(samples, frame, transform.hop)
+      } {
+        has_no_sound(result, transform.hop, area)
+      }
+    }
+  }
+
+  transform.forward(@block_samples(index, transform.hop))
 }
 
 // Whether a part has nothing in any bin of an area.
