@@ -1,10 +1,10 @@
 // Turns a practice file back into sound.
 import parallel
 import ./base_mix
-import ./grid
+import ./grid { band_count, band_edge }
 import ./mdct { Hop, Row, Transform, block_frames }
 import ./practice { Practice, Unreadable }
-import ./volumes { Change, Volume }
+import ./volumes { Change, Volume, follow_shares, gain_at }
 import ./wav
 
 const batch_blocks = 16
@@ -29,6 +29,10 @@ pub fn at_volumes(song: Practice, chosen: [Volume]) -> Playback {
 
 // The cells to change in a block. They're worked out each time, since a long song has millions.
 fn Playback.changes(self, index: Int) -> List<Change> {
+  claim if succeeds and any volume in @chosen { volume != 100 } {
+    @song.map(index) returns map and follow_shares(result, map.cells, @chosen)
+  }
+
   if @chosen.all(volume => volume == volumes.unchanged) { return [] }
   volumes.changes(@song.map(index), @chosen)
 }
@@ -75,18 +79,72 @@ fn Playback.decode_block(self, index: Int, transform: Transform) -> List<F32> {
   transform.inverse(rows)
 }
 
+// Whether each bin of a band has been multiplied by its frame's factor.
+spec fn is_scaled(now: [Row], was: [Row], band: Int, hop: Hop, factor: Row) -> Bool {
+  every bin in band_edge(band, hop)..band_edge(band + 1, hop) {
+    every frame in 0..block_frames { identical(now[bin][frame], was[bin][frame] * factor[frame]) }
+  }
+}
+
 simd fn apply(changes: [Change], hop: Hop, edit rows: [Row]) {
-  var factors = [[F32(1); block_frames]; grid.band_count]
-  for Change { area, gain } in changes {
-    for band in area.band..area.end_band {
-      factors[band][area.frame..area.end_frame].fill(F32(gain) / F32(volumes.unity))
+  require rows.size == hop
+
+  // Every bin of every band is multiplied, once, by its tile's gain.
+  claim every band in 0..band_count {
+    is_scaled(rows, old rows, band, hop, factors_of(changes)[band])
+  }
+
+  factors = factors_of(changes)
+  for band, factor in factors {
+    invariant every done in 0..band { band_edge(done + 1, hop) <= band_edge(band, hop) }
+    invariant every done in 0..band { is_scaled(rows, old rows, done, hop, factors[done]) }
+    invariant every bin in band_edge(band, hop)..hop { identical(rows[bin], (old rows)[bin]) }
+
+    scale(edit rows[band_edge(band, hop)..band_edge(band + 1, hop)], factor)
+  }
+}
+
+inline fn factors_of(changes: [Change]) -> [Row; band_count] {
+  claim every band in 0..band_count {
+    every frame in 0..block_frames {
+      identical(result[band][frame], F32(gain_at(changes, band, frame)) / 3200.0)
     }
   }
 
-  for band, factor in factors {
-    for edit row in rows[grid.band_edge(band, hop)..grid.band_edge(band + 1, hop)] {
-      for lane in 0..block_frames { row[lane] *= factor[lane] }
+  var factors = [[as_factor(volumes.unity); block_frames]; band_count]
+  for at, Change { area, gain } in changes {
+    invariant every b in 0..band_count {
+      every f in 0..block_frames {
+        identical(factors[b][f], F32(gain_at(changes[..at], b, f)) / 3200.0)
+      }
     }
+
+    for band in area.band..area.end_band {
+      invariant every b in 0..band_count {
+        every f in 0..block_frames {
+          now = if b < band and area.holds(b, f) { gain } else { gain_at(changes[..at], b, f) }
+          identical(factors[b][f], F32(now) / 3200.0)
+        }
+      }
+
+      factors[band][area.frame..area.end_frame].fill(as_factor(gain))
+    }
+  }
+
+  factors
+}
+
+inline fn as_factor(gain: Int) -> F32 { F32(gain) / F32(volumes.unity) }
+
+inline fn scale(edit rows: [Row], factor: Row) {
+  claim every bin in 0..rows.size {
+    every frame in 0..block_frames {
+      identical(rows[bin][frame], (old rows)[bin][frame] * factor[frame])
+    }
+  }
+
+  for edit row in rows {
+    for lane in 0..block_frames { row[lane] *= factor[lane] }
   }
 }
 

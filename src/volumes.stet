@@ -1,6 +1,7 @@
 // What the singer's chosen volumes do to a map's cells.
-import ./grid { Area }
-import ./share_map { ShareMap }
+import ./grid { Area, band_count }
+import ./mdct { block_frames }
+import ./share_map { Cell, ShareMap }
 import ./shares { Shares, whole }
 
 // A percentage of the level at which the part was recorded.
@@ -15,8 +16,14 @@ pub const unity = whole * unchanged
 pub data Change { area: Area, gain: Int }
 
 // Each part's volume counts in proportion to its share.
+pub spec fn weighted(shares: Shares, volumes: [Volume]) -> Int {
+  range_list(0, volumes.size).sum(part => (shares.of_part.get(part) else 0) * volumes[part])
+}
+
 pub fn gain(shares: Shares, volumes: [Volume]) -> Int {
   require volumes.size == shares.of_part.size
+
+  claim result == weighted(shares, volumes)
 
   // If the parts that hold a share all have one volume, that's the cell's. The others have no say.
   claim every volume: Volume {
@@ -39,12 +46,49 @@ pub fn gain(shares: Shares, volumes: [Volume]) -> Int {
   total
 }
 
+// The gain that some changes give a tile.
+pub spec fn gain_at(changes: [Change], band: Int, frame: Int) -> Int {
+  last = changes.last() else return unity
+  if last.area.holds(band, frame) { return last.gain }
+  gain_at(changes[..changes.size - 1], band, frame)
+}
+
+// Every tile gets the gain that its cell's shares give it.
+pub spec fn follow_shares(changes: [Change], cells: [Cell], volumes: [Volume]) -> Bool {
+  every cell in cells {
+    every band in 0..band_count {
+      every frame in 0..block_frames {
+        if cell.area.holds(band, frame) {
+          gain_at(changes, band, frame) == weighted(cell.shares, volumes)
+        }
+      }
+    }
+  }
+}
+
 // Lists the cells that the volumes make louder or softer.
 pub fn changes(map: ShareMap, volumes: [Volume]) -> List<Change> {
   claim if every volume in volumes { volume == 100 } { result.is_empty() }
+  claim follow_shares(result, map.cells, volumes)
 
   var found = List<Change>()
-  for cell in map.cells {
+  for at, cell in map.cells {
+    invariant follow_shares(found, map.cells[..at], volumes)
+    invariant every band in 0..band_count {
+      every frame in 0..block_frames {
+        gain_at(found, band, frame) == unity
+          or any done in map.cells[..at] { done.area.holds(band, frame) }
+      }
+    }
+
+    prove every band in 0..band_count {
+      every frame in 0..block_frames {
+        if cell.area.holds(band, frame) {
+          map.cells[..at].count(done => done.area.holds(band, frame)) == 0
+        }
+      }
+    }
+
     cell_gain = gain(cell.shares, volumes)
     if cell_gain != unity { found.push(Change { area: cell.area, gain: cell_gain }) }
   }
