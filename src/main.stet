@@ -70,6 +70,21 @@ Base is cli.Cli { out as "-o --out FILE" }
 // Why a run stops. A mistake is in the command line.
 type Failure = mistake(Text) | bad_input(Text)
 
+// Nothing is written until every file that was read has been found to be some other file.
+claim never uses files except [
+  io.open,
+  io.File.size,
+  io.File.read_exact,
+  io.read,
+  io.is_same_file,
+  save,
+]
+
+claim before save(out, _) {
+  every io.open(input) returned _ { io.is_same_file(input, out) returned false }
+    and every io.read(input, _) returned _ { io.is_same_file(input, out) returned false }
+}
+
 fn main() -> u8 {
   command = cli.read<Command>("choirmix") catch e { return cli.report(e) }
   run(command) catch e {
@@ -127,7 +142,7 @@ fn pack(recordings: Recordings, out: Path, settings: packer.Settings) {
     fail explain(refusal, recordings)
   }
 
-  io.save_or_print(out, add => add(song.encode()))
+  save(out, add => add(song.encode()))
 }
 
 fn explain(refusal: packer.Refusal, recordings: [cli.File]) -> Failure {
@@ -200,11 +215,17 @@ fn write_base(file: cli.File, out: Path) {
 
 fn write_wav(playback: player.Playback, out: Path) {
   gain = player.gain_to_fit(playback.peak())
-  io.save_or_print(out, add => playback.write_wav(gain, add))
+  save(out, add => playback.write_wav(gain, add))
   if gain < 1.0 {
     decibels = (-20.0 * gain.log10()).to_fixed(1)
     io.print_error("Turned everything down by {decibels} dB, so that it doesn't clip.")
   }
+}
+
+fn save<E>(out: Path, fill: fn(fn([u8]) fails io.Error) fails E | io.Error) {
+  claim never uses files except [io.save_or_print]
+
+  io.save_or_print(out, fill)
 }
 
 fn refuse_to_overwrite(input: cli.File, out: Path) {

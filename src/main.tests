@@ -203,6 +203,8 @@ test "an input is never overwritten" with scenarios {
   with_song(() => {
     write_file("take", wav_file(alto()))
     expect run_command("pack take -o ./take") == refusal(2, "--out would overwrite take")
+    expect run_command("pack bass.wav take -o take") == refusal(2, "--out would overwrite take")
+    expect run_command("pack -o ALTO.WAV bass.wav").exit_code == 2
     expect run_command("pack -o alto.wav bass.wav")
       == refusal(2, "--out is the practice file, so its name can't end in .wav")
     expect run_command("{each("base", "play")} song.choir -o song.choir")
@@ -244,12 +246,30 @@ test "a damaged practice file is refused" with scenarios {
   })
 }
 
+test "a song whose last block can't be read isn't played at all, even with a good checksum"
+    with scenarios {
+  with_song(() => {
+    var song = Practice.decode(bytes_in("song.choir"))
+    (part, command) =
+      each(("mix", "base"), ("mix", "play"), ("map", "play"), ("map", "play -v alto=0"))
+    edit last = song.blocks[song.blocks.size - 1]
+    if part == "mix" { last.mix.truncate(3) } else { last.map.push(0) }
+    write_file("bad.choir", song.encode())
+    write_file("out", "the old file")
+    expect run_command("{command} bad.choir -o {each("out", "/dev/stdout")}")
+      == refusal(1, "bad.choir: the practice file is damaged")
+    expect bytes_in("out") == "the old file".bytes
+  })
+}
+
 test "whatever fails, the output is the old file or the new one" with scenarios {
   with_tool(() => {
     write_file("short.wav", wav_file(hold(440.0, 100)))
     expect run_command("pack short.wav -o song.choir") == CommandResult {}
     write_file("out", "the old file")
-    check_all_or_nothing(each("pack short.wav -o out", "base song.choir -o out"))
+    check_all_or_nothing(
+      each("pack short.wav -o out", "base song.choir -o out", "play song.choir -v short=50 -o out")
+    )
   })
 }
 

@@ -8,8 +8,8 @@ sys.dont_write_bytecode = True
 from chorale import PARTS, closeness, load, save, sing
 
 
-def run(*arguments):
-    return subprocess.run([os.environ["PROGRAM"], *arguments], capture_output=True, check=True)
+def run(*arguments, check=True):
+    return subprocess.run([os.environ["PROGRAM"], *arguments], capture_output=True, check=check)
 
 
 def contents(path):
@@ -31,6 +31,14 @@ assert closeness(load("base.wav"), [sum(samples) for samples in zip(*voices)]) >
 # The WAV can go down a pipe.
 unchanged = run("play", "song.choir", "-o", "/dev/stdout")
 assert unchanged.stdout == contents("base.wav") and unchanged.stderr == b""
+
+# An input isn't overwritten under another name either.
+os.link("song.choir", "hard")
+os.symlink("song.choir", "soft")
+before = contents("song.choir")
+for name in ["hard", "soft"]:
+    refused = run("play", "song.choir", "-o", name, check=False)
+    assert refused.returncode == 2 and contents(name) == before, name
 
 # Each singer can bring their part forward. The base mix is under 2 dB from what they want.
 for part, name in enumerate(PARTS):
