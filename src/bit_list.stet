@@ -88,20 +88,5 @@ pub inline fn Reader.number(edit self, length: Int) -> Int {
     value = 2 * value + Int(@bit())
   }
 
-  prove every other in 0..1 << length {
-    if digits(other, length) == digits(value, length) { other == value }
-  } by {
-    digits_differ(other, value, length)
-  }
-
   value
-}
-
-proof fn digits_differ(a: Int, b: Int, length: Int) {
-  require 0 <= length <= 8, 0 <= a < 1 << length, 0 <= b < 1 << length
-  decreases length
-
-  claim if digits(a, length) == digits(b, length) { a == b }
-
-  if length > 0 { digits_differ(a / 2, b / 2, length - 1) }
 }

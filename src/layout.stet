@@ -97,9 +97,7 @@ pub spec fn Layout.code(self) -> [Bool] { @nodes.flat_map(node_code) }
 pub fn Layout.write(self, edit output: List<Bool>) {
   claim output == old output + @code()
 
-  for at, (area, step) in @nodes {
-    invariant output == old output + @nodes[..at].flat_map(node_code)
-
+  for (area, step) in @nodes {
     (code, length) = step_code(area, step)
     bit_list.put(edit output, code, length)
   }
@@ -152,14 +150,6 @@ proof fn next_node(layout: Layout, done: [(Area, Step)], rest: [Bool]) {
       and is_possible(node.0, node.1)
       and node_code(node).is_prefix_of(rest)
     none => done == layout.nodes and waiting_after(done).is_empty()
-  }
-
-  prove done == layout.nodes[..done.size]
-
-  if layout.nodes.get(done.size) is some(node) {
-    later = layout.nodes[done.size + 1..]
-    prove layout.nodes == done + [node] + later
-    prove layout.code() == done.flat_map(node_code) + node_code(node) + later.flat_map(node_code)
   }
 }
 

@@ -91,17 +91,9 @@ pub simd fn Transform.forward(self, samples: [F32]) -> List<Row> {
     }
 
     for lane in 0..block_frames {
-      invariant rows.size == hop and every frame in 0..block_frames {
-        if has_no_samples(samples, frame, hop) { has_no_bins(rows, frame) }
-      }
-
       early = samples[lane * hop..(lane + 1) * hop]
       late = samples[(lane + 1) * hop..(lane + 2) * hop]
       for n in start..start + 16 {
-        invariant rows.size == hop and every frame in 0..block_frames {
-          if has_no_samples(samples, frame, hop) { has_no_bins(rows, frame) }
-        }
-
         mirror = hop - 1 - n
         rows[half + n][lane] = early[n] * @window[n] - early[mirror] * @window[mirror]
         rows[half - 1 - n][lane] = -late[n] * @window[mirror] - late[mirror] * @window[n]
@@ -148,12 +140,6 @@ simd fn Transform.cosine_transform(self, edit rows: [Row]) {
 
   var points = List.filled(@hop / 2, ComplexRow { re: zeros, im: zeros })
   for n, twist in @twists {
-    invariant every frame in 0..block_frames {
-      if has_no_bins(old rows, frame) {
-        every known in points { known.is_zero(frame) }
-      }
-    }
-
     point = ComplexRow { re: rows[2 * n], im: rows[@hop - 1 - 2 * n] }
     points[@bit_reversed[n]] = point.turned(twist)
   }
@@ -168,19 +154,7 @@ simd fn Transform.cosine_transform(self, edit rows: [Row]) {
 
     root_step = @roots.size / span
     for start in 0..points.size by 2 * span {
-      invariant every frame in 0..block_frames {
-        if has_no_bins(old rows, frame) {
-          every known in points { known.is_zero(frame) }
-        }
-      }
-
       for n in 0..span {
-        invariant every frame in 0..block_frames {
-          if has_no_bins(old rows, frame) {
-            every known in points { known.is_zero(frame) }
-          }
-        }
-
         even = points[start + n]
         odd = points[start + span + n].turned(@roots[n * root_step])
         points[start + n] = even.plus(odd, 1.0)

@@ -112,21 +112,8 @@ inline fn factors_of(changes: [Change]) -> [Row; band_count] {
   }
 
   var factors = [[as_factor(volumes.unity); block_frames]; band_count]
-  for at, Change { area, gain } in changes {
-    invariant every b in 0..band_count {
-      every f in 0..block_frames {
-        identical(factors[b][f], F32(gain_at(changes[..at], b, f)) / 3200.0)
-      }
-    }
-
+  for Change { area, gain } in changes {
     for band in area.band..area.end_band {
-      invariant every b in 0..band_count {
-        every f in 0..block_frames {
-          now = if b < band and area.holds(b, f) { gain } else { gain_at(changes[..at], b, f) }
-          identical(factors[b][f], F32(now) / 3200.0)
-        }
-      }
-
       factors[band][area.frame..area.end_frame].fill(as_factor(gain))
     }
   }

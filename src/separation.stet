@@ -90,10 +90,8 @@ fn passages_of(part: Int, blocks: [Stray]) -> List<Passage> {
 
   var passages = List<Passage>(), start = 0
   for block, stray in blocks {
-    invariant 0 <= start <= block
     invariant every k in start..block { is_over_a_fifth(blocks[k]) }
     invariant start == 0 or not is_over_a_fifth(blocks[start - 1])
-    invariant every passage in passages { passage.part == part and is_right(passage, blocks) }
     invariant every k in 0..start {
       if is_over_a_fifth(blocks[k]) { is_reported(part, k, passages) }
     }

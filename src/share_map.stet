@@ -85,9 +85,7 @@ pub fn ShareMap.measure(take layout: Layout, tiles: Tiles) -> ShareMap {
   claim every cell in result.cells { respects_silence(cell, tiles) }
 
   var cells = List<Cell>()
-  for at, (area, step) in layout.nodes {
-    invariant fills(cells, layout.nodes[..at])
-
+  for (area, step) in layout.nodes {
     if step is :keep(precision) { cells.push(measure_cell(area, precision, tiles)) }
   }
 
@@ -163,9 +161,6 @@ pub fn ShareMap.decode(stored: [u8], parts: PartCount) -> ShareMap? {
   }
 
   bits = bit_list.unpack(stored)
-  prove every map: ShareMap {
-    if stores(stored, map.code()) { map.code().is_prefix_of(bits) }
-  }
 
   var input = Reader(bits)
   map = ShareMap.read(edit input, parts) catch _ { return none }
@@ -258,7 +253,6 @@ fn read_follows(edit input: Reader, parts: PartCount) -> List<Shares> {
 
   var found = List<Shares>()
   for part in 0..parts {
-    invariant found.size == part and are_fine(found, parts)
     invariant every follows: List<Shares> {
       if follows.size == parts
           and are_fine(follows, parts)
@@ -273,8 +267,6 @@ fn read_follows(edit input: Reader, parts: PartCount) -> List<Shares> {
           and follows_code(follows).is_prefix_of(old input.rest) {
         follows[part].is_next(input.rest, parts, :fine)
       }
-    } by {
-      prove follows == found + [follows[part]] + follows[part + 1..]
     }
 
     found.push(Shares.read(edit input, parts, :fine))
