@@ -1,4 +1,6 @@
 // One block's map of which part holds what share, at each time and pitch.
+part proofs/share_map
+
 import ./bit_list { Reader, stores }
 import ./grid { Area, Tiles, band_count, is_silent }
 import ./layout { Layout, Step, cells_at }
@@ -37,17 +39,6 @@ spec fn have_same_parts(cells: [Cell], follows: [Shares]) -> Bool {
   1 <= follows.size <= max_parts
     and every cell in cells { cell.shares.of_part.size == follows.size }
     and are_fine(follows, follows.size)
-}
-
-proof fn same_cover(cells: [Cell], nodes: [(Area, Step)], band: Int, frame: Int) {
-  require fills(cells, nodes)
-
-  claim cells.count(cell => cell.area.holds(band, frame)) == cells_at(nodes, band, frame)
-
-  if nodes.last() is some((_, step)) {
-    fewer = if step is :keep(_) { cells[..cells.size - 1] } else { cells }
-    same_cover(fewer, nodes[..nodes.size - 1], band, frame)
-  }
 }
 
 fn ShareMap.new(
@@ -161,7 +152,6 @@ pub fn ShareMap.decode(stored: [u8], parts: PartCount) -> ShareMap? {
   }
 
   bits = bit_list.unpack(stored)
-
   var input = Reader(bits)
   map = ShareMap.read(edit input, parts) catch _ { return none }
   if input.rest.size < 8 { map } else { none }
@@ -227,14 +217,6 @@ fn read_cells(edit input: Reader, nodes: [(Area, Step)], parts: PartCount) -> Li
   }
 
   found
-}
-
-proof fn kept_goes_on(nodes: [(Area, Step)], end: Int) {
-  require 0 <= end <= nodes.size
-
-  claim kept(nodes[..end]).is_prefix_of(kept(nodes))
-
-  if end < nodes.size { kept_goes_on(nodes[..nodes.size - 1], end) }
 }
 
 spec fn are_fine(follows: [Shares], parts: Int) -> Bool {

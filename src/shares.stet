@@ -1,4 +1,6 @@
 // How one whole is divided among the parts.
+part proofs/shares
+
 import ./bit_list { Reader, digits }
 
 // Shares are counted in 32nds, so that they add up exactly.
@@ -143,27 +145,6 @@ spec fn Shares.left_at(self, part: Int) -> Int {
   decreases part
 
   if part <= 0 { @precision.slices } else { @left_at(part - 1) - @count(part - 1) }
-}
-
-proof fn counts_fit(shares: Shares, part: Int) {
-  require 0 <= part < shares.of_part.size
-  decreases part
-
-  claim shares.left_at(part) * (whole / shares.precision.slices)
-    == whole - shares.of_part[..part].sum()
-  claim 0 <= shares.count(part) <= shares.left_at(part) <= whole
-  claim if part == shares.of_part.size - 1 { shares.count(part) == shares.left_at(part) }
-
-  if part > 0 { counts_fit(shares, part - 1) }
-}
-
-proof fn code_goes_on(shares: Shares, part: Int, end: Int) {
-  require 0 <= part <= end <= shares.of_part.size
-  decreases end
-
-  claim shares.code_before(part).is_prefix_of(shares.code_before(end))
-
-  if part < end { code_goes_on(shares, part, end - 1) }
 }
 
 pub fn Shares.write(self, edit output: List<Bool>) {
