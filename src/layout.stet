@@ -114,6 +114,7 @@ pub fn Layout.read(edit input: Reader) -> Layout {
 
   var walk = Walk {}
   while walk.waiting.last() is some(area) {
+    decreases input.rest.size
     invariant old input.rest == walk.nodes.flat_map(node_code) + input.rest
     invariant every layout: Layout {
       if layout.code().is_prefix_of(old input.rest) { walk.nodes.is_prefix_of(layout.nodes) }

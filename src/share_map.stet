@@ -146,6 +146,10 @@ pub fn ShareMap.encode(self) -> List<u8> {
 
 // Returns none if there are too few bytes, or too many.
 pub fn ShareMap.decode(stored: [u8], parts: PartCount) -> ShareMap? {
+  // A checksum stops accidents, but anyone can give a bad map a good one.
+  claim never panics
+  claim terminates
+
   claim if result is some(map) { map.follows.size == parts }
   claim every map: ShareMap {
     if map.follows.size == parts and stores(stored, map.code()) { result == map }
