@@ -24,6 +24,7 @@ test "the bands are where the first version put them" {
 test "a bin's energy goes to its own tile, and counts for more in the treble" {
   low = measured_with(5, 3, 2.0)
   expect low[5][3] == 4.0 and low.count(row => row.any(energy => energy > 0.0)) == 1
+  expect measured_with(48, 0, 2.0)[48][0] == 4.0 and measured_with(96, 0, 2.0)[96][0] == 8.0
   expect measured_with(2047, 0, 2.0)[255][0] == 32.0
 }
 

@@ -4,6 +4,7 @@ import random
 import server/scenarios {
   CommandResult, check_all_or_nothing, read_file_bytes, run_command, write_file,
 }
+import ./drawn_songs { drawn_song }
 import ./singers { closeness, hold, mixed, samples_of, wav_file }
 
 fn alto() -> List<F32> { hold(440.0, 3000) }
@@ -63,6 +64,16 @@ test "play reports the passages where separation is poor" with scenarios {
         "0:00.0-0:01.0  tenor is poorly separated from alto (50% astray)",
       ]
     expect run_command("play song.choir -v bass=150 -o out") == CommandResult {}
+  })
+}
+
+test "play prints every poor passage, in order" with scenarios {
+  with_tool(() => {
+    song = drawn_song(1, 1000, 3, 20)
+    write_file("song.choir", song.encode())
+    report = separation.poor_passages(song, [0, 0, 100]).map(poor => describe.passage(song, poor))
+    result = run_command(`play song.choir -v "part 3=100" --others 0 -o out`)
+    expect result.stderr.lines().map(line => "{line}") == report and report.size > 8
   })
 }
 
@@ -133,6 +144,16 @@ test "a silent part gets no share, however faint the other part is" with scenari
     write_file("faint.wav", float_tone(height, size))
     expect run_command("pack silent.wav faint.wav -o song.choir") == CommandResult {}
     expect run_command("cells song.choir").stdout.lines()[1..] == ["-0.064\t1.024\t0\t4000\t0\t32"]
+  })
+}
+
+test "floats can be as loud as 16-bit values, and no louder" with scenarios {
+  with_tool(() => {
+    write_file("loud.wav", float_tone(65_536.0, 4))
+    write_file("louder.wav", float_tone(65_600.0, 4))
+    expect run_command("pack loud.wav -o song.choir") == CommandResult {}
+    expect run_command("base song.choir -o out").stderr.starts_with("Turned everything down by 96.")
+    expect run_command("pack louder.wav -o out").exit_code == 1
   })
 }
 
@@ -222,6 +243,8 @@ test "recordings that can't be packed are named" with scenarios {
     expect run_command("pack notes.txt -o out") == refusal(1, "notes.txt: it isn't a WAV file")
     expect run_command("pack alto.wav fast.wav -o out")
       == refusal(1, "alto.wav and fast.wav have different sample rates")
+    expect run_command("pack fast.wav alto.wav -o out")
+      == refusal(1, "fast.wav and alto.wav have different sample rates")
     expect run_command("pack alto.wav ./alto.wav -o out")
       == refusal(2, "alto.wav and ./alto.wav would have the same part name")
 

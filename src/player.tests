@@ -121,6 +121,14 @@ test "the extreme volumes give silence, and a mix that doesn't clip" {
   expect closeness(loudest, mixed([heard(plain)], [wav.max_level / plain.peak()])) > 60.0
 }
 
+test "the loudest moment sets the gain, wherever it is" {
+  from = each(0.1, 6.0, 11.5)
+  song = packed([sing([Note { pitch: 392.0, from, to: from + 0.3, level: 0.5 }], 12 * rate)])
+  plain = heard(base(song))
+  expect closeness(heard(at_volumes(song, [400])), mixed([plain], [wav.max_level / peak_of(plain)]))
+    > 60.0
+}
+
 test "every sample comes back, at the edges of a block and of a batch" {
   length = each(1, 127, 128, 15 * 128, 15 * 128 + 1, 16 * 128, 255 * 128, 256 * 128 + 1)
   samples = List.filled_by(length, n => (F32(n) / 3.0).cos() / 2.0)
