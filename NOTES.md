@@ -23,6 +23,8 @@
 - There are 1 to 255 parts. They all start together, and shorter ones are padded with silence.
 - A recording must be a file and not a pipe. One that's empty or cut short is refused, and so is
   one with a sample that isn't a number or is over 65,536 times full scale.
+- A sample that isn't zero but is over 600 dB below full scale is raised to that, so that it
+  isn't taken for silence. Channels that cancel exactly are silence.
 - A song must fit in a 16-bit WAV file, which is 13 hours at 44.1 kHz.
 - `pack` refuses an output whose name ends in .wav, in case it's a recording. Any other output is
   replaced, unless it's an input.

@@ -29,28 +29,59 @@ bits a second that the maps may take (1,000 for each part by default). It reads 
 float WAV files, which must have one sample rate.
 
 On a synthesized four-part chorale at 44.1 kHz, the mix takes 46 kbit/s and the maps 4 kbit/s. The
-mix is 27 dB above its error, and a part played alone is 6 to 10 dB above. Five minutes pack in
-0.5 s and play in 0.2 s on four cores, and an hour needs under 80 MB of memory. It hasn't been tried
-on real singers.
+mix is 27 dB above its error, and a part played alone is 6 to 10 dB above. Five minutes of it pack in
+0.5 s and play in 0.2 s on four cores. An hour of it takes about 75 MB of memory to pack, and 65 MB
+to play at any volumes. More parts, a higher quality or noisier recordings take more. It hasn't been
+tried on real singers.
 
 ## What's proved
+Except where it says otherwise, each proof is about the calls that return, and doesn't rule out a
+crash.
+
+**The shares**
 - The shares in every cell add up to exactly one whole, whether they were just measured or were
-  read from a file.
-- A part with no energy anywhere in a cell gets no share of it, unless no part has any. Measuring
-  the energies from the samples, and storing the shares, are only tested.
-- Dividing a cell gives each part its fraction of the energy, to within the cell's precision.
-- With every volume at 100, playback gives the decoder exactly what the base mix gives it: the same
-  song, with no cell changed. That the two WAV files are then the same is tested.
-- If the parts that hold a cell all have one volume, the cell's gain is that volume.
-- The maps that are chosen fit their budget of bytes, or else are no larger than the coarsest ones.
-  Working out that budget from `--map-rate`, and spending it well, are only tested.
+  read from a file. Every frame and band of a block is in exactly one cell.
+- A part that's silent throughout a cell gets no share of it, unless all are silent. Silent means
+  that all its frequency bins there are zero, as they are if its samples are zero for the cell's
+  time. This is proved from a block's decoded samples to what the player reads from the bytes of
+  each map that could be chosen for it. Reading the samples from the WAV files, that a faint sound
+  still reaches some bin, and putting each block's map in its place in the file are only tested.
+- Dividing a cell gives each part its fraction of the energy, to within the cell's precision. How
+  much energy a sound is measured to have is only tested.
+- A map reads back from its bytes as it was written. Reading one ends without a panic, whatever
+  the bytes are.
+- The maps that are chosen keep to the map rate, or else are no larger than the coarsest ones.
+  Passing on `--map-rate` or its default, and spending it well, are only tested.
+
+**Playback**
+- With every volume at 100, playback gives the decoder exactly what the base mix gives it. That the
+  two WAV files are then the same is tested.
+- At other volumes, a cell's gain is the average of the volumes, weighted by its stored shares. So
+  if the parts that hold it all have one volume, that's its gain. The step that applies the gains
+  multiplies every bin of every band by its own. That the bands cover all the bins, and the
+  decoding before and after that step, are only tested.
+- A part gets the last volume that's given for its name, or else `--others`, and a name that isn't a
+  part's is refused. Parsing the options is only tested.
+- Given how much of each part goes astray in each block, the report has every block that's over a
+  fifth and no other. Each passage is a whole run of them, and names a rival that takes the most
+  over all of it. They're in order of time. Measuring and gathering those amounts, the percentage
+  and the printing are only tested.
+
+**Files**
+- No command writes anything until each file that it has read has been found not to be the output.
+  That doesn't cover files that another program swaps meanwhile.
 
 ## What's checked at run time
 A practice file's checksum is checked whenever it's read, before any of it is used.
 
 ## What's only tested
-- The transform matches its definition, and the merging finds as cheap a map as a plain search.
-- Every time and pitch is in exactly one cell, and maps and levels read back as they were written.
-- Playback is close to a true remix of the recordings, and unisons are reported.
-- Damaged files are refused or decoded without a crash.
-- Inputs aren't overwritten, and a kill or a power cut leaves the old output or the new one.
+- The transform matches its definition, the mix's levels read back as they were written, and the
+  merging finds as cheap a map as a plain search.
+- No part's rest is merged with singing, on drawn rests and on whole songs.
+- At rates from 8 to 192 kHz, playback matches a plain player that works from what `cells` prints.
+  It's also close to a true remix of the recordings.
+- The report matches a plain one on drawn songs, unisons are reported, and faint parts aren't.
+- A damaged file is refused. A mix that's wrong but has a good checksum is refused or decoded,
+  without a crash.
+- A kill or a power cut leaves the old output or the new one.
+- Playing at other volumes takes hardly more memory than writing the base mix.
