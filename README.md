@@ -29,10 +29,10 @@ bits a second that the maps may take (1,000 for each part by default). It reads 
 float WAV files, which must have one sample rate.
 
 On a synthesized four-part chorale at 44.1 kHz, the mix takes 46 kbit/s and the maps 4 kbit/s. The
-mix is 27 dB above its error, and a part played alone is 6 to 10 dB above. Five minutes of it pack in
-0.5 s and play in 0.2 s on four cores. An hour of it takes about 75 MB of memory to pack, and 65 MB
-to play at any volumes. More parts, a higher quality or noisier recordings take more. It hasn't been
-tried on real singers.
+mix is 27 dB above its error, and a part played alone is 6 to 10 dB above. Five minutes of it pack
+in 0.5 s and play in 0.2 s on four cores. An hour of it takes about 75 MB of memory to pack, and 65
+MB to play at any volumes. More parts, a higher quality or noisier recordings take more. It hasn't
+been tried on real singers.
 
 ## What's proved
 Except where it says otherwise, each proof is about the calls that return, and doesn't rule out a
