@@ -178,6 +178,20 @@ test "the maps keep to --map-rate, and only use it all if parts collide" with sc
   })
 }
 
+// A coarse map gives everything to the last part, and it takes more bits to say that all the others
+// follow that one than to give each its own cell.
+test "the maps keep to --map-rate when the coarsest ones aren't the smallest" with scenarios {
+  with_tool(() => {
+    names = List.filled_by(12, part => "{part}.wav")
+    for part, name in names {
+      level = if part == 11 { 0.08 } else { 0.04 }
+      write_file(name, wav_file(hold(700.0 + 55.0 * F64(part), 18_000, level)))
+    }
+
+    expect map_bits(names.join(" "), 900) <= 900
+  })
+}
+
 test "by default, the maps have 1,000 bits a second for each part" with scenarios {
   with_tool(() => {
     var rng = random.new(1)
