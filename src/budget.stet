@@ -3,12 +3,22 @@
 // A block's map at each price of a bit, from the coarsest to the finest.
 pub data Drafts { maps: List<List<u8>> } where maps.size > 0
 
+// Whether there's a map for each block, which is one of its drafts.
+pub spec fn is_choice(maps: [List<u8>], blocks: [Drafts]) -> Bool {
+  maps.size == blocks.size and every i in 0..blocks.size { blocks[i].maps.has(maps[i]) }
+}
+
 // Picks one draft for each block. All the blocks go down the prices together, so a byte buys about
 // as much in each, and what a solo doesn't need is left for the passages where parts collide.
 pub fn choose(blocks: [Drafts], budget: Int) -> List<List<u8>> {
-  claim result.size == blocks.size
-  claim every i in 0..blocks.size { blocks[i].maps.has(result[i]) }
-  claim result.sum(map => map.size) <= max(budget, blocks.sum(drafts => drafts.maps[0].size))
+  claim is_choice(result, blocks)
+
+  // It keeps to the budget if any choice does, and otherwise no choice is smaller.
+  claim every other: List<List<u8>> {
+    if is_choice(other, blocks) {
+      result.sum(map => map.size) <= max(budget, other.sum(map => map.size))
+    }
+  }
 
   var chosen = blocks.map(drafts => drafts.maps[0])
   var spent = chosen.sum(map => map.size)

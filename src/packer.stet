@@ -2,7 +2,7 @@
 // they needn't fit in memory, and works on a batch with all cores.
 import parallel
 import ./base_mix { Quality }
-import ./budget { Drafts }
+import ./budget { Drafts, is_choice }
 import ./grid { Area, Measured, Tiles, band_count, is_blank, is_silent }
 import ./layout { Layout }
 import ./mdct { Hop, Row, Transform, block_frames }
@@ -65,11 +65,15 @@ pub fn pack<E>(
 }
 
 fn choose_maps(drafts: [Drafts], map_rate: u32, rate: Rate, length: Length) -> List<List<u8>> {
-  claim result.size == drafts.size and every i, map in result { drafts[i].maps.has(map) }
+  claim is_choice(result, drafts)
 
-  // The maps' bits, over the song's seconds, keep to the rate. Or else the coarsest maps wouldn't.
-  claim 8 * result.sum(map => map.size) * rate <= map_rate * length
-    or result.sum(map => map.size) <= drafts.sum(block => block.maps[0].size)
+  // The maps' bits, over the song's seconds, keep to the rate. Or else no choice is smaller.
+  claim every other: List<List<u8>> {
+    if is_choice(other, drafts) {
+      8 * result.sum(map => map.size) * rate <= map_rate * length
+        or result.sum(map => map.size) <= other.sum(map => map.size)
+    }
+  }
 
   budget.choose(drafts, Int(map_rate) * length / (8 * rate))
 }
