@@ -13,7 +13,7 @@
 1. The shares in every cell add up to exactly one whole.
 2. If I leave every volume alone, I hear the base mix, sample for sample.
 3. A part that's silent throughout a cell gets no share of it, unless all the parts are silent.
-4. The maps stay as small as I asked, unless even the coarsest maps are larger.
+4. The maps stay as small as I asked, unless even the smallest that were drafted are larger.
 5. A damaged practice file is refused, and never played as noise.
 6. A command never overwrites a file that it reads, and one that fails leaves no half-written file.
 

@@ -50,8 +50,8 @@ crash.
   much energy a sound is measured to have is only tested.
 - A map reads back from its bytes as it was written. Reading one ends without a panic, whatever
   the bytes are.
-- The maps that are chosen keep to the map rate, or else are no larger than the coarsest ones.
-  Passing on `--map-rate` or its default, and spending it well, are only tested.
+- The maps that are chosen keep to the map rate if any of those drafted do, or else are the
+  smallest. Passing on `--map-rate` or its default, and spending it well, are only tested.
 
 **Playback**
 - With every volume at 100, playback gives the decoder exactly what the base mix gives it. That the

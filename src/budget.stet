@@ -3,6 +3,14 @@
 // A block's map at each price of a bit, from the coarsest to the finest.
 pub data Drafts { maps: List<List<u8>> } where maps.size > 0
 
+// This needn't be the coarsest. Saying that many parts follow another can take more bits than
+// giving each its own cells.
+fn Drafts.smallest(self) -> List<u8> {
+  claim @maps.has(result) and every map in @maps { result.size <= map.size }
+
+  @maps.min_by(map => map.size) else panic("there's a draft")
+}
+
 // Whether there's a map for each block, which is one of its drafts.
 pub spec fn is_choice(maps: [List<u8>], blocks: [Drafts]) -> Bool {
   maps.size == blocks.size and every i in 0..blocks.size { blocks[i].maps.has(maps[i]) }
@@ -20,7 +28,13 @@ pub fn choose(blocks: [Drafts], budget: Int) -> List<List<u8>> {
     }
   }
 
-  var chosen = blocks.map(drafts => drafts.maps[0])
+  var chosen = blocks.map(drafts => drafts.smallest())
+  prove every other: List<List<u8>> {
+    if is_choice(other, blocks) { chosen.sum(map => map.size) <= other.sum(map => map.size) }
+  } by {
+    add_up_to_no_more(chosen, other)
+  }
+
   var spent = chosen.sum(map => map.size)
   rounds = blocks.map(drafts => drafts.maps.size).max() else return chosen
   for round in 1..rounds {
@@ -34,4 +48,16 @@ pub fn choose(blocks: [Drafts], budget: Int) -> List<List<u8>> {
   }
 
   chosen
+}
+
+proof fn add_up_to_no_more(small: [List<u8>], large: [List<u8>]) {
+  decreases small.size
+
+  claim if small.size == large.size and every i, map in small { map.size <= large[i].size } {
+    small.sum(map => map.size) <= large.sum(map => map.size)
+  }
+
+  if small.size > 0 and large.size > 0 {
+    add_up_to_no_more(small[..small.size - 1], large[..large.size - 1])
+  }
 }

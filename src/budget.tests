@@ -13,6 +13,7 @@ test "no block gets its finest draft while another could be refined more cheaply
   expect sizes_chosen([[1, 5, 9], [1, 5, 9]], 17) == [9, 5]
 }
 
-test "with too small a budget, every block keeps its coarsest map" {
+test "with too small a budget, every block gets its smallest map" {
   expect sizes_chosen([[3, 5], [2, 4]], each(0, 4, 6)) == [3, 2]
+  expect sizes_chosen([[9, 4, 6], [9, 7, 5]], each(0, 9, 10)) == [4, 5]
 }
