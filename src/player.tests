@@ -111,6 +111,15 @@ test "turning up a part changes nothing while it rests" {
   expect louder[..rest] == plain[..rest] and louder[rate..] != plain[rate..]
 }
 
+// A clap or a hiss has every pitch at once.
+test "a loud noise is heard, at a low quality or a high sample rate" {
+  (sample_rate, quality) = each((44_100, 1), (96_000, 5), (192_000, 5))
+  var rng = random.new(1)
+  noise = List.filled_by(40_000, _ => F32(0.1 * rng.normal()))
+  song = packed([noise], quality: quality, sample_rate: sample_rate)
+  expect closeness(heard(base(song)), noise) > 5.0
+}
+
 test "the extreme volumes give silence, and a mix that doesn't clip" {
   song = packed(trio())
   expect heard(at_volumes(song, [0, 0, 0])).all(sample => sample == 0.0)

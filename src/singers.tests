@@ -28,8 +28,8 @@ pub fn hold(pitch: F64, length: Int, level: F64 = 0.15) -> List<F32> {
   sing([Note { pitch, from: 0.0, to: F64(length) / F64(rate), level }], length)
 }
 
-pub fn wav_file(samples: [F32]) -> List<u8> {
-  wav.header(rate, samples.size) + wav.encode(samples, 1.0)
+pub fn wav_file(samples: [F32], sample_rate: wav.Rate = rate) -> List<u8> {
+  wav.header(sample_rate, samples.size) + wav.encode(samples, 1.0)
 }
 
 pub fn samples_of(file: [u8]) -> List<F32> {
