@@ -40,6 +40,45 @@ test "the error is as small at any loudness" {
   expect decibels_above_error(harmonics(each(0.05, 1.0, 1e9)), 5) > 30.0
 }
 
+// Noise up to some pitch, of an even or a random size, with a tone that may be lost in it or far
+// above it. The noise is from 80 dB below full scale to 20 dB above.
+fn drawn_frame(edit rng: random.Rng, hop: Hop) -> List<F64> {
+  (level, is_even) = (10.0.pow(5.0 * rng.float() - 4.0), rng.chance(0.3))
+  width = hop >> rng.below(4)
+  var bins = List.filled(hop, 0.0)
+  for edit value in bins[..width] {
+    value = level * if is_even { 1.0 } else { rng.normal() }
+  }
+
+  bins[rng.below(hop)] += level * 10.0.pow(4.0 * rng.float() - 1.0)
+  bins
+}
+
+// Silence has an error as large as the sound, so no such frame can be dropped either.
+test "every frame that's within 60 dB of full scale is louder than its error" (
+  seed: u32,
+  quality: Quality,
+) {
+  var rng = random.new(seed)
+  hop: Hop = 64 << rng.below(8)
+  frames = List.filled_by(block_frames, _ => drawn_frame(edit rng, hop))
+  var rows = List.filled(hop, [F32(0); block_frames])
+  for lane, bins in frames {
+    for bin, value in bins { rows[bin][lane] = F32(value) }
+  }
+
+  decoded = decode(encode(rows, quality), hop) else panic("it was just encoded")
+  for lane, bins in frames {
+    var signal = 0.0, error = 0.0
+    for bin, value in bins {
+      signal += value.powi(2)
+      error += (value - F64(decoded[bin][lane])).powi(2)
+    }
+
+    if signal / F64(hop) > 1.001e-6 { expect error < 0.9 * signal }
+  }
+}
+
 test "a higher quality is larger and more exact" {
   rows = harmonics(1.0)
   quality = each(1..10)
