@@ -28,6 +28,8 @@
 - A song must fit in a 16-bit WAV file, which is 13 hours at 44.1 kHz.
 - `pack` refuses an output whose name ends in .wav, in case it's a recording. Any other output is
   replaced, unless it's an input.
+- At any quality, each frame of the mix is at least 6 dB above its error, so a clap or a loud hiss
+  takes the bits that it needs. Only a frame that's 60 dB below full scale may be dropped.
 - Shares are shares of energy, with the treble counted up to 9 dB more. They're stored in 32nds, in
   quarters, or as one part having it all. Where all the parts are silent, the first has it all.
 - A rest is never merged with singing, so turning up a resting part changes nothing until about a

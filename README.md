@@ -77,6 +77,7 @@ A practice file's checksum is checked whenever it's read, before any of it is us
 ## What's only tested
 - The transform matches its definition, the mix's levels read back as they were written, and the
   merging finds as cheap a map as a plain search.
+- No frame of the mix is lost, unless it's only a hush, on drawn frames at every quality.
 - No part's rest is merged with singing, on drawn rests and on whole songs.
 - At rates from 8 to 192 kHz, playback matches a plain player that works from what `cells` prints.
   It's also close to a true remix of the recordings.

@@ -4,7 +4,7 @@
 // sign. So weak bins are stored more finely than strong ones, and a quiet part is still there when
 // it's turned up. A block is a byte for each frame's step, and then the range-coded levels, a row
 // at a time from the lowest bin. A block that's all zeros takes no bytes.
-import ./mdct { Hop, Row, block_frames }
+import ./mdct { Hop, Row, block_frames, hush_energy }
 import ./range_coder { Decoder, Encoder, Model }
 
 pub type Quality = Int where 1 <= it <= 10
@@ -17,8 +17,8 @@ const steps: List<F32> = List.filled_by(256, code => F32((F64(code) / 8.0 - 8.0)
 type Levels = [i8; block_frames]
 
 pub fn encode(rows: [Row], quality: Quality) -> List<u8> {
-  codes = choose_steps(rows, quality)
-  levels = quantize(rows, steps_of(codes))
+  var codes = choose_steps(rows, quality), levels = quantize(rows, steps_of(codes))
+  while refine_lost_frames(rows, levels, edit codes) { levels = quantize(rows, steps_of(codes)) }
   if levels.all(row => is_zero(row)) { return [] }
   concat([codes, encode_levels(levels)])
 }
@@ -30,13 +30,15 @@ pub simd fn decode(stored: [u8], hop: Hop) -> List<Row>? {
 
   step = steps_of(try stored.slice(0, block_frames))
   decode_levels(stored[block_frames..], hop, (bin, levels) => {
-    for lane in 0..block_frames {
-      root = F32(levels[lane]) * step[lane]
-      rows[bin][lane] = root * root.abs()
-    }
+    for lane in 0..block_frames { rows[bin][lane] = value_of(levels[lane], step[lane]) }
   })
 
   rows
+}
+
+inline fn value_of(level: i8, step: F32) -> F32 {
+  root = F32(level) * step
+  root * root.abs()
 }
 
 fn steps_of(codes: [u8]) -> Row {
@@ -65,6 +67,34 @@ simd fn choose_steps(rows: [Row], quality: Quality) -> [u8; block_frames] {
   }
 
   codes
+}
+
+// A noise with every pitch at once, such as a clap, can get a step that's larger than all its bins.
+// So this gives a finer step to each frame whose error is over a quarter of its energy, unless it's
+// only a hush. Returns whether there were any. The finest step leaves none.
+simd fn refine_lost_frames(rows: [Row], levels: [Levels], edit codes: [u8; block_frames]) -> Bool {
+  require levels.size == rows.size
+
+  step = steps_of(codes)
+  var energy = [F32(0); block_frames], error = [F32(0); block_frames]
+  for bin, row in rows {
+    for lane in 0..block_frames {
+      miss = row[lane] - value_of(levels[bin][lane], step[lane])
+      energy[lane] += row[lane] * row[lane]
+      error[lane] += miss * miss
+    }
+  }
+
+  hush = F32(hush_energy) * F32(rows.size)
+  var found = false
+  for lane in 0..block_frames {
+    if energy[lane] > hush and 4.0 * error[lane] > energy[lane] {
+      codes[lane] -= 1
+      found = true
+    }
+  }
+
+  found
 }
 
 simd fn quantize(rows: [Row], step: Row) -> List<Levels> {

@@ -55,7 +55,7 @@ fn drawn_frame(edit rng: random.Rng, hop: Hop) -> List<F64> {
 }
 
 // Silence has an error as large as the sound, so no such frame can be dropped either.
-test "every frame that's within 60 dB of full scale is louder than its error" (
+test "every frame that's within 60 dB of full scale is 6 dB above its error" (
   seed: u32,
   quality: Quality,
 ) {
@@ -75,7 +75,7 @@ test "every frame that's within 60 dB of full scale is louder than its error" (
       error += (value - F64(decoded[bin][lane])).powi(2)
     }
 
-    if signal / F64(hop) > 1.001e-6 { expect error < 0.9 * signal }
+    if signal / F64(hop) > 1.001e-6 { expect error < 0.251 * signal }
   }
 }
 
@@ -84,6 +84,15 @@ test "a higher quality is larger and more exact" {
   quality = each(1..10)
   expect encode(rows, quality).size < encode(rows, quality + 1).size
   expect decibels_above_error(rows, quality) < decibels_above_error(rows, quality + 1)
+}
+
+test "hiss that's only a hush takes no bytes at the lowest quality" {
+  var rng = random.new(1), rows = List.filled(2048, [F32(0); block_frames])
+  for edit row in rows {
+    for edit value in row { value = F32(0.0009 * rng.normal()) }
+  }
+
+  expect encode(rows, 1).is_empty()
 }
 
 test "silence takes no bytes, and decodes as silence" {

@@ -1,6 +1,6 @@
 // A block's time-and-pitch grid. It's 16 frames by 256 bands of tiles, and a map's cells are
 // rectangles of them.
-import ./mdct { Hop, Row, block_frames }
+import ./mdct { Hop, Row, block_frames, hush_energy }
 import ./shares { Energy, max_parts }
 
 pub const band_count = 256
@@ -141,7 +141,7 @@ pub fn Tiles.of(parts: [Measured], hop: Hop) -> Tiles {
     }
   }
 
-  Tiles { of_part, hush: 1e-6 * F64(block_frames * hop) * scale }
+  Tiles { of_part, hush: hush_energy * F64(block_frames * hop) * scale }
 }
 
 pub fn Tiles.parts(self) -> Int { @of_part.size }

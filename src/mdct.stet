@@ -10,6 +10,9 @@ pub const block_frames = 16
 // One bin, in each frame of a block.
 pub type Row = [F32; block_frames]
 
+// A bin's mean energy in a hush, which is sound at 60 dB below full scale.
+pub const hush_energy = 1e-6
+
 pub type Hop = Int where 64 <= it <= 8192 and it.is_power_of_two()
 
 // Returns a hop of 42 to 83 ms at the usual rates, which tells apart the harmonics of held notes.
