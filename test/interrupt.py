@@ -1,0 +1,39 @@
+#!/usr/bin/env python3
+"""Stops the built program, $PROGRAM, while it's writing, and checks that it leaves nothing behind."""
+import os
+import signal
+import subprocess
+import sys
+
+sys.dont_write_bytecode = True
+from chorale import save, sing
+
+PROGRAM = os.environ["PROGRAM"]
+
+
+def stop_while_writing(command, sign):
+    """Returns false if the command finished before it could be stopped."""
+    with open("out.wav", "w") as file:
+        file.write("the old file")
+    names = set(os.listdir())
+    child = subprocess.Popen(
+        [PROGRAM, command, "song.choir", "-o", "out.wav"],
+        # Whatever runs this script may have left the signal ignored.
+        preexec_fn=lambda: signal.signal(sign, signal.SIG_DFL),
+    )
+    while child.poll() is None and set(os.listdir()) == names:
+        pass
+    child.send_signal(sign)
+    assert child.wait(60) in [0, -sign], child.returncode
+    assert set(os.listdir()) == names, os.listdir()
+    if os.path.getsize("out.wav") == os.path.getsize("alto.wav"):
+        return False
+
+    with open("out.wav") as file:
+        assert file.read() == "the old file" and child.returncode == -sign
+    return True
+
+
+save("alto.wav", sing(1), repeats=38)
+subprocess.run([PROGRAM, "pack", "alto.wav", "-o", "song.choir"], check=True)
+assert any(stop_while_writing("play", signal.SIGINT) for _ in range(5))
