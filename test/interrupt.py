@@ -36,4 +36,16 @@ def stop_while_writing(command, sign):
 
 save("alto.wav", sing(1), repeats=38)
 subprocess.run([PROGRAM, "pack", "alto.wav", "-o", "song.choir"], check=True)
-assert any(stop_while_writing("play", signal.SIGINT) for _ in range(5))
+for command in ["base", "play"]:
+    for sign in [signal.SIGINT, signal.SIGTERM, signal.SIGHUP]:
+        assert any(stop_while_writing(command, sign) for _ in range(5)), (command, sign)
+
+# A reader that stops listening ends it quietly, as it does any tool.
+child = subprocess.Popen(
+    [PROGRAM, "play", "song.choir", "-o", "/dev/stdout"],
+    stdout=subprocess.PIPE,
+    stderr=subprocess.PIPE,
+)
+assert child.stdout.read(4) == b"RIFF"
+child.stdout.close()
+assert child.stderr.read() == b"" and child.wait(60) in [141, -signal.SIGPIPE]
