@@ -15,7 +15,8 @@
 3. A part that's silent throughout a cell gets no share of it, unless all the parts are silent.
 4. The maps stay as small as I asked, unless even the smallest that were drafted are larger.
 5. A damaged practice file is refused, and never played as noise.
-6. A command never overwrites a file that it reads, and one that fails leaves no half-written file.
+6. A command never overwrites a file that it reads, and one that fails or is stopped with Ctrl-C
+   leaves no half-written file.
 
 ## Other rules
 - A part is named after its file, without the folder or the extension. Names must differ, and
@@ -41,4 +42,5 @@
   below the choir, or 60 dB below full scale.
 - If the output would clip, all of it is turned down just enough, and a message says so.
 - The exit code is 0 even with poor passages, 1 for a file that can't be used, and 2 for a mistake
-  in the command line.
+  in the command line. If the reader of standard output goes away, it ends quietly with 141.
+- `kill -9` or a power cut can leave a hidden temporary file beside the output.

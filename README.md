@@ -84,5 +84,5 @@ A practice file's checksum is checked whenever it's read, before any of it is us
 - The report matches a plain one on drawn songs, unisons are reported, and faint parts aren't.
 - A damaged file is refused. A mix that's wrong but has a good checksum is refused or decoded,
   without a crash.
-- A kill or a power cut leaves the old output or the new one.
+- A kill or a power cut leaves the old output or the new one. Ctrl-C leaves nothing else beside it.
 - Playing at other volumes takes hardly more memory than writing the base mix.

@@ -1,7 +1,9 @@
 // The command line, and everything that touches a file.
 import cli
 import io
+import sockets
 import system
+import tasks
 import ./base_mix { Quality }
 import ./describe
 import ./packer { Track }
@@ -223,9 +225,20 @@ fn write_wav(playback: player.Playback, out: Path) {
 }
 
 fn save<E>(out: Path, fill: fn(fn([u8]) fails io.Error) fails E | io.Error) {
-  claim never uses files except [io.save_or_print]
+  claim never uses files except [io.stat, io.save_or_print]
 
-  io.save_or_print(out, fill)
+  // A pipe has nothing to clean up, and a write to it may block, so a signal ends the run at once.
+  if io.stat(out) is some(found) and found.kind is not :file { return io.save_or_print(out, fill) }
+
+  // Otherwise a signal stops the writing at its next piece, so that the temporary file is removed.
+  (_, received) = sockets.until_signal([:int, :term, :hup], 5s, () => {
+    io.save_or_print(out, add => fill(piece => {
+      if not tasks.yield_now() { fail io.error(out, :canceled) }
+      add(piece)
+    }))
+  })
+
+  if received is some(signal) { Signals.exit_with_signal(signal) }
 }
 
 fn refuse_to_overwrite(input: cli.File, out: Path) {
