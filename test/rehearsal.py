@@ -71,3 +71,12 @@ for n, path in enumerate(crowd):
 run("pack", *crowd, "-o", "crowd.choir")
 run("play", "crowd.choir", "-v", "singer 254=300", "-o", "out.wav")
 assert len(load("out.wav")) == 30_000
+
+# A full disk is a file that can't be used, whichever command meets it.
+if os.path.exists("/dev/full"):
+    for command in ["info", "cells", "base -o /dev/stdout", "play -o /dev/stdout"]:
+        with open("/dev/full", "wb") as full:
+            arguments = [os.environ["PROGRAM"], *command.split(), "song.choir"]
+            failed = subprocess.run(arguments, stdout=full, stderr=subprocess.PIPE)
+        assert failed.returncode == 1, (command, failed)
+        assert failed.stderr == b"choirmix: standard output: the disk is full\n", (command, failed)
