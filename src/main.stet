@@ -110,7 +110,8 @@ fn run(command: Command) {
     }
     :play(file, options) => play(file, options.out.path(), options.volume, options.others)
     :base(file, options) => write_base(file, options.out.path())
-    :info(file) => with_practice(file, song => Console.print(describe.summary(song)))
+    :info(file) =>
+      with_practice(file, song => io.with_stdout(add => add("{describe.summary(song)}\n")))
     :cells(file) => with_practice(file, song => io.with_stdout(add => describe.cells(song, add)))
   }
 }
