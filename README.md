@@ -54,12 +54,13 @@ crash.
   smallest. Passing on `--map-rate` or its default, and spending it well, are only tested.
 
 **Playback**
-- With every volume at 100, playback gives the decoder exactly what the base mix gives it. That the
-  two WAV files are then the same is tested.
+- With every volume at 100, `play` gives the decoder what `base` does, and each block comes out as
+  its stored mix, whatever its map holds. Joining the blocks and writing the WAV file are only
+  tested.
 - At other volumes, a cell's gain is the average of the volumes, weighted by its stored shares. So
   if the parts that hold it all have one volume, that's its gain. The step that applies the gains
-  multiplies every bin of every band by its own. That the bands cover all the bins, and the
-  decoding before and after that step, are only tested.
+  multiplies every bin by its own. That playback takes that step, and the decoding before and after
+  it, are only tested.
 - A part gets the last volume that's given for its name, or else `--others`, and a name that isn't a
   part's is refused. Parsing the options is only tested.
 - Given how much of each part goes astray in each block, the report has every block that's over a
@@ -68,8 +69,9 @@ crash.
   and the printing are only tested.
 
 **Files**
-- No command writes anything until each file that it has read has been found not to be the output.
-  That doesn't cover files that another program swaps meanwhile.
+- No command writes to `--out` until each file that it has read has been found not to be that one.
+  That doesn't cover files that another program swaps meanwhile, or where the shell sends what's
+  printed.
 
 ## What's checked at run time
 A practice file's checksum is checked whenever it's read, before any of it is used.

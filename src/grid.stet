@@ -24,6 +24,13 @@ pub fn band_edge(band: Int, hop: Hop) -> Int {
   if band == band_count { hop } else { min(band_starts[band], hop) }
 }
 
+// The bands go up from the first bin to the last, so every bin is in just one of them.
+claim every hop: Hop {
+  band_edge(0, hop) == 0
+    and band_edge(band_count, hop) == hop
+    and every band in 0..band_count { band_edge(band, hop) <= band_edge(band + 1, hop) }
+}
+
 pub data Area { frame: Int, end_frame: Int, band: Int, end_band: Int }
   where 0 <= frame < end_frame <= block_frames, 0 <= band < end_band <= band_count
 

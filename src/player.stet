@@ -21,6 +21,7 @@ pub fn at_volumes(song: Practice, chosen: [Volume]) -> Playback {
   require chosen.size == song.names.size
 
   claim if succeeds and every volume in chosen { volume == 100 } { identical(result, base(song)) }
+  claim if succeeds { result.chosen == chosen and identical(result.song, song) }
 
   // A damaged map is refused now, whatever the volumes are.
   parallel.each_index(song.blocks.size, index => _ = song.map(index))
@@ -32,6 +33,8 @@ fn Playback.changes(self, index: Int) -> List<Change> {
   claim if succeeds and any volume in @chosen { volume != 100 } {
     @song.map(index) returns map and follow_shares(result, map.cells, @chosen)
   }
+
+  claim if every volume in @chosen { volume == 100 } { succeeds and result.is_empty() }
 
   if @chosen.all(volume => volume == volumes.unchanged) { return [] }
   volumes.changes(@song.map(index), @chosen)
@@ -74,8 +77,17 @@ fn Playback.each_stretch<E>(self, visit: fn([F32]) fails E) {
 }
 
 fn Playback.decode_block(self, index: Int, transform: Transform) -> List<F32> {
+  // With the volumes unchanged, it's the stored mix and nothing else, whatever the map holds.
+  claim if every volume in @chosen { volume == 100 } {
+    match base_mix.decode(@song.blocks[index].mix, transform.hop) {
+      some(stored) => succeeds and identical(result, transform.inverse(stored))
+      none => fails
+    }
+  }
+
   var rows = base_mix.decode(@song.blocks[index].mix, transform.hop) else fail Unreadable.damaged
-  apply(@changes(index), transform.hop, edit rows)
+  changes = @changes(index)
+  if not changes.is_empty() { apply(changes, transform.hop, edit rows) }
   transform.inverse(rows)
 }
 
