@@ -147,6 +147,58 @@ test "a silent part gets no share, however faint the other part is" with scenari
   })
 }
 
+// A recording whose channels all hold these 128ths of full scale, which every encoding can.
+fn encoded(levels: [Int], encoding: wav.Encoding, channels: Int) -> List<u8> {
+  stride = channels * encoding.size
+  var file = wav.header(1000, levels.size * stride / 2)
+  for (at, value) in [(20, encoding.tag), (22, channels), (32, stride), (34, 8 * encoding.size)] {
+    file.store_le16(at, u16(value))
+  }
+
+  for level in levels {
+    bits = match encoding {
+      :unsigned8 => u64(level + 128)
+      :float32 => u64((F32(level) / 128.0).bits())
+      :float64 => (F64(level) / 128.0).bits()
+      else => u64(u8.wrap(level)) << (8 * encoding.size - 8)
+    }
+
+    for _ in 0..channels { file.extend(bits.le_bytes()[..encoding.size]) }
+  }
+
+  file
+}
+
+// At this rate, a batch of blocks is 16,384 samples.
+test "a sound packs to the same file in any encoding, over more than one batch" with scenarios {
+  var rng = random.new(1)
+  levels = List.filled_by(17_000, _ => rng.below(256) - 128)
+  with_tool(() => {
+    write_file("alto.wav", encoded(levels, :signed16, 1))
+    expect run_command("pack alto.wav -o wanted") == CommandResult {}
+    write_file("alto.wav", encoded(levels, each(wav.Encoding.all), each(1, 3)))
+    expect run_command("pack alto.wav -o out") == CommandResult {}
+    expect bytes_in("out") == bytes_in("wanted")
+  })
+}
+
+// The window is at its lowest at the highest rate, and at a frame's two ends.
+test "one sample of the faintest sound is enough to take a silent part's share" with scenarios {
+  (hop, length) = (8192, 3 * 8192)
+  var silent = wav.header(192_000, 2 * length) + List.filled(4 * length, u8(0))
+  for (at, value) in [(20, 3), (32, 4), (34, 32)] { silent.store_le16(at, u16(value)) }
+  var faint = copy silent
+  position = each(0, hop - 1, hop)
+  faint[44 + 4 * position] = 1
+  with_tool(() => {
+    write_file("silent.wav", silent)
+    write_file("faint.wav", faint)
+    expect run_command("pack silent.wav faint.wav -o song.choir") == CommandResult {}
+    expect Practice.decode(bytes_in("song.choir")).map(0).cells.map(cell => cell.shares.of_part)
+      == [[0, 32]]
+  })
+}
+
 test "floats can be as loud as 16-bit values, and no louder" with scenarios {
   with_tool(() => {
     write_file("loud.wav", float_tone(65_536.0, 4))
