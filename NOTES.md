@@ -4,10 +4,23 @@
 - **Should the mix be lossless?** The spec asks for a small file and speaks of a "decoded base
   mix", so the mix is lossy.
 - **Does the director need stereo?** The spec doesn't say. The mix is mono, and the channels of a
-  recording are averaged.
+  recording are averaged. So a recording whose two channels are opposite, as a miswired cable gives,
+  is packed as silence, with no warning. It could be refused instead.
 - **What is "silent"?** Here it's having no energy at all. Room noise isn't silence, though it's
   normally too quiet to get a share, and nor is the faintest sample that a float can hold.
 - **Should the player make sound itself?** It writes a 16-bit WAV file, which can be /dev/stdout.
+- **How many parts are "several"?** Up to 255 are accepted, but what's stored for the report grows
+  with the square of their number. On test tones, the maps are as large as the mix at about 16
+  parts. At 128, the default rate separates poorly, and at 255 the maps exceed it, with no warning.
+  Large choirs would need a new file format, or the limit could be lowered.
+- **Should a very quiet part be reported?** One that's 30 dB below the choir is taken for room
+  noise. So a singer who was recorded that quietly, and turns their part up, hears mostly the others
+  and isn't told. The alternative is to judge it anyway, and report rests that hold only room noise.
+- **Should recordings be better protected from `--out`?** `play -o alto.wav` replaces the recording
+  of that name, and so does `pack -o *.wave` its first one. The alternative is to need `--force` to
+  replace any file, which would also be needed each time that a singer tries new volumes.
+- **Should a recording's constant offset be removed?** It's kept, and counts as sound. If two parts
+  have offsets as large as their singing, they're reported as poorly separated when they aren't.
 
 ## Rules that must always hold
 1. The shares in every cell add up to exactly one whole.
@@ -21,6 +34,8 @@
 ## Other rules
 - A part is named after its file, without the folder or the extension. Names must differ, and
   `--volume` must match one exactly. If a part is named twice there, the last volume wins.
+- In a name, a line break, a direction mark or a byte that isn't UTF-8 becomes an escape such as
+  `\x{e4}`. `--volume` needs the escape, which `info` shows.
 - There are 1 to 255 parts. They all start together, and shorter ones are padded with silence.
 - A recording must be a file and not a pipe. One that's empty or cut short is refused, and so is
   one with a sample that isn't a number or is over 65,536 times full scale.
