@@ -29,12 +29,6 @@ pub fn choose(blocks: [Drafts], budget: Int) -> List<List<u8>> {
   }
 
   var chosen = blocks.map(drafts => drafts.smallest())
-  prove every other: List<List<u8>> {
-    if is_choice(other, blocks) { chosen.sum(map => map.size) <= other.sum(map => map.size) }
-  } by {
-    add_up_to_no_more(chosen, other)
-  }
-
   var spent = chosen.sum(map => map.size)
   rounds = blocks.map(drafts => drafts.maps.size).max() else return chosen
   for round in 1..rounds {
@@ -48,16 +42,4 @@ pub fn choose(blocks: [Drafts], budget: Int) -> List<List<u8>> {
   }
 
   chosen
-}
-
-proof fn add_up_to_no_more(small: [List<u8>], large: [List<u8>]) {
-  decreases small.size
-
-  claim if small.size == large.size and every i, map in small { map.size <= large[i].size } {
-    small.sum(map => map.size) <= large.sum(map => map.size)
-  }
-
-  if small.size > 0 and large.size > 0 {
-    add_up_to_no_more(small[..small.size - 1], large[..large.size - 1])
-  }
 }

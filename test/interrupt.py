@@ -1,5 +1,5 @@
 #!/usr/bin/env python3
-"""Stops the built program, $PROGRAM, while it's writing, and checks that it leaves nothing behind."""
+"""Stops the built program, $PROGRAM, while it's writing, and checks that nothing is left."""
 import os
 import signal
 import subprocess
