@@ -300,6 +300,32 @@ test "an input is never overwritten" with scenarios {
   })
 }
 
+// An 8-bit recording at 1,024 Hz, where a block lasts a second. It repeats `cycle`.
+fn drone(cycle: [u8], length: Int) -> List<u8> {
+  var file = wav.header(1024, length / 2)
+  for (at, value) in [(28, 1024), (32, 1), (34, 8)] { file.store_le16(at, u16(value)) }
+  file + List.filled_by(length, n => cycle[n % cycle.size])
+}
+
+const hum: [u8] = [48, 80, 112, 126, 112, 80, 48, 40]
+
+test "play doesn't replace a recording" with scenarios {
+  with_song(() => {
+    expect run_command("play song.choir -v alto=200 -o alto.wav")
+      == refusal(2, "alto.wav isn't a WAV file that play or base wrote; --force replaces it")
+    expect bytes_in("alto.wav") == wav_file(alto())
+  })
+}
+
+test "nor does pack -o *.wave" with scenarios {
+  with_tool(() => {
+    for name in ["alto.wave", "bass.wave"] { write_file(name, drone(hum, 1024)) }
+    expect run_command("pack -o alto.wave bass.wave")
+      == refusal(2, "alto.wave isn't a practice file; --force replaces it")
+    expect bytes_in("alto.wave") == drone(hum, 1024)
+  })
+}
+
 test "recordings that can't be packed are named" with scenarios {
   with_tool(() => {
     write_file("notes.txt", "breathe at bar 12")
