@@ -326,6 +326,61 @@ test "nor does pack -o *.wave" with scenarios {
   })
 }
 
+// Files that may be in the way, each with the commands that may replace it.
+fn files_in_the_way() -> List<(List<u8>, Text)> {
+  expect run_command("play song.choir -v alto=0 -o played.wav") == CommandResult {}
+  expect run_command("base song.choir -o base.wav") == CommandResult {}
+  (song, played) = (bytes_in("song.choir"), bytes_in("played.wav"))
+  [
+    ([], "pack play base"),
+    (song, "pack"),
+    (copy song[..8], "pack"),
+    (copy song[..7], ""),
+    (copy song[1..], ""),
+    (played, "play base"),
+    (bytes_in("base.wav"), "play base"),
+    (wav_file(samples_of(played)), ""),  // as the first version wrote it
+    (copy played[..played.size - 1], ""),
+    (played + wav_file(alto()), ""),
+    (wav_file(alto()) + played, ""),
+    (wav_file(samples_of(played + played)), ""),
+    (drone(hum, 1024), ""),
+    (copy "breathe at bar 12".bytes, ""),
+    ([0], ""),
+  ]
+}
+
+const writers: List<Text> = ["pack alto.wav", "play song.choir -v bass=50", "base song.choir"]
+
+test "a command replaces an empty file or its own kind, and leaves any other" with scenarios {
+  with_song(() => {
+    command = each(writers)
+    expect run_command("{command} -o wanted") == CommandResult {}
+    for (contents, owners) in files_in_the_way() {
+      write_file("out", contents)
+      result = run_command("{command} -o out")
+      if owners.contains(command[..4]) {
+        expect result == CommandResult {} and bytes_in("out") == bytes_in("wanted")
+      } else {
+        expect bytes_in("out") == contents and result.exit_code == 2
+        expect result.stderr.starts_with("choirmix: out ") and result.stderr.contains("--force")
+      }
+    }
+  })
+}
+
+test "no command replaces a drawn recording or a drawn file" (contents: List<u8>) with scenarios {
+  with_song(() => {
+    sound = concat([contents, contents, [1, 2]])
+    for file in [concat(["\n", contents]), wav.header(3000, sound.size / 2) + sound] {
+      write_file("out", file)
+      for command in writers {
+        expect run_command("{command} -o out").exit_code == 2 and bytes_in("out") == file
+      }
+    }
+  })
+}
+
 test "recordings that can't be packed are named" with scenarios {
   with_tool(() => {
     write_file("notes.txt", "breathe at bar 12")
