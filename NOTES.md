@@ -16,9 +16,6 @@
 - **Should a very quiet part be reported?** One that's 30 dB below the choir is taken for room
   noise. So a singer who was recorded that quietly, and turns their part up, hears mostly the others
   and isn't told. The alternative is to judge it anyway, and report rests that hold only room noise.
-- **Should recordings be better protected from `--out`?** `play -o alto.wav` replaces the recording
-  of that name, and so does `pack -o *.wave` its first one. The alternative is to need `--force` to
-  replace any file, which would also be needed each time that a singer tries new volumes.
 - **Should a recording's constant offset be removed?** It's kept, and counts as sound. If two parts
   have offsets as large as their singing, they're reported as poorly separated when they aren't.
 
@@ -30,6 +27,7 @@
 5. A damaged practice file is refused, and never played as noise.
 6. A command never overwrites a file that it reads, and one that fails or is stopped with Ctrl-C
    leaves no half-written file.
+7. Without `--force`, no command replaces a file unless it's empty or of the command's own kind.
 
 ## Other rules
 - A part is named after its file, without the folder or the extension. Names must differ, and
@@ -42,8 +40,13 @@
 - A sample that isn't zero but is over 600 dB below full scale is raised to that, so that it
   isn't taken for silence. Channels that cancel exactly are silence.
 - A song must fit in a 16-bit WAV file, which is 13 hours at 44.1 kHz.
-- `pack` refuses an output whose name ends in .wav, in case it's a recording. Any other output is
-  replaced, unless it's an input.
+- `pack` refuses an output whose name ends in .wav, in case it's a recording. `--force` doesn't lift
+  that, or let an output be an input.
+- `play` and `base` mark their files with a 20-byte chunk after the samples. A file is theirs if all
+  but its samples is just as they write it. So one that's been cut short, added to or tagged needs
+  `--force`, and so does any file that can't be read.
+- The file in the way is looked at just before it would be replaced, so any other refusal comes
+  first. Standard error is written to as standard output is.
 - At any quality, each frame of the mix is at least 6 dB above its error, so a clap or a loud hiss
   takes the bits that it needs. Only a frame that's 60 dB below full scale may be dropped.
 - Shares are shares of energy, with the treble counted up to 9 dB more. They're stored in 32nds, in

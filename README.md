@@ -28,6 +28,11 @@ The other commands show what's stored:
 bits a second that the maps may take (1,000 for each part by default). It reads 8 to 32-bit PCM and
 float WAV files, which must have one sample rate.
 
+A command only replaces an empty file or its own kind. For `pack` that's a practice file, even a
+damaged one, and for `play` and `base` it's a WAV file that either of them wrote. Anything else may
+be a recording, so it's left alone, with exit code 2, unless you give `--force`. That goes for WAV
+files from earlier versions too, which aren't marked.
+
 On a synthesized four-part chorale at 44.1 kHz, the mix takes 46 kbit/s and the maps 4 kbit/s. The
 mix is 27 dB above its error, and a part played alone is 6 to 10 dB above. Five minutes of it pack
 in 0.5 s and play in 0.2 s on four cores. An hour of it takes about 75 MB of memory to pack, and 65
@@ -72,6 +77,10 @@ crash.
 - No command writes to `--out` until each file that it has read has been found not to be that one.
   That doesn't cover files that another program swaps meanwhile, or where the shell sends what's
   printed.
+- Without `--force`, `pack` only writes over a file that begins as a practice file does, and `play`
+  and `base` only over one that ends with their mark, unless it's found to be empty, a pipe, a
+  device or a standard stream. Again, that's if no other program changes it meanwhile. Telling which
+  names are standard streams, and that a command does replace its own kind, are only tested.
 
 ## What's checked at run time
 A practice file's checksum is checked whenever it's read, before any of it is used.

@@ -30,12 +30,14 @@ data Pack {
   out: cli.File,         // the practice file to write
   quality: Quality = 5,  // how exact the mix is
   map_rate: u32?,        // the most bits a second for the maps, by default 1000 for each part
+  force: Bool,           // replace --out even if it isn't a practice file
 }
 
 data Play {
   out: cli.File,                       // the WAV file to write
   volume: List<NamedVolume>,           // a part's volume, such as alto=200
   others: Volume = volumes.unchanged,  // the volume of the parts that aren't named
+  force: Bool,                         // replace --out even if play or base didn't write it
 }
 
 data NamedVolume { name: Text, volume: Volume }
@@ -55,6 +57,7 @@ NamedVolume is FromText {
 
 data Base {
   out: cli.File,  // the WAV file to write
+  force: Bool,    // replace --out even if play or base didn't write it
 }
 
 Command is cli.Cli
@@ -69,6 +72,12 @@ Play is cli.Cli {
 
 Base is cli.Cli { out as "-o --out FILE" }
 
+// What a command writes, which is all that it may replace unless it's forced.
+table Kind      | description: Str {
+  practice_file | "a practice file"
+  playback      | "a WAV file that play or base wrote"
+}
+
 // Why a run stops. A mistake is in the command line.
 type Failure = mistake(Text) | bad_input(Text)
 
@@ -82,7 +91,7 @@ claim never uses files except [
   save,
 ]
 
-claim before save(out, _) {
+claim before save(out, _, _, _) {
   every io.open(input) returned _ { io.is_same_file(input, out) returned false }
     and every io.read(input, _) returned _ { io.is_same_file(input, out) returned false }
 }
@@ -103,21 +112,33 @@ fn main() -> u8 {
 }
 
 fn run(command: Command) {
+  // Each command saves its own kind of file, and is only forced if the user said so.
+  claim before save(_, kind, force, _) {
+    match command {
+      :pack(_, options) => kind is :practice_file and force == options.force
+      :play(_, options) => kind is :playback and force == options.force
+      :base(_, options) => kind is :playback and force == options.force
+      else => false
+    }
+  }
+
   match command {
     :pack(recordings, options) => {
       map_rate = options.map_rate else u32(map_rate_per_part * recordings.size)
-      pack(recordings, options.out.path(), packer.Settings { quality: options.quality, map_rate })
+      settings = packer.Settings { quality: options.quality, map_rate }
+      pack(recordings, options.out.path(), options.force, settings)
     }
-    :play(file, options) => play(file, options.out.path(), options.volume, options.others)
-    :base(file, options) => write_base(file, options.out.path())
+    :play(file, options) =>
+      play(file, options.out.path(), options.force, options.volume, options.others)
+    :base(file, options) => write_base(file, options.out.path(), options.force)
     :info(file) =>
       with_practice(file, song => io.with_stdout(add => add("{describe.summary(song)}\n")))
     :cells(file) => with_practice(file, song => io.with_stdout(add => describe.cells(song, add)))
   }
 }
 
-fn pack(recordings: Recordings, out: Path, settings: packer.Settings) {
-  // Without this, `pack -o *.wav` would replace the first recording.
+fn pack(recordings: Recordings, out: Path, force: Bool, settings: packer.Settings) {
+  // Without this, `pack --force -o *.wav` would replace the first recording.
   if out.display().lower_ascii().ends_with(".wav") {
     fail Failure.mistake("--out is the practice file, so its name can't end in .wav")
   }
@@ -145,7 +166,7 @@ fn pack(recordings: Recordings, out: Path, settings: packer.Settings) {
     fail explain(refusal, recordings)
   }
 
-  save(out, add => add(song.encode()))
+  save(out, :practice_file, force, add => add(song.encode()))
 }
 
 fn explain(refusal: packer.Refusal, recordings: [cli.File]) -> Failure {
@@ -174,11 +195,11 @@ fn with_practice<E>(file: cli.File, use: fn(Practice) fails E | Unreadable) {
   }
 }
 
-fn play(file: cli.File, out: Path, named: [NamedVolume], others: Volume) {
+fn play(file: cli.File, out: Path, force: Bool, named: [NamedVolume], others: Volume) {
   refuse_to_overwrite(file, out)
   with_practice(file, song => {
     chosen = choose_volumes(song.names, named, others)
-    write_wav(player.at_volumes(song, chosen), out)
+    write_wav(player.at_volumes(song, chosen), out, force)
     for poor in separation.poor_passages(song, chosen) {
       io.print_error(describe.passage(song, poor))
     }
@@ -211,22 +232,34 @@ fn choose_volumes(names: [Text], named: [NamedVolume], others: Volume) -> List<V
   chosen
 }
 
-fn write_base(file: cli.File, out: Path) {
+fn write_base(file: cli.File, out: Path, force: Bool) {
   refuse_to_overwrite(file, out)
-  with_practice(file, song => write_wav(player.base(song), out))
+  with_practice(file, song => write_wav(player.base(song), out, force))
 }
 
-fn write_wav(playback: player.Playback, out: Path) {
+fn write_wav(playback: player.Playback, out: Path, force: Bool) {
   gain = player.gain_to_fit(playback.peak())
-  save(out, add => playback.write_wav(gain, add))
+  save(out, :playback, force, add => playback.write_wav(gain, add))
   if gain < 1.0 {
     decibels = (-20.0 * gain.log10()).to_fixed(1)
     io.print_error("Turned everything down by {decibels} dB, so that it doesn't clip.")
   }
 }
 
-fn save<E>(out: Path, fill: fn(fn([u8]) fails io.Error) fails E | io.Error) {
-  claim never uses files except [io.stat, io.save_or_print]
+fn save<E>(
+  out: Path,
+  kind: Kind,
+  force: Bool,
+  fill: fn(fn([u8]) fails io.Error) fails E | io.Error,
+) {
+  claim never uses files except [io.stat, may_replace, io.save_or_print]
+  claim before io.save_or_print(path, _) {
+    path == out and (force or may_replace(out, kind) returned true)
+  }
+
+  if not force and not may_replace(out, kind) {
+    fail Failure.mistake("{out.display()} isn't {kind.description}; --force replaces it")
+  }
 
   // A pipe has nothing to clean up, and a write to it may block, so a signal ends the run at once.
   if io.stat(out) is some(found) and found.kind is not :file { return io.save_or_print(out, fill) }
@@ -240,6 +273,44 @@ fn save<E>(out: Path, fill: fn(fn([u8]) fails io.Error) fails E | io.Error) {
   })
 
   if received is some(signal) { Signals.exit_with_signal(signal) }
+}
+
+// It was found to be missing, empty, a standard stream, or not a file at all.
+spec fn has_nothing_to_lose(out: Path) -> Bool {
+  io.stat(out) returned none
+    or is_standard_stream(out) returned true
+    or any io.stat(path) returned some(found) {
+      path == out and (found.kind is not :file or found.size == 0)
+    }
+}
+
+// Whether writing to `out` would lose nothing but a file of this kind.
+fn may_replace(out: Path, kind: Kind) -> Bool {
+  claim never uses files except [files.read]
+  claim every contents: List<u8> {
+    if succeeds and result and io.holds(out.display(), contents) {
+      has_nothing_to_lose(out) or match kind {
+        :practice_file => contents.starts_with("CHOIRMIX")
+        :playback => wav.has_mark(contents)
+      }
+    }
+  }
+
+  found = io.stat(out) else return true
+  if found.kind is not :file or found.size == 0 or is_standard_stream(out) { return true }
+
+  file = io.open(out) catch io.Error { reason: :denied, .. } { return false }
+  match kind {
+    :practice_file =>
+      file.read_exact(0, practice.magic.size) is some(start) and start == practice.magic.bytes
+    :playback => wav.is_marked(file.size(), (at, size) => read_exact(file, at, size))
+  }
+}
+
+// After `>> log`, /dev/stdout is a link to that file. Such a link is printed to, and not replaced.
+fn is_standard_stream(out: Path) -> Bool {
+  io.stat_no_follow(out)?.kind is some(:link)
+    and (io.is_same_file(out, "/dev/stdout") or io.is_same_file(out, "/dev/stderr"))
 }
 
 fn refuse_to_overwrite(input: cli.File, out: Path) {

@@ -1,4 +1,5 @@
 // These tests run the real main on a simulated machine.
+import file_details
 import math { tau }
 import random
 import server/scenarios {
@@ -35,7 +36,7 @@ fn refusal(exit_code: Int, message: Str) -> CommandResult {
 test "the base mix is the sum of the parts, and as long as the longest" with scenarios {
   with_song(() => {
     expect run_command("base song.choir -o base.wav") == CommandResult {}
-    expect bytes_in("base.wav").starts_with(wav.header(3000, 3000))
+    expect bytes_in("base.wav").starts_with(wav.header(3000, 3000, wav.mark_size))
     expect closeness(samples_of(bytes_in("base.wav")), mixed([alto(), bass()], [1.0, 1.0])) > 30.0
   })
 }
@@ -286,15 +287,17 @@ test "a mix that would clip is turned down" with scenarios {
   })
 }
 
-test "an input is never overwritten" with scenarios {
+test "an input is never overwritten, even with --force" with scenarios {
   with_song(() => {
     write_file("take", wav_file(alto()))
-    expect run_command("pack take -o ./take") == refusal(2, "--out would overwrite take")
-    expect run_command("pack bass.wav take -o take") == refusal(2, "--out would overwrite take")
-    expect run_command("pack -o ALTO.WAV bass.wav").exit_code == 2
-    expect run_command("pack -o alto.wav bass.wav")
+    force = each("", "--force")
+    expect run_command("pack take -o ./take {force}") == refusal(2, "--out would overwrite take")
+    expect run_command("pack bass.wav take -o take {force}")
+      == refusal(2, "--out would overwrite take")
+    expect run_command("pack -o ALTO.WAV bass.wav {force}").exit_code == 2
+    expect run_command("pack -o alto.wav bass.wav {force}")
       == refusal(2, "--out is the practice file, so its name can't end in .wav")
-    expect run_command("{each("base", "play")} song.choir -o song.choir")
+    expect run_command("{each("base", "play")} song.choir -o song.choir {force}")
       == refusal(2, "--out would overwrite song.choir")
     expect bytes_in("take") == wav_file(alto()) and bytes_in("alto.wav") == wav_file(alto())
   })
@@ -343,7 +346,8 @@ fn files_in_the_way() -> List<(List<u8>, Text)> {
     (copy played[..played.size - 1], ""),
     (played + wav_file(alto()), ""),
     (wav_file(alto()) + played, ""),
-    (wav_file(samples_of(played + played)), ""),
+    (wav.header(3000, played.size / 2) + played, ""),
+    (played[..24] + [0, 0, 0, 0] + played[28..], ""),
     (drone(hum, 1024), ""),
     (copy "breathe at bar 12".bytes, ""),
     ([0], ""),
@@ -365,6 +369,10 @@ test "a command replaces an empty file or its own kind, and leaves any other" wi
         expect bytes_in("out") == contents and result.exit_code == 2
         expect result.stderr.starts_with("choirmix: out ") and result.stderr.contains("--force")
       }
+
+      write_file("out", contents)
+      expect run_command("{command} -o out --force") == CommandResult {}
+      expect bytes_in("out") == bytes_in("wanted")
     }
   })
 }
@@ -378,6 +386,18 @@ test "no command replaces a drawn recording or a drawn file" (contents: List<u8>
         expect run_command("{command} -o out").exit_code == 2 and bytes_in("out") == file
       }
     }
+  })
+}
+
+test "a file that can't be read isn't replaced" with scenarios {
+  with_song(() => {
+    write_file("out", bytes_in("song.choir"))
+    scenarios.main_host().edit_disk(disk => {
+      with Fs, Disk, FileInfo, FileControl = edit disk { file_details.chmod("out", 0o200) }
+    })
+
+    expect run_command("pack alto.wav -o out")
+      == refusal(2, "out isn't a practice file; --force replaces it")
   })
 }
 
@@ -436,10 +456,15 @@ test "whatever fails, the output is the old file or the new one" with scenarios 
   with_tool(() => {
     write_file("short.wav", wav_file(hold(440.0, 100)))
     expect run_command("pack short.wav -o song.choir") == CommandResult {}
-    write_file("out", "the old file")
-    check_all_or_nothing(
-      each("pack short.wav -o out", "base song.choir -o out", "play song.choir -v short=50 -o out")
-    )
+    command = each("pack short.wav", "base song.choir", "play song.choir -v short=50")
+    if each(true, false) {
+      write_file("out", "the old file")
+      check_all_or_nothing("{command} -o out --force")
+    } else {
+      own = if command.starts_with("pack") { "pack bass.wav" } else { "play song.choir --others 0" }
+      expect run_command("{own} -o out") == CommandResult {}
+      check_all_or_nothing("{command} -o out")
+    }
   })
 }
 

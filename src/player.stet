@@ -54,8 +54,9 @@ pub fn gain_to_fit(peak: F32) -> F32 {
 }
 
 pub fn Playback.write_wav<E>(self, gain: F32, add: fn([u8]) fails E) {
-  add(wav.header(@song.rate, @song.length))
+  add(wav.header(@song.rate, @song.length, wav.mark_size))
   @each_stretch(samples => add(wav.encode(samples, gain)))
+  add(wav.mark(@song.length))
 }
 
 // Calls `visit` with all of the song's samples, in order.

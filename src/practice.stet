@@ -6,7 +6,7 @@ import ./share_map { ShareMap }
 import ./shares { max_parts }
 import ./wav { Length, Rate }
 
-const magic = "CHOIRMIX"
+pub const magic = "CHOIRMIX"
 
 // 16 frames of the song, as base_mix and share_map store them.
 pub data Block { mix: List<u8>, map: List<u8> }

@@ -33,7 +33,7 @@ pub fn wav_file(samples: [F32], sample_rate: wav.Rate = rate) -> List<u8> {
 }
 
 pub fn samples_of(file: [u8]) -> List<F32> {
-  file[44..].load_le16s(level => F32(i16.wrap(level)) / 32768.0)
+  file[44..44 + Int(file.load_le32(40))].load_le16s(level => F32(i16.wrap(level)) / 32768.0)
 }
 
 // The exact mix of some parts, each at a gain.

@@ -2,6 +2,7 @@
 // at 1.
 
 const header_size = 44
+pub const mark_size = 20
 
 // A WAV file counts its bytes, and its bytes per second, in 32 bits. These are the most that fit in
 // the files that we write.
@@ -143,10 +144,12 @@ inline fn above_silence(sample: F64) -> F64 {
   if sample != 0.0 and sample.abs() < min_sample { min_sample.copysign(sample) } else { sample }
 }
 
-// The start of a 16-bit mono file.
-pub fn header(rate: Rate, length: Length) -> List<u8> {
+// The start of a 16-bit mono file, which has `extra` bytes after its samples.
+pub fn header(rate: Rate, length: Length, extra: u8 = 0) -> List<u8> {
+  // The very longest files can't count the extra bytes, so players never see them.
+  riff_size = header_size - 8 + 2 * length
   var output = copy "RIFF".bytes
-  output.put_le32(u32(header_size - 8 + 2 * length))
+  output.put_le32(u32.of(riff_size + extra) else u32(riff_size))
   output.extend("WAVEfmt ")
   output.put_le32(16)
   output.put_le16(u16(Encoding.signed16.tag))
@@ -158,6 +161,32 @@ pub fn header(rate: Rate, length: Length) -> List<u8> {
   output.extend("data")
   output.put_le32(u32(2 * length))
   output
+}
+
+// A chunk that follows the samples in the files that we write, to tell them from recordings.
+// Players skip it. It has the length, since an editor may keep a chunk that it doesn't know.
+pub fn mark(length: Length) -> List<u8> {
+  var output = copy "chmx".bytes
+  output.put_le32(mark_size - 8)
+  output.extend("choirmix")
+  output.put_le32(u32(length))
+  output
+}
+
+pub spec fn has_mark(file: [u8]) -> Bool {
+  file.starts_with("RIFF")
+    and file.size > 20
+    and file[file.size - 20..file.size - 16] == "chmx".bytes
+    and file[file.size - 12..file.size - 4] == "choirmix".bytes
+}
+
+// Whether a file is as we write one in all but its samples. `read` is as for `locate`.
+pub fn is_marked<E>(file_size: Size, read: fn(Int, Int) -> List<u8> fails E) -> Bool {
+  length = Length.of((file_size - header_size - mark_size) / 2) else return false
+  start = read(0, header_size)
+  rate = Rate.of(start.load_le32(24)) else return false
+  end = header_size + 2 * length
+  start == header(rate, length, mark_size) and read(end, file_size - end) == mark(length)
 }
 
 // The loudest sample that 16 bits can hold.

@@ -93,6 +93,40 @@ test "what's written is a plain 16-bit file" (first: i16, second: i16) {
   expect header(8000, 2) + encode(samples, 1.0) == file_of(1, 1, 16, body)
 }
 
+fn is_taken_for_ours(file: [u8]) -> Bool {
+  is_marked(file.size, (at, size) => copy file[at..at + size])
+}
+
+fn marked_file() -> List<u8> {
+  header(8000, 2, mark_size) + encode([0.5, -0.5], 1.0) + mark(2)
+}
+
+test "the mark is an ordinary chunk, after the samples" {
+  chunks = [chunk("fmt ", format_body(1, 1, 16)), chunk("data", [0, 0x40, 0, 0xc0])]
+  expect marked_file() == riff(chunks + [chunk("chmx", concat(["choirmix", u32(2).le_bytes()]))])
+  expect is_taken_for_ours(marked_file()) and not is_taken_for_ours(riff(chunks))
+}
+
+test "a change to anything but the samples makes a file someone else's" {
+  var file = marked_file()
+  at = each(0..file.size)
+  expect not is_taken_for_ours(file[..at]) and not is_taken_for_ours(file + [0])
+  file[at] ^= 1
+  expect is_taken_for_ours(file) == (44 <= at < 48)
+}
+
+test "the longest files are marked too, and their sizes still fit" {
+  (length, riff_size) =
+    each((max_length - 10, 0xffff_fffe), (max_length - 9, 0xffff_ffec), (max_length, 0xffff_fffe))
+  start = header(8000, length, mark_size)
+  expect start.load_le32(4) == riff_size and start.load_le32(40) == 2 * length
+  expect is_marked(44 + 2 * length + mark_size, (at, _) => if at == 0 {
+    copy start
+  } else {
+    mark(length)
+  })
+}
+
 test "no change to a header makes the reader panic" (position: u8, byte: u8) {
   var file = file_of(3, 2, 32, List.filled(24, u8(0)))
   file[position % file.size] = byte

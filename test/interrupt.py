@@ -17,7 +17,7 @@ def stop_while_writing(command, sign):
         file.write("the old file")
     names = set(os.listdir())
     child = subprocess.Popen(
-        [PROGRAM, command, "song.choir", "-o", "out.wav"],
+        [PROGRAM, command, "song.choir", "-o", "out.wav", "--force"],
         # Whatever runs this script may have left the signal ignored.
         preexec_fn=lambda: signal.signal(sign, signal.SIG_DFL),
     )
@@ -26,7 +26,7 @@ def stop_while_writing(command, sign):
     child.send_signal(sign)
     assert child.wait(60) in [0, -sign], child.returncode
     assert set(os.listdir()) == names, os.listdir()
-    if os.path.getsize("out.wav") == os.path.getsize("alto.wav"):
+    if os.path.getsize("out.wav") == os.path.getsize("whole.wav"):
         return False
 
     with open("out.wav") as file:
@@ -36,6 +36,7 @@ def stop_while_writing(command, sign):
 
 save("alto.wav", sing(1), repeats=38)
 subprocess.run([PROGRAM, "pack", "alto.wav", "-o", "song.choir"], check=True)
+subprocess.run([PROGRAM, "base", "song.choir", "-o", "whole.wav"], check=True)
 for command in ["base", "play"]:
     for sign in [signal.SIGINT, signal.SIGTERM, signal.SIGHUP]:
         assert any(stop_while_writing(command, sign) for _ in range(5)), (command, sign)

@@ -40,6 +40,35 @@ for name in ["hard", "soft"]:
     refused = run("play", "song.choir", "-o", name, check=False)
     assert refused.returncode == 2 and contents(name) == before, name
 
+# Nor is a recording, even if standard output goes to it.
+os.symlink("alto.wav", "take")
+before = contents("alto.wav")
+for name, output in [("take", "/dev/null"), ("alto.wav", "alto.wav")]:
+    with open(output, "ab") as file:
+        arguments = [os.environ["PROGRAM"], "base", "song.choir", "-o", name]
+        refused = subprocess.run(arguments, stdout=file, stderr=subprocess.PIPE)
+    assert refused.returncode == 2 and b"--force" in refused.stderr, name
+    assert contents("alto.wav") == before, name
+
+# A standard stream is added to, even if it goes to a file that has something else in it.
+os.symlink("/dev/stdout", "shown")
+for name, stream in [
+    ("/dev/stdout", "stdout"), ("/dev/fd/1", "stdout"), ("shown", "stdout"),
+    ("/dev/stderr", "stderr"),
+]:
+    with open("log", "wb") as file:
+        file.write(b"earlier")
+        file.flush()
+        arguments = [os.environ["PROGRAM"], "base", "song.choir", "-o", name]
+        subprocess.run(arguments, check=True, **{stream: file})
+    assert contents("log") == b"earlier" + contents("base.wav"), name
+
+# A device and a named pipe need no --force.
+run("pack", *recordings, "-o", "/dev/null")
+os.mkfifo("pipe")
+with subprocess.Popen([os.environ["PROGRAM"], "base", "song.choir", "-o", "pipe"]) as child:
+    assert contents("pipe") == contents("base.wav") and child.wait(60) == 0
+
 # Each singer can bring their part forward. The base mix is under 2 dB from what they want.
 for part, name in enumerate(PARTS):
     played = run("play", "song.choir", "-v", f"{name}=120", "--others", "40", "-o", "out.wav")
