@@ -426,6 +426,42 @@ test "recordings that can't be packed are named" with scenarios {
   })
 }
 
+// A 16-bit recording at 1,024 Hz, where a batch of blocks is 16,384 samples. The channels of each
+// sample come together.
+fn interleaved(levels: [Int], channels: Int) -> List<u8> {
+  var file = wav.header(1024, levels.size)
+  for (at, value) in [(22, channels), (28, 2048 * channels), (32, 2 * channels)] {
+    file.store_le16(at, u16(value))
+  }
+
+  for level in levels { file.put_le16(u16.wrap(level)) }
+  file
+}
+
+fn stereo(pairs: [(Int, Int)]) -> List<u8> {
+  interleaved(pairs.flat_map(((left, right)) => [left, right]), 2)
+}
+
+fn canceled(name: Str) -> CommandResult {
+  refusal(1, "{name}: its channels cancel each other, as they do with a miswired cable")
+}
+
+test "a recording with opposite channels is refused" with scenarios {
+  with_tool(() => {
+    right = each(-16_446, -14_801)
+    write_file("alto.wav", stereo(List.filled_by(256, n => if n % 8 < 4 {
+      (16_446, right)
+    } else {
+      (-16_446, -right)
+    })))
+
+    write_file("bass.wav", drone(hum, 1024))
+    arguments = each("alto.wav bass.wav", "bass.wav alto.wav --force")
+    expect run_command("pack {arguments} -o song.choir") == canceled("alto.wav")
+    expect read_file_bytes("song.choir") is none
+  })
+}
+
 test "a damaged practice file is refused" with scenarios {
   with_song(() => {
     write_file("cut.choir", bytes_in("song.choir")[..200])
