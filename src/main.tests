@@ -462,6 +462,81 @@ test "a recording with opposite channels is refused" with scenarios {
   })
 }
 
+// The rule as README.md gives it, in exact numbers. Both energies are multiplied by four.
+fn plainly_cancels(pairs: [(Int, Int)]) -> Bool {
+  of_average = pairs.sum(((left, right)) => (left + right).pow(2))
+  mean = 2 * pairs.sum(((left, right)) => left.pow(2) + right.pow(2))
+  10 * of_average < mean
+}
+
+fn expect_plain_verdict(pairs: [(Int, Int)]) {
+  write_file("take.wav", stereo(pairs))
+  expect run_command("pack take.wav -o out")
+    == if plainly_cancels(pairs) { canceled("take.wav") } else { CommandResult {} }
+}
+
+test "drawn channels are refused just when their average has under a tenth of their energy" (
+  seed: u32,
+) with scenarios {
+  var rng = random.new(seed)
+  with_tool(
+    () => for _ in 0..12 {
+      // About half of these cancel.
+      percent = rng.below(110) - 100
+      expect_plain_verdict(List.filled_by(1 + rng.below(20), _ => {
+        left = rng.below(60_000) - 30_000
+        right = left * percent / 100 + rng.below(4000) - 2000
+        if rng.chance(0.5) { (left, right) } else { (right, left) }
+      }))
+    }
+  )
+}
+
+// With one channel at -0.5 times the other, the average has exactly a tenth. Then one sample tips
+// it, and one at the start tips it back only if each is counted once.
+test "every sample of a long recording counts once toward canceling" with scenarios {
+  with_tool(() => {
+    var pairs = List.filled_by(17_400, n => if n < 5000 { (8000, -4000) } else { (-50, 100) })
+    pairs[each(1, 1023, 1024, 16_319, 16_320, 16_383, 16_384, 17_399)] = (1000, -1000)
+    is_tipped_back = each(false, true)
+    if is_tipped_back { (pairs[0], pairs[2]) = ((500, 0), (0, 500)) }
+    expect plainly_cancels(pairs) != is_tipped_back
+    expect_plain_verdict(pairs)
+  })
+}
+
+test "silent channels don't cancel, and nor do other numbers of channels" with scenarios {
+  with_tool(() => {
+    levels: List<Int> =
+      each([0, 0], [9000, 0], [0, -9000], [9000, -9000, 1], [9000, -9000, 9000, -9000])
+    write_file("take.wav", interleaved(levels, levels.size))
+    expect run_command("pack take.wav -o out").exit_code == 0
+  })
+}
+
+test "channels cancel in every encoding" with scenarios {
+  with_tool(() => {
+    encoding = each(wav.Encoding.all)
+    for (right, exit_code) in [(-50, 0), (-51, 1), (-127, 1)] {
+      var file = encoded([100, right], encoding, 1)
+      for (at, value) in [(22, 2), (32, 2 * encoding.size)] { file.store_le16(at, u16(value)) }
+      write_file("take.wav", file)
+      expect run_command("pack take.wav -o out").exit_code == exit_code
+    }
+  })
+}
+
+test "channels cancel however faint they are" with scenarios {
+  with_tool(() => {
+    (left, (factor, exit_code)) = (each(1e-20, 1e-300), each((-0.1, 0), (-0.9, 1), (-1.0, 1)))
+    var file = wav.header(1024, 8)
+    for (at, value) in [(20, 3), (22, 2), (32, 16), (34, 64)] { file.store_le16(at, u16(value)) }
+    for sample in [left, factor * left] { file.put_le64(sample.bits()) }
+    write_file("take.wav", file)
+    expect run_command("pack take.wav -o out").exit_code == exit_code
+  })
+}
+
 test "a damaged practice file is refused" with scenarios {
   with_song(() => {
     write_file("cut.choir", bytes_in("song.choir")[..200])
