@@ -3,9 +3,6 @@
 ## Open questions
 - **Should the mix be lossless?** The spec asks for a small file and speaks of a "decoded base
   mix", so the mix is lossy.
-- **Does the director need stereo?** The spec doesn't say. The mix is mono, and the channels of a
-  recording are averaged. So a recording whose two channels are opposite, as a miswired cable gives,
-  is packed as silence, with no warning. It could be refused instead.
 - **What is "silent"?** Here it's having no energy at all. Room noise isn't silence, though it's
   normally too quiet to get a share, and nor is the faintest sample that a float can hold.
 - **Should the player make sound itself?** It writes a 16-bit WAV file, which can be /dev/stdout.
@@ -38,7 +35,7 @@
 - A recording must be a file and not a pipe. One that's empty or cut short is refused, and so is
   one with a sample that isn't a number or is over 65,536 times full scale.
 - A sample that isn't zero but is over 600 dB below full scale is raised to that, so that it
-  isn't taken for silence. Channels that cancel exactly are silence.
+  isn't taken for silence. Three or more channels that cancel exactly are silence.
 - A song must fit in a 16-bit WAV file, which is 13 hours at 44.1 kHz.
 - `pack` refuses an output whose name ends in .wav, in case it's a recording. `--force` doesn't lift
   that, or let an output be an input.

@@ -26,7 +26,9 @@ The other commands show what's stored:
 
 `pack` takes `--quality` for the mix, from 1 to 10 (5 by default), and `--map-rate` for the most
 bits a second that the maps may take (1,000 for each part by default). It reads 8 to 32-bit PCM and
-float WAV files, which must have one sample rate.
+float WAV files, which must have one sample rate. Each recording's channels are averaged. A
+two-channel one is refused if, over its whole length, that average has less than a tenth of the
+channels' mean energy, as it does with a miswired cable.
 
 A command only replaces an empty file or its own kind. For `pack` that's a practice file, even a
 damaged one, and for `play` and `base` it's a WAV file that either of them wrote. Anything else may
@@ -93,6 +95,7 @@ A practice file's checksum is checked whenever it's read, before any of it is us
 - At rates from 8 to 192 kHz, playback matches a plain player that works from what `cells` prints.
   It's also close to a true remix of the recordings.
 - The report matches a plain one on drawn songs, unisons are reported, and faint parts aren't.
+- A recording is refused just when its two channels cancel, on drawn ones and in every encoding.
 - A damaged file is refused. A mix that's wrong but has a good checksum is refused or decoded,
   without a crash.
 - A kill or a power cut leaves the old output or the new one. Ctrl-C leaves nothing else beside it.

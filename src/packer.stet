@@ -6,6 +6,7 @@ import ./budget { Drafts, is_choice }
 import ./grid { Area, Measured, Tiles, band_count, is_blank, is_silent }
 import ./layout { Layout }
 import ./mdct { Hop, Row, Transform, block_frames }
+import ./meter { Meter }
 import ./planner
 import ./practice { Block, Practice }
 import ./share_map { ShareMap, respects_silence }
@@ -40,6 +41,7 @@ pub fn pack<E>(
   count = practice.block_count(rate, length)
 
   var mixes = List<List<u8>>(), drafts = List<Drafts>()
+  var meters = tracks.map(track => Meter(track.contents.format))
   for first in 0..count by batch_blocks {
     end = min(first + batch_blocks, count)
     from = practice.frame_start(first * block_frames, transform.hop)
@@ -57,6 +59,15 @@ pub fn pack<E>(
       mixes.push(mix)
       drafts.push(maps)
     }
+
+    // An excerpt's first hop was also in the batch before.
+    parallel.each_index(tracks.size, part => {
+      meters[part].add(excerpts[part].bytes_from(from + transform.hop))
+    })
+  }
+
+  if meters.find_where(meter => meter.channels_cancel()) is some(part) {
+    fail Refusal.bad_track(part, :channels_cancel)
   }
 
   maps = choose_maps(drafts, settings.map_rate, rate, length)
@@ -102,6 +113,11 @@ fn read_excerpt<E>(
   stride = contents.format.stride()
   bytes = read(contents.offset + start * stride, (end - start) * stride)
   Excerpt { format: contents.format, start, bytes }
+}
+
+// The bytes from a sample on, which are none if the track ends before it.
+fn Excerpt.bytes_from(self, sample: Int) -> [u8] {
+  @bytes[min((sample - @start) * @format.stride(), @bytes.size)..]
 }
 
 // Returns `count` samples, with silence before the track begins and after it ends.

@@ -36,6 +36,7 @@ pub table Problem | message: Str {
   empty           | "it has no samples"
   too_long        | "it's too long to play back as a WAV file"
   bad_sample      | "it has a sample that isn't a number, or is far beyond full scale"
+  channels_cancel | "its channels cancel each other, as they do with a miswired cable"
 }
 
 pub data Format { encoding: Encoding, channels: Int, rate: Rate } where 1 <= channels <= 0xffff
@@ -94,35 +95,39 @@ fn parse_format(chunk: [u8]) -> Format {
 pub simd fn Format.decode(self, bytes: [u8], edit samples: [F32]) {
   require bytes.size == samples.size * @stride()
 
-  match @encoding {
-    :unsigned8 => average(bytes, @channels, 1, edit samples, b => (F64(b[0]) - 128.0) / 128.0)
-    :signed16 =>
-      average(bytes, @channels, 2, edit samples, b => { F64(i16.wrap(b.load_le16(0))) / 32768.0 })
-    :signed24 => average(bytes, @channels, 3, edit samples, b => {
-      F64(i32.wrap((u32(b.load_le16(0)) << 8) | (u32(b[2]) << 24))) / 2147483648.0
-    })
-    :signed32 => average(bytes, @channels, 4, edit samples, b => {
-      F64(i32.wrap(b.load_le32(0))) / 2147483648.0
-    })
-    :float32 => average(bytes, @channels, 4, edit samples, b => F64(F32.from_bits(b.load_le32(0))))
-    :float64 => average(bytes, @channels, 8, edit samples, b => F64.from_bits(b.load_le64(0)))
-  }
-
+  @encoding.as_constant(encoding => average(bytes, @channels, encoding, edit samples))
   if samples.count(sample => sample.abs() <= max_sample) < samples.size { fail Problem.bad_sample }
 }
 
-inline fn average(
-  bytes: [u8],
-  channels: Int,
-  size: Int,
-  edit samples: [F32],
-  load: fn([u8]) -> F64,
-) {
+// Calls `use` with a constant, so that each encoding gets its own copy of a loop.
+inline fn Encoding.as_constant<E>(self, use: fn(Encoding) fails E) {
+  match self {
+    :unsigned8 => use(:unsigned8)
+    :signed16 => use(:signed16)
+    :signed24 => use(:signed24)
+    :signed32 => use(:signed32)
+    :float32 => use(:float32)
+    :float64 => use(:float64)
+  }
+}
+
+// The sample at a position, counting those of every channel.
+inline fn Encoding.load(self, bytes: [u8], at: Int) -> F64 {
+  b = bytes[at * @size..at * @size + @size]
+  match self {
+    :unsigned8 => (F64(b[0]) - 128.0) / 128.0
+    :signed16 => F64(i16.wrap(b.load_le16(0))) / 32768.0
+    :signed24 => F64(i32.wrap((u32(b.load_le16(0)) << 8) | (u32(b[2]) << 24))) / 2147483648.0
+    :signed32 => F64(i32.wrap(b.load_le32(0))) / 2147483648.0
+    :float32 => F64(F32.from_bits(b.load_le32(0)))
+    :float64 => F64.from_bits(b.load_le64(0))
+  }
+}
+
+inline fn average(bytes: [u8], channels: Int, encoding: Encoding, edit samples: [F32]) {
   // Mono has a loop of its own, which can be vectorized.
   if channels == 1 {
-    for i in 0..samples.size {
-      samples[i] = F32(above_silence(load(bytes[i * size..i * size + size])))
-    }
+    for i in 0..samples.size { samples[i] = F32(above_silence(encoding.load(bytes, i))) }
 
     return
   }
@@ -130,13 +135,31 @@ inline fn average(
   for i in 0..samples.size {
     var total = 0.0
     for at in i * channels..(i + 1) * channels {
-      sample = load(bytes[at * size..at * size + size])
+      sample = encoding.load(bytes, at)
       if sample.abs() > F64(max_sample) { fail Problem.bad_sample }
       total += sample
     }
 
     samples[i] = F32(above_silence(total) / F64(channels))
   }
+}
+
+// How well two channels agree. Over a whole recording, this adds up to less than zero if their
+// average has under a tenth of their mean energy, since for each pair of samples,
+//     10 * ((l + r) / 2)^2 - (l^2 + r^2) / 2 == (2l + r) * (l + 2r)
+// So no rounding can tip channels that have exactly a tenth all along.
+pub simd fn Format.agreement(self, bytes: [u8]) -> F64 {
+  require @channels == 2
+
+  var total = 0.0
+  @encoding.as_constant(
+    encoding => for i in 0..bytes.size / (2 * encoding.size) {
+      (left, right) = (encoding.load(bytes, 2 * i), encoding.load(bytes, 2 * i + 1))
+      total += above_silence(2.0 * left + right) * above_silence(left + 2.0 * right)
+    }
+  )
+
+  total
 }
 
 // Raises a sample that's too faint to work with, so that it isn't taken for silence.
