@@ -537,6 +537,16 @@ test "channels cancel however faint they are" with scenarios {
   })
 }
 
+test "pack warns of a very soft part" with scenarios {
+  with_tool(() => {
+    write_file("alto.wav", drone([126, 126, 127, 127], 2048))
+    write_file("bass.wav", drone([64, 64, 96, 96], 2048))
+    expect run_command("pack alto.wav bass.wav -o song.choir")
+      == CommandResult { stderr: "alto is 30 dB softer than bass, and will separate poorly\n" }
+    expect Practice.decode(bytes_in("song.choir")).names == ["alto", "bass"]
+  })
+}
+
 test "a damaged practice file is refused" with scenarios {
   with_song(() => {
     write_file("cut.choir", bytes_in("song.choir")[..200])
