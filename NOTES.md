@@ -10,9 +10,6 @@
   with the square of their number. On test tones, the maps are as large as the mix at about 16
   parts. At 128, the default rate separates poorly, and at 255 the maps exceed it, with no warning.
   Large choirs would need a new file format, or the limit could be lowered.
-- **Should a very quiet part be reported?** One that's 30 dB below the choir is taken for room
-  noise. So a singer who was recorded that quietly, and turns their part up, hears mostly the others
-  and isn't told. The alternative is to judge it anyway, and report rests that hold only room noise.
 - **Should a recording's constant offset be removed?** It's kept, and counts as sound. If two parts
   have offsets as large as their singing, they're reported as poorly separated when they aren't.
 
@@ -55,6 +52,8 @@
 - A passage is poor for a part if more than a fifth of its sound follows parts at other volumes, so
   equal volumes report nothing. It's judged a block at a time. A part isn't judged where it's 30 dB
   below the choir, or 60 dB below full scale.
+- `pack` warns of soft and silent parts only once it has written the practice file. The 15 dB are
+  judged before rounding, so a part can be called 15 dB softer.
 - If the output would clip, all of it is turned down just enough, and a message says so.
 - The exit code is 0 even with poor passages, 1 for a file that can't be used, and 2 for a mistake
   in the command line. If the reader of standard output goes away, it ends quietly with 141.

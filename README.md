@@ -9,6 +9,11 @@ Build it with `stet build -o choirmix`. The director packs one WAV file for each
 
     ./choirmix pack soprano.wav alto.wav tenor.wav bass.wav -o song.choir
 
+It warns, on standard error, of each part that's wholly silent or more than 15 dB below the loudest
+part. A part's level is the energy of its loudest second, counting seconds from its start.
+
+    alto is 30 dB softer than bass, and will separate poorly
+
 A singer chooses volumes, in percent, and gets a WAV file to listen to:
 
     ./choirmix play song.choir --volume alto=200 --others 50 -o alto-forward.wav
@@ -59,6 +64,11 @@ crash.
   the bytes are.
 - The maps that are chosen keep to the map rate if any of those drafted do, or else are the
   smallest. Passing on `--map-rate` or its default, and spending it well, are only tested.
+
+**Soft parts**
+- Given each part's level, the parts that get a warning are just those that are silent or more than
+  15 dB below another, in the order given. Each is compared with the first loudest. Measuring the
+  levels, the number of decibels and the printing are only tested.
 
 **Playback**
 - With every volume at 100, `play` gives the decoder what `base` does, and each block comes out as

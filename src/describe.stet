@@ -2,6 +2,7 @@
 import printf
 import ./grid
 import ./mdct { block_frames }
+import ./meter { Warning }
 import ./practice { Practice }
 import ./separation { Passage }
 
@@ -42,6 +43,12 @@ pub fn passage(song: Practice, poor: Passage) -> Text {
   times = "{clock_time(song, from)}-{clock_time(song, to)}"
   (part, rival) = (shown(song.names[poor.part]), shown(song.names[poor.rival]))
   "{times}  {part} is poorly separated from {rival} ({poor.percent}% astray)"
+}
+
+pub fn warning(song: Practice, soft: Warning) -> Text {
+  (part, loudest) = (shown(song.names[soft.part]), shown(song.names[soft.loudest]))
+  decibels = soft.decibels else return "{part} is silent"
+  "{part} is {decibels.to_fixed(0)} dB softer than {loudest}, and will separate poorly"
 }
 
 // A name comes from someone else's file, so it mustn't be able to control the terminal.

@@ -6,6 +6,7 @@ import system
 import tasks
 import ./base_mix { Quality }
 import ./describe
+import ./meter
 import ./packer { Track }
 import ./player
 import ./practice { Practice, Unreadable }
@@ -158,7 +159,7 @@ fn pack(recordings: Recordings, out: Path, force: Bool, settings: packer.Setting
     files.push(file)
   }
 
-  song = packer.pack(
+  (song, levels) = packer.pack(
     tracks,
     settings,
     (part, at, size) => read_exact(files[part], at, size),
@@ -167,6 +168,7 @@ fn pack(recordings: Recordings, out: Path, force: Bool, settings: packer.Setting
   }
 
   save(out, :practice_file, force, add => add(song.encode()))
+  for warning in meter.warnings(levels) { io.print_error(describe.warning(song, warning)) }
 }
 
 fn explain(refusal: packer.Refusal, recordings: [cli.File]) -> Failure {

@@ -109,7 +109,8 @@ test "info and cells show what's stored" with scenarios {
   with_tool(() => {
     write_file("rest.wav", wav_file(List.filled(1500, F32(0))))
     write_file("tacet.wav", wav_file(List.filled(900, F32(0))))
-    expect run_command("pack rest.wav tacet.wav -o song.choir") == CommandResult {}
+    expect run_command("pack rest.wav tacet.wav -o song.choir")
+      == CommandResult { stderr: "rest is silent\ntacet is silent\n" }
     expect run_command("info song.choir").stdout.lines() == [
       "parts   rest, tacet",
       "length  0:00.5 at 3000 Hz",
@@ -143,7 +144,8 @@ test "a silent part gets no share, however faint the other part is" with scenari
   with_tool(() => {
     write_file("silent.wav", float_tone(0.0, size))
     write_file("faint.wav", float_tone(height, size))
-    expect run_command("pack silent.wav faint.wav -o song.choir") == CommandResult {}
+    expect run_command("pack silent.wav faint.wav -o song.choir")
+      == CommandResult { stderr: "silent is silent\n" }
     expect run_command("cells song.choir").stdout.lines()[1..] == ["-0.064\t1.024\t0\t4000\t0\t32"]
   })
 }
@@ -194,7 +196,8 @@ test "one sample of the faintest sound is enough to take a silent part's share" 
   with_tool(() => {
     write_file("silent.wav", silent)
     write_file("faint.wav", faint)
-    expect run_command("pack silent.wav faint.wav -o song.choir") == CommandResult {}
+    expect run_command("pack silent.wav faint.wav -o song.choir")
+      == CommandResult { stderr: "silent is silent\n" }
     expect Practice.decode(bytes_in("song.choir")).map(0).cells.map(cell => cell.shares.of_part)
       == [[0, 32]]
   })

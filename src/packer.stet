@@ -6,7 +6,7 @@ import ./budget { Drafts, is_choice }
 import ./grid { Area, Measured, Tiles, band_count, is_blank, is_silent }
 import ./layout { Layout }
 import ./mdct { Hop, Row, Transform, block_frames }
-import ./meter { Meter }
+import ./meter { Level, Meter }
 import ./planner
 import ./practice { Block, Practice }
 import ./share_map { ShareMap, respects_silence }
@@ -26,12 +26,13 @@ pub type Refusal = same_name(Int, Int) | different_rates(Int, Int) | bad_track(I
 // The bytes of a track, from its sample `start` on.
 type Excerpt { format: wav.Format, start: Int, bytes: List<u8> }
 
-// `read` is given a track's position, and an offset and a size inside its file.
+// Also returns each part's level. `read` is given a track's position, and an offset and a size
+// inside its file.
 pub fn pack<E>(
   tracks: [Track],
   settings: Settings,
   read: fn(Int, Int, Int) -> List<u8> fails E,
-) -> Practice {
+) -> (Practice, List<Level>) {
   require 1 <= tracks.size <= max_parts
 
   check_tracks(tracks)
@@ -62,7 +63,9 @@ pub fn pack<E>(
 
     // An excerpt's first hop was also in the batch before.
     parallel.each_index(tracks.size, part => {
-      meters[part].add(excerpts[part].bytes_from(from + transform.hop))
+      meters[part].add(excerpts[part].bytes_from(from + transform.hop)) catch problem {
+        fail Refusal.bad_track(part, problem)
+      }
     })
   }
 
@@ -72,7 +75,8 @@ pub fn pack<E>(
 
   maps = choose_maps(drafts, settings.map_rate, rate, length)
   blocks = List.filled_by(count, i => Block { mix: mixes[i], map: maps[i] })
-  Practice { names: tracks.map(track => track.name), rate, length, blocks }
+  song = Practice { names: tracks.map(track => track.name), rate, length, blocks }
+  (song, meters.map(meter => meter.level()))
 }
 
 fn choose_maps(drafts: [Drafts], map_rate: u32, rate: Rate, length: Length) -> List<List<u8>> {
