@@ -179,7 +179,7 @@ test "a sound packs to the same file in any encoding, over more than one batch" 
   with_tool(() => {
     write_file("alto.wav", encoded(levels, :signed16, 1))
     expect run_command("pack alto.wav -o wanted") == CommandResult {}
-    write_file("alto.wav", encoded(levels, each(wav.Encoding.all), each(1, 3)))
+    write_file("alto.wav", encoded(levels, each(wav.Encoding.all), each(1, 2, 3)))
     expect run_command("pack alto.wav -o out") == CommandResult {}
     expect bytes_in("out") == bytes_in("wanted")
   })

@@ -125,10 +125,22 @@ inline fn Encoding.load(self, bytes: [u8], at: Int) -> F64 {
 }
 
 inline fn average(bytes: [u8], channels: Int, encoding: Encoding, edit samples: [F32]) {
-  // Mono has a loop of its own, which can be vectorized.
+  // Mono and stereo have loops of their own, which can be vectorized.
   if channels == 1 {
     for i in 0..samples.size { samples[i] = F32(above_silence(encoding.load(bytes, i))) }
+    return
+  }
 
+  if channels == 2 {
+    var too_loud = 0
+    for i in 0..samples.size {
+      (left, right) = (encoding.load(bytes, 2 * i), encoding.load(bytes, 2 * i + 1))
+      if left.abs() > F64(max_sample) { too_loud += 1 }
+      if right.abs() > F64(max_sample) { too_loud += 1 }
+      samples[i] = F32(above_silence(0.0 + left + right) / 2.0)
+    }
+
+    if too_loud > 0 { fail Problem.bad_sample }
     return
   }
 

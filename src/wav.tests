@@ -47,8 +47,9 @@ test "a sample isn't lost, however faint it is or however nearly its channels ca
 }
 
 test "a sample far beyond full scale is refused, even if another channel cancels it" {
-  pair = concat([F32(1e30).bits().le_bytes(), F32(-1e30).bits().le_bytes()])
-  expect samples_in(file_of(3, 2, 32, pair)) fails Problem.bad_sample
+  channels: List<F32> = each([1e30, -1e30], [7e4, -6e4], [6e4, -7e4], [0.0, 1e30, -1e30])
+  bytes = channels.flat_map(sample => copy sample.bits().le_bytes()[..])
+  expect samples_in(file_of(3, u16(channels.size), 32, bytes)) fails Problem.bad_sample
 }
 
 test "an extensible format is read, and other chunks are skipped" {
