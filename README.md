@@ -56,8 +56,10 @@ crash.
 - A part that's silent throughout a cell gets no share of it, unless all are silent. Silent means
   that all its frequency bins there are zero, as they are if its samples are zero for the cell's
   time. This is proved from a block's decoded samples to what the player reads from the bytes of
-  each map that could be chosen for it. Reading the samples from the WAV files, that a faint sound
-  still reaches some bin, and putting each block's map in its place in the file are only tested.
+  each map that could be chosen for it. Reading the samples from the WAV files, and that a faint
+  sound still reaches some bin, are only tested.
+- However long the song is, each block is stored in its place, with the mix and one of the maps that
+  were made for it. Which bytes of the recordings are read for it is only tested.
 - Dividing a cell gives each part its fraction of the energy, to within the cell's precision. How
   much energy a sound is measured to have is only tested.
 - A map reads back from its bytes as it was written. Reading one ends without a panic, whatever
@@ -80,10 +82,10 @@ crash.
   it, are only tested.
 - A part gets the last volume that's given for its name, or else `--others`, and a name that isn't a
   part's is refused. Parsing the options is only tested.
-- Given how much of each part goes astray in each block, the report has every block that's over a
-  fifth and no other. Each passage is a whole run of them, and names a rival that takes the most
-  over all of it. They're in order of time. Measuring and gathering those amounts, the percentage
-  and the printing are only tested.
+- However long the song is, a block is reported for a part just if its own map says that over a
+  fifth of the part goes astray. Given those amounts, each passage is a whole run of such blocks,
+  and names a rival that takes the most over all of it. They're in order of time. Measuring the
+  amounts, the percentage and the printing are only tested.
 
 **Files**
 - No command writes to `--out` until each file that it has read has been found not to be that one.
@@ -105,6 +107,7 @@ A practice file's checksum is checked whenever it's read, before any of it is us
 - At rates from 8 to 192 kHz, playback matches a plain player that works from what `cells` prints.
   It's also close to a true remix of the recordings.
 - The report matches a plain one on drawn songs, unisons are reported, and faint parts aren't.
+- In a song of 68,400 blocks, `cells` and the report both show just when a tenor doubles the alto.
 - A recording is refused just when its two channels cancel, on drawn ones and in every encoding.
 - A damaged file is refused. A mix that's wrong but has a good checksum is refused or decoded,
   without a crash.

@@ -634,6 +634,43 @@ test "the limit is 15 dB before rounding, and the first loudest is named" with s
   })
 }
 
+// The tenor doubles the alto for 66 of her 70 seconds.
+fn with_long_song(scene: fn()) {
+  with_tool(() => {
+    write_file("alto.wav", drone(hum, 71_680))
+    write_file("tenor.wav", drone(hum, 67_400))
+    expect run_command("pack alto.wav tenor.wav -o song.choir") == CommandResult {}
+    scene()
+  })
+}
+
+test "late in a long song, each block has its own map" with scenarios {
+  with_long_song(() => {
+    var silent_cells = 0
+    for line in run_command("cells song.choir").stdout.lines()[1..] {
+      numbers = line.split('\t').map(word => word.to_float() else panic("it's a number"))
+      if numbers[0] >= 67_400.0 / 1024.0 {
+        expect numbers[4..] == [32.0, 0.0]
+        silent_cells += 1
+      }
+    }
+
+    expect silent_cells >= 5
+  })
+}
+
+test "a long song is reported to its end, and played under one name" with scenarios {
+  with_long_song(() => {
+    expect run_command("play song.choir -v alto=50 --others 25 -o out.wav").stderr.lines() == [
+      "0:00.0-1:05.9  alto is poorly separated from tenor (49% astray)",
+      "0:00.0-1:05.9  tenor is poorly separated from alto (50% astray)",
+    ]
+    expect run_command("base song.choir -o out.wav").exit_code == 0
+    expect run_command("play song.choir -v alto=200 -o alto.wav").exit_code == 2
+    expect run_command("play song.choir -v alto=200 -o alto.wav --force").exit_code == 0
+  })
+}
+
 test "a damaged practice file is refused" with scenarios {
   with_song(() => {
     write_file("cut.choir", bytes_in("song.choir")[..200])

@@ -35,6 +35,15 @@ pub fn pack<E>(
 ) -> (Practice, List<Level>) {
   require 1 <= tracks.size <= max_parts
 
+  // Every block is stored in its own place, with its own mix and one of its own maps.
+  claim if succeeds {
+    every index, block in result.0.blocks {
+      any own: Drafts {
+        was_packed(index, block.mix, own) and own.maps.has(block.map)
+      }
+    }
+  }
+
   check_tracks(tracks)
   rate = tracks[0].contents.format.rate
   length = tracks.map(track => track.contents.length).max() else panic("there's a track")
@@ -44,6 +53,9 @@ pub fn pack<E>(
   var mixes = List<List<u8>>(), drafts = List<Drafts>()
   var meters = tracks.map(track => Meter(track.contents.format))
   for first in 0..count by batch_blocks {
+    invariant mixes.size == min(first, count) and drafts.size == mixes.size
+    invariant every index in 0..mixes.size { was_packed(index, mixes[index], drafts[index]) }
+
     end = min(first + batch_blocks, count)
     from = practice.frame_start(first * block_frames, transform.hop)
     to = end * block_frames * transform.hop
@@ -52,14 +64,9 @@ pub fn pack<E>(
       excerpts.push(read_excerpt(track.contents, from, to, (at, size) => read(part, at, size)))
     }
 
-    batch = parallel.filled_by(end - first, i => {
-      pack_block(first + i, excerpts, transform, settings.quality)
-    })
-
-    for (mix, maps) in take batch {
-      mixes.push(mix)
-      drafts.push(maps)
-    }
+    batch = pack_batch(first, end, excerpts, transform, settings.quality)
+    mixes.append(batch.map(packed => packed.0))
+    drafts.append(batch.map(packed => packed.1))
 
     // An excerpt's first hop was also in the batch before.
     parallel.each_index(tracks.size, part => {
@@ -77,6 +84,15 @@ pub fn pack<E>(
   blocks = List.filled_by(count, i => Block { mix: mixes[i], map: maps[i] })
   song = Practice { names: tracks.map(track => track.name), rate, length, blocks }
   (song, meters.map(meter => meter.level()))
+}
+
+// Whether this mix and these drafts were made for the block at this position.
+spec fn was_packed(index: Int, mix: [u8], drafts: Drafts) -> Bool {
+  any pack_batch(first, _, _, _, _) returned batch {
+    first <= index < first + batch.size
+      and batch[index - first].0 == mix
+      and batch[index - first].1 == drafts
+  }
 }
 
 fn choose_maps(drafts: [Drafts], map_rate: u32, rate: Rate, length: Length) -> List<List<u8>> {
@@ -177,6 +193,22 @@ spec fn gives_silence_nothing(map: ShareMap, spectra: [List<Row>], hop: Hop) -> 
       }
     }
   }
+}
+
+fn pack_batch(
+  first: Int,
+  end: Int,
+  excerpts: [Excerpt],
+  transform: Transform,
+  quality: Quality,
+) -> List<(List<u8>, Drafts)> {
+  claim if succeeds {
+    result.size == end - first and every i, packed in result {
+      if pack_block(first + i, excerpts, transform, quality) returns wanted { packed == wanted }
+    }
+  }
+
+  parallel.filled_by(end - first, i => pack_block(first + i, excerpts, transform, quality))
 }
 
 // Returns the block's compressed mix, and the maps to choose from.

@@ -11,8 +11,26 @@ pub data Passage { part: Int, block: Int, end_block: Int, percent: Int, rival: I
 type Stray = List<u8>
 
 pub fn poor_passages(song: Practice, chosen: [Volume]) -> List<Passage> {
+  require chosen.size == song.names.size
+
+  // Every block of the song is judged by its own map, and is reported just if it's poor.
+  claim if succeeds {
+    every index in 0..song.blocks.size {
+      song.map(index) returns map and every part, follows in map.follows {
+        is_reported(part, index, result) == is_over_a_fifth(stray(part, follows, chosen))
+      }
+    }
+  }
+
   var strays = List.filled(chosen.size, List<Stray>())
   for index in 0..song.blocks.size {
+    invariant strays.size == chosen.size and every blocks in strays { blocks.size == index }
+    invariant every done in 0..index {
+      song.map(done) returns map and every part, follows in map.follows {
+        strays[part][done] == stray(part, follows, chosen)
+      }
+    }
+
     for part, follows in song.map(index).follows { strays[part].push(stray(part, follows, chosen)) }
   }
 
