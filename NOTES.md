@@ -1,17 +1,7 @@
 # Notes
 
 ## Open questions
-- **Should the mix be lossless?** The spec asks for a small file and speaks of a "decoded base
-  mix", so the mix is lossy.
-- **What is "silent"?** Here it's having no energy at all. Room noise isn't silence, though it's
-  normally too quiet to get a share, and nor is the faintest sample that a float can hold.
-- **Should the player make sound itself?** It writes a 16-bit WAV file, which can be /dev/stdout.
-- **How many parts are "several"?** Up to 255 are accepted, but what's stored for the report grows
-  with the square of their number. On test tones, the maps are as large as the mix at about 16
-  parts. At 128, the default rate separates poorly, and at 255 the maps exceed it, with no warning.
-  Large choirs would need a new file format, or the limit could be lowered.
-- **Should a recording's constant offset be removed?** It's kept, and counts as sound. If two parts
-  have offsets as large as their singing, they're reported as poorly separated when they aren't.
+None.
 
 ## Rules that must always hold
 1. The shares in every cell add up to exactly one whole.
@@ -22,6 +12,7 @@
 6. A command never overwrites a file that it reads, and one that fails or is stopped with Ctrl-C
    leaves no half-written file.
 7. Without `--force`, no command replaces a file unless it's empty or of the command's own kind.
+8. Recordings that are accepted pack to the same bytes as before, and play the same samples.
 
 ## Other rules
 - A part is named after its file, without the folder or the extension. Names must differ, and
@@ -31,6 +22,8 @@
 - There are 1 to 255 parts. They all start together, and shorter ones are padded with silence.
 - A recording must be a file and not a pipe. One that's empty or cut short is refused, and so is
   one with a sample that isn't a number or is over 65,536 times full scale.
+- Silent means having no energy at all. Room noise isn't silence, though it's normally too quiet to
+  get a share.
 - A sample that isn't zero but is over 600 dB below full scale is raised to that, so that it
   isn't taken for silence. Three or more channels that cancel exactly are silence.
 - A song must fit in a 16-bit WAV file, which is 13 hours at 44.1 kHz.
@@ -54,7 +47,8 @@
   below the choir, or 60 dB below full scale.
 - `pack` warns of soft and silent parts only once it has written the practice file. The 15 dB are
   judged before rounding, so a part can be called 15 dB softer.
-- If the output would clip, all of it is turned down just enough, and a message says so.
+- `play` and `base` write 16-bit mono. If the output would clip, all of it is turned down just
+  enough, and a message says so.
 - The exit code is 0 even with poor passages, 1 for a file that can't be used, and 2 for a mistake
   in the command line. If the reader of standard output goes away, it ends quietly with 141.
 - `kill -9` or a power cut can leave a hidden temporary file beside the output.

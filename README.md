@@ -1,7 +1,7 @@
 # choirmix
 
 Stores a choir's separately recorded parts as one small practice file, from which each singer can
-bring their own part forward. The file holds a compressed mono mix, and a map of what share each
+bring their own part forward. The file holds a lossy mono mix, and a map of what share each
 part has at each time and pitch. Cells of the map are merged where the shares barely change, and
 the bits that this saves go where the parts collide.
 
@@ -45,6 +45,18 @@ mix is 27 dB above its error, and a part played alone is 6 to 10 dB above. Five 
 in 0.5 s and play in 0.2 s on four cores. An hour of it takes about 75 MB of memory to pack, and 65
 MB to play at any volumes. More parts, a higher quality or noisier recordings take more. It hasn't
 been tried on real singers.
+
+## Limits
+- **Up to about 8 parts work well.** With synthesized singers, a part played alone is about 8 dB
+  above its error among 4 parts, 6.5 dB among 8, 5 dB among 16 and 2.5 dB among 32. Up to 255 are
+  accepted, but what's stored for the report grows with the square of their number, and near 255 the
+  maps can exceed `--map-rate` with no warning. For a large choir, give one recording a section.
+- **A constant offset in a recording is kept, and counts as sound.** So it adds to the part's level,
+  and the part's rests aren't silent. If two parts have offsets as large as their singing, they're
+  reported as poorly separated when they aren't. Remove an offset before packing.
+- **The report skips a very soft part.** Where a part is 30 dB below the choir, or 60 dB below full
+  scale, `play` takes it for room noise and says nothing, however badly it separates. Only `pack`
+  warns, and only if even the part's loudest second is soft beside the loudest part's.
 
 ## What's proved
 Except where it says otherwise, each proof is about the calls that return, and doesn't rule out a
