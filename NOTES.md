@@ -25,7 +25,7 @@ None.
 - Silent means having no energy at all. Room noise isn't silence, though it's normally too quiet to
   get a share.
 - A sample that isn't zero but is over 600 dB below full scale is raised to that, so that it
-  isn't taken for silence. Three or more channels that cancel exactly are silence.
+  isn't taken for silence. In a recording that's accepted, channels that cancel exactly are silence.
 - A song must fit in a 16-bit WAV file, which is 13 hours at 44.1 kHz.
 - `pack` refuses an output whose name ends in .wav, in case it's a recording. `--force` doesn't lift
   that, or let an output be an input.

@@ -195,6 +195,7 @@ spec fn gives_silence_nothing(map: ShareMap, spectra: [List<Row>], hop: Hop) -> 
   }
 }
 
+// Packs the blocks in `first..end`, on all cores.
 fn pack_batch(
   first: Int,
   end: Int,
