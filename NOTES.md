@@ -12,7 +12,10 @@ None.
 6. A command never overwrites a file that it reads, and one that fails or is stopped with Ctrl-C
    leaves no half-written file.
 7. Without `--force`, no command replaces a file unless it's empty or of the command's own kind.
-8. Recordings that are accepted pack to the same bytes as before, and play the same samples.
+8. Without `--mark` or a passage's options, every command writes the same bytes as before, and older
+   practice files still play.
+9. Every time through, a passage is, sample for sample, that stretch of the whole song at the same
+   volumes.
 
 ## Other rules
 - A part is named after its file, without the folder or the extension. Names must differ, and
@@ -47,8 +50,14 @@ None.
   below the choir, or 60 dB below full scale.
 - `pack` warns of soft and silent parts only once it has written the practice file. The 15 dB are
   judged before rounding, so a part can be called 15 dB softer.
-- `play` and `base` write 16-bit mono. If the output would clip, all of it is turned down just
-  enough, and a message says so.
+- `play` and `base` write 16-bit mono. If the whole song would clip, all of it is turned down just
+  enough, and a message says so. A passage is turned down by as much, with the same message.
+- A time has digits on both sides of its point, so `.5` and `5.` are refused. It has no hours, and no
+  limit on its minutes or bare seconds. Each time, `--lead` too, is rounded to samples by itself.
+- A practice file that has marks is called damaged by versions from before there were marks.
+- A passage's report judges just the blocks that share a sample with what's played, including the
+  lead. Each is judged whole, and counts in full however little of it is played.
+- Damage anywhere in a song is refused, even if it's outside the passage.
 - The exit code is 0 even with poor passages, 1 for a file that can't be used, and 2 for a mistake
   in the command line. If the reader of standard output goes away, it ends quietly with 141.
 - `kill -9` or a power cut can leave a hidden temporary file beside the output.
