@@ -12,11 +12,12 @@ pub fn summary(song: Practice) -> Text {
 
   mix = size_and_rate(song, song.blocks.sum(block => block.mix.size))
   maps = size_and_rate(song, song.blocks.sum(block => block.map.size))
+  marks = song.marks.map(mark => "\nmark    {mark.name} at {clock_time(song, mark.sample)}")
   """
     parts   {song.names.map(name => shown(name)).join(", ")}
     length  {clock_time(song, song.length)} at {song.rate} Hz
     mix     {mix}
-    maps    {maps}, {cells.with_noun("cell", "cells")}
+    maps    {maps}, {cells.with_noun("cell", "cells")}{marks.join("")}
     """
 }
 

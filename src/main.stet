@@ -6,6 +6,7 @@ import system
 import tasks
 import ./base_mix { Quality }
 import ./describe
+import ./marks { BadMark, max_marks }
 import ./meter
 import ./packer { Track }
 import ./player
@@ -27,10 +28,14 @@ type Command =
 
 type Recordings = List<cli.File> where 1 <= it.size <= max_parts, "give 1 to 255 recordings"
 
+// These are read later, since cli wouldn't say which one is bad.
+type Marks = List<cli.AnyText> where it.size <= max_marks, "give at most 1,000 marks"
+
 data Pack {
   out: cli.File,         // the practice file to write
   quality: Quality = 5,  // how exact the mix is
   map_rate: u32?,        // the most bits a second for the maps, by default 1000 for each part
+  mark: Marks,           // a rehearsal mark, such as B=1:15
   force: Bool,           // replace --out even if it isn't a practice file
 }
 
@@ -64,7 +69,10 @@ data Base {
 Command is cli.Cli
 
 Pack is cli.Cli {
-  out as "-o --out FILE", quality as "-q --quality N", map_rate as "--map-rate BITS"
+  out as "-o --out FILE",
+  quality as "-q --quality N",
+  map_rate as "--map-rate BITS",
+  mark as "--mark NAME=TIME"
 }
 
 Play is cli.Cli {
@@ -102,6 +110,7 @@ fn main() -> u8 {
   run(command) catch e {
     (code, message) = match e {
       Failure(:mistake(message)) => (2, message)
+      BadMark(bad) => (2, bad.message)
       Failure(:bad_input(message)) => (1, message)
       io.Error(error) => (1, "{error.unquoted()}")
     }
@@ -126,7 +135,8 @@ fn run(command: Command) {
   match command {
     :pack(recordings, options) => {
       map_rate = options.map_rate else u32(map_rate_per_part * recordings.size)
-      settings = packer.Settings { quality: options.quality, map_rate }
+      given = options.mark.map(mark => marks.read(mark.text()))
+      settings = packer.Settings { quality: options.quality, map_rate, marks: given }
       pack(recordings, options.out.path(), options.force, settings)
     }
     :play(file, options) =>

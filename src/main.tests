@@ -671,6 +671,79 @@ test "a long song is reported to its end, and played under one name" with scenar
   })
 }
 
+// The tenor doubles the alto for 8 of her 12 seconds.
+fn with_marked_song(scene: fn()) {
+  with_tool(() => {
+    write_file("alto.wav", drone(hum, 12_288))
+    write_file("tenor.wav", drone(hum, 8192))
+    given = "--mark B=4 --mark Coda=0:09 --mark verse-1=1.25"
+    expect run_command("pack alto.wav tenor.wav {given} -o song.choir") == CommandResult {}
+    scene()
+  })
+}
+
+test "info ends with the marks, in order of time" with scenarios {
+  with_marked_song(() => {
+    expect run_command("info song.choir") == CommandResult {
+      stdout: """
+        parts   alto, tenor
+        length  0:12.0 at 1024 Hz
+        mix     1,275 bytes, 0.8 kbit/s
+        maps    43 bytes, 0.0 kbit/s, 44 cells
+        mark    verse-1 at 0:01.3
+        mark    B at 0:04.0
+        mark    Coda at 0:09.0
+
+        """,
+    }
+  })
+}
+
+test "marks change neither the mix nor the maps" with scenarios {
+  with_marked_song(() => {
+    expect run_command("pack alto.wav tenor.wav -o plain.choir") == CommandResult {}
+    expect Practice { ..Practice.decode(bytes_in("song.choir")), marks: [] }.encode()
+      == bytes_in("plain.choir")
+  })
+}
+
+test "a bad mark is named, and nothing is written" with scenarios {
+  with_marked_song(() => {
+    expect run_command("pack alto.wav tenor.wav --mark A=0 --mark Fine=0:12 -o late.choir")
+      == refusal(2, "mark Fine isn't before the song's end")
+    for (mark, named) in [
+      ("-x=1", "-x"),
+      ("2nd=1", "2nd"),
+      ("Da=1:5", "Da"),
+      ("Segno=0", "Segno"),
+    ] {
+      result = run_command("pack alto.wav --mark A=0 --mark {mark} -o late.choir")
+      expect result.exit_code == 2 and result.stderr.contains(named)
+    }
+
+    expect read_file_bytes("late.choir") is none
+  })
+}
+
+fn many_marks(count: Int) -> Text {
+  List
+    .filled_by(
+      count,
+      n => "--mark M{n.zero_pad(31)}={(count - n) / 100}.{((count - n) % 100).zero_pad(2)}",
+    )
+    .join(" ")
+}
+
+test "there can be 1,000 marks, and no more" with scenarios {
+  with_marked_song(() => {
+    expect run_command("pack alto.wav {many_marks(1000)} -o song.choir") == CommandResult {}
+    expect run_command("info song.choir").stdout.lines().size == 1004
+    result = run_command("pack alto.wav {many_marks(1001)} -o out")
+    expect result.exit_code == 2 and result.stderr.contains("at most 1,000 marks")
+    expect read_file_bytes("out") is none
+  })
+}
+
 test "a damaged practice file is refused" with scenarios {
   with_song(() => {
     write_file("cut.choir", bytes_in("song.choir")[..200])

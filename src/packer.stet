@@ -5,6 +5,7 @@ import ./base_mix { Quality }
 import ./budget { Drafts, is_choice }
 import ./grid { Area, Measured, Tiles, band_count, is_blank, is_silent }
 import ./layout { Layout }
+import ./marks
 import ./mdct { Hop, Row, Transform, block_frames }
 import ./meter { Level, Meter }
 import ./planner
@@ -18,7 +19,7 @@ const batch_blocks = 16
 pub data Track { name: Text, contents: wav.Contents }
 
 // `map_rate` is the most bits that the maps may take for each second, on average.
-pub data Settings { quality: Quality, map_rate: u32 }
+pub data Settings { quality: Quality, map_rate: u32, marks: List<marks.Given> = [] }
 
 // Each case has the positions of the tracks at fault.
 pub type Refusal = same_name(Int, Int) | different_rates(Int, Int) | bad_track(Int, wav.Problem)
@@ -47,6 +48,7 @@ pub fn pack<E>(
   check_tracks(tracks)
   rate = tracks[0].contents.format.rate
   length = tracks.map(track => track.contents.length).max() else panic("there's a track")
+  placed = marks.place(settings.marks, rate, length)
   transform = Transform(mdct.hop_for(rate))
   count = practice.block_count(rate, length)
 
@@ -82,7 +84,7 @@ pub fn pack<E>(
 
   maps = choose_maps(drafts, settings.map_rate, rate, length)
   blocks = List.filled_by(count, i => Block { mix: mixes[i], map: maps[i] })
-  song = Practice { names: tracks.map(track => track.name), rate, length, blocks }
+  song = Practice { names: tracks.map(track => track.name), rate, length, blocks, marks: placed }
   (song, meters.map(meter => meter.level()))
 }
 

@@ -1,6 +1,7 @@
 // The practice file: the word CHOIRMIX, a Practice in Stet's binary format, and a CRC-32 of both.
 import bytes { Bytes }
 import crc
+import ./marks { Mark, fit }
 import ./mdct { Hop, block_frames }
 import ./share_map { ShareMap }
 import ./shares { max_parts }
@@ -11,10 +12,20 @@ pub const magic = "CHOIRMIX"
 // 16 frames of the song, as base_mix and share_map store them.
 pub data Block { mix: List<u8>, map: List<u8> }
 
-pub data Practice { names: List<Text>, rate: Rate, length: Length, blocks: List<Block> }
-  where 1 <= names.size <= max_parts, blocks.size == block_count(rate, length)
+pub data Practice {
+  names: List<Text>,
+  rate: Rate,
+  length: Length,
+  blocks: List<Block>,
+  marks: List<Mark> = [],
+} where 1 <= names.size <= max_parts, blocks.size == block_count(rate, length), fit(marks, length)
 
 Practice is Bytes { is_saved = true }
+
+// A song with no marks is written without that field, as it was before there were any.
+data Unmarked { names: [Text], rate: Rate, length: Length, blocks: [Block] }
+
+Unmarked is Bytes
 
 pub table Unreadable | message: Str {
   not_practice       | "it isn't a practice file"
@@ -37,7 +48,13 @@ pub fn Practice.map(self, block: Int) -> ShareMap {
 
 pub fn Practice.encode(self) -> List<u8> {
   var output = copy magic.bytes
-  bytes.encode_to(self, edit output)
+  if @marks.is_empty() {
+    unmarked = Unmarked { names: @names, rate: @rate, length: @length, blocks: @blocks }
+    bytes.encode_to(unmarked, edit output)
+  } else {
+    bytes.encode_to(self, edit output)
+  }
+
   output.put_le32(crc.crc32(0, output))
   output
 }

@@ -27,3 +27,49 @@ test "a block is added when the last sample needs it" {
   expect block_count(8000, 1) == 1 and block_count(8000, 15 * 512) == 1
   expect block_count(8000, 15 * 512 + 1) == 2
 }
+
+test "so does one with marks" {
+  song = Practice {
+    ..sample(),
+    marks: [Mark { name: "B", sample: 0 }, Mark { name: "A", sample: 99 }],
+  }
+
+  expect Practice.decode(song.encode()) == song
+}
+
+const first_version: [u8] = embed "../test/first-version.choir"
+
+test "a song with no marks is written just as the first version wrote it" {
+  expect Practice.decode(first_version).encode() == first_version
+}
+
+// These have no rules, so they can be written with any marks.
+data ForgedMark { name: Text, sample: Int }
+
+data Forged is Bytes {
+  names: List<Text>,
+  rate: Int,
+  length: Int,
+  blocks: List<Block>,
+  marks: List<ForgedMark>,
+}
+
+fn forged(marks: [(Str, Int)]) -> List<u8> {
+  Practice { names, rate, length, blocks, .. } = sample()
+  song = Forged {
+    names,
+    rate,
+    length,
+    blocks,
+    marks: marks.map(((name, at)) => ForgedMark { name, sample: at }),
+  }
+
+  with_checksum(concat([magic, bytes.encode(song)]))
+}
+
+test "marks that pack wouldn't write are damage, even with a good checksum" {
+  expect Practice.decode(forged([("A", 0), ("B", 99)])).marks.size == 2
+  second = each(("A", 6), ("B", 5), ("B", 4), ("B", 100), ("\u{1b}[2J", 6), ("", 6))
+  expect Practice.decode(forged([("A", 5), second])) fails :damaged
+  expect Practice.decode(forged([("A", -1)])) fails :damaged
+}
