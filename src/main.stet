@@ -11,6 +11,7 @@ import ./meter
 import ./packer { Track }
 import ./player
 import ./practice { Practice, Unreadable }
+import ./selection { BadRequest, Request, Span }
 import ./separation
 import ./shares { max_parts }
 import ./volumes { Volume }
@@ -20,11 +21,16 @@ const map_rate_per_part = 1000
 
 // Stores a choir's parts as one small practice file, and plays it back at any part volumes.
 type Command =
-  | pack(recordings: Recordings, Pack)  // make a practice file from one WAV file for each part
-  | play(file: cli.File, Play)          // write a WAV file with the parts at the volumes you choose
-  | base(file: cli.File, Base)          // write the base mix as a WAV file
-  | info(file: cli.File)                // show the parts, the length and the sizes
-  | cells(file: cli.File)               // list each cell of the maps, with its shares in 32nds
+  // make a practice file from one WAV file for each part
+  | pack(recordings: Recordings, Pack)
+  // write a WAV file with the parts at the volumes you choose
+  | play(file: cli.File, Play, Request)
+  // write the base mix as a WAV file
+  | base(file: cli.File, Base, Request)
+  // show the parts, the length, the sizes and the marks
+  | info(file: cli.File)
+  // list each cell of the maps, with its shares in 32nds
+  | cells(file: cli.File)
 
 type Recordings = List<cli.File> where 1 <= it.size <= max_parts, "give 1 to 255 recordings"
 
@@ -111,6 +117,7 @@ fn main() -> u8 {
     (code, message) = match e {
       Failure(:mistake(message)) => (2, message)
       BadMark(bad) => (2, bad.message)
+      BadRequest(bad) => (2, bad.message)
       Failure(:bad_input(message)) => (1, message)
       io.Error(error) => (1, "{error.unquoted()}")
     }
@@ -126,8 +133,8 @@ fn run(command: Command) {
   claim before save(_, kind, force, _) {
     match command {
       :pack(_, options) => kind is :practice_file and force == options.force
-      :play(_, options) => kind is :playback and force == options.force
-      :base(_, options) => kind is :playback and force == options.force
+      :play(_, options, _) => kind is :playback and force == options.force
+      :base(_, options, _) => kind is :playback and force == options.force
       else => false
     }
   }
@@ -139,9 +146,9 @@ fn run(command: Command) {
       settings = packer.Settings { quality: options.quality, map_rate, marks: given }
       pack(recordings, options.out.path(), options.force, settings)
     }
-    :play(file, options) =>
-      play(file, options.out.path(), options.force, options.volume, options.others)
-    :base(file, options) => write_base(file, options.out.path(), options.force)
+    :play(file, options, request) =>
+      play(file, options.out.path(), options.force, options.volume, options.others, request)
+    :base(file, options, request) => write_base(file, options.out.path(), options.force, request)
     :info(file) =>
       with_practice(file, song => io.with_stdout(add => add("{describe.summary(song)}\n")))
     :cells(file) => with_practice(file, song => io.with_stdout(add => describe.cells(song, add)))
@@ -207,11 +214,19 @@ fn with_practice<E>(file: cli.File, use: fn(Practice) fails E | Unreadable) {
   }
 }
 
-fn play(file: cli.File, out: Path, force: Bool, named: [NamedVolume], others: Volume) {
+fn play(
+  file: cli.File,
+  out: Path,
+  force: Bool,
+  named: [NamedVolume],
+  others: Volume,
+  request: Request,
+) {
   refuse_to_overwrite(file, out)
   with_practice(file, song => {
     chosen = choose_volumes(song.names, named, others)
-    write_wav(player.at_volumes(song, chosen), out, force)
+    span = request.select(song)
+    write_wav(player.at_volumes(song, chosen), span, out, force)
     for poor in separation.poor_passages(song, chosen) {
       io.print_error(describe.passage(song, poor))
     }
@@ -244,14 +259,14 @@ fn choose_volumes(names: [Text], named: [NamedVolume], others: Volume) -> List<V
   chosen
 }
 
-fn write_base(file: cli.File, out: Path, force: Bool) {
+fn write_base(file: cli.File, out: Path, force: Bool, request: Request) {
   refuse_to_overwrite(file, out)
-  with_practice(file, song => write_wav(player.base(song), out, force))
+  with_practice(file, song => write_wav(player.base(song), request.select(song), out, force))
 }
 
-fn write_wav(playback: player.Playback, out: Path, force: Bool) {
+fn write_wav(playback: player.Playback, span: Span, out: Path, force: Bool) {
   gain = player.gain_to_fit(playback.peak())
-  save(out, :playback, force, add => playback.write_wav(gain, add))
+  save(out, :playback, force, add => playback.write_wav(span, gain, add))
   if gain < 1.0 {
     decibels = (-20.0 * gain.log10()).to_fixed(1)
     io.print_error("Turned everything down by {decibels} dB, so that it doesn't clip.")

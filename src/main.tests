@@ -738,9 +738,89 @@ test "there can be 1,000 marks, and no more" with scenarios {
   with_marked_song(() => {
     expect run_command("pack alto.wav {many_marks(1000)} -o song.choir") == CommandResult {}
     expect run_command("info song.choir").stdout.lines().size == 1004
+    expect run_command("base song.choir --from B -o out").stderr.count(", M") == 999
     result = run_command("pack alto.wav {many_marks(1001)} -o out")
     expect result.exit_code == 2 and result.stderr.contains("at most 1,000 marks")
     expect read_file_bytes("out") is none
+  })
+}
+
+// The samples that a command writes, which may replace those of the last one.
+fn played(command: Str) -> List<F32> {
+  expect run_command("{command} -o loop.wav").exit_code == 0
+  samples_of(bytes_in("loop.wav"))
+}
+
+const players: List<Text> = ["base song.choir", "play song.choir -v alto=300 --others 25"]
+
+test "a passage is the stretch that its options name" with scenarios {
+  with_marked_song(() => {
+    command = each(players)
+    all = played(command)
+    for (options, start, end) in [
+      ("--from 0 --to 12 --lead 0", 0, 12_288),
+      ("--from 0:11.999", 12_287, 12_288),
+      ("--to 0.001", 0, 1),
+      ("--to verse-1", 0, 1280),
+      ("--from verse-1 --to Coda", 1280, 9216),
+      ("--from Coda --to 1:00", 9216, 12_288),
+      ("--from 2.5 --to B --lead 0.25", 2304, 4096),
+      ("--from 11 --to 99999999999999999999 --lead 99999999999999999999:00", 0, 12_288),
+      ("--from 1.012 --to 2 --lead 0.013", 1036 - 13, 2048),
+      ("--section B", 4096, 9216),
+      ("--section Coda --lead 1", 8192, 12_288),
+      ("--section verse-1 --lead 2", 0, 4096),
+    ] {
+      expect played("{command} {options}") == all[start..end]
+    }
+  })
+}
+
+test "a passage is turned down as the whole song is, though it wouldn't clip" with scenarios {
+  with_marked_song(() => {
+    whole = run_command("base song.choir -o whole.wav")
+    expect whole.stderr == "Turned everything down by 2.8 dB, so that it doesn't clip.\n"
+    expect run_command("base song.choir --from Coda --to 1:00 -o loop.wav") == whole
+    samples = samples_of(bytes_in("loop.wav"))
+    expect samples == samples_of(bytes_in("whole.wav"))[9216..]
+    expect samples.all(sample => sample.abs() < 0.7)
+  })
+}
+
+// `play` and `base` both refuse these options, and write nothing.
+fn expect_mistake(options: Str, message: Str) {
+  for command in players {
+    result = run_command("{command} {options} -o out.wav")
+    expect result.exit_code == 2 and result.stdout == "" and result.stderr.contains(message)
+    expect read_file_bytes("out.wav") is none
+  }
+}
+
+test "a mark that the song doesn't have is refused, with those that it has" with scenarios {
+  with_marked_song(() => {
+    option = each("--from", "--to", "--section")
+    expect_mistake("{option} b", "there's no mark named b; the marks are verse-1, B, Coda\n")
+    expect run_command("pack alto.wav -o song.choir -q 1") == CommandResult {}
+    expect run_command("base song.choir {option} B -o out.wav")
+      == refusal(2, "there's no mark named B; the song has no marks")
+  })
+}
+
+test "a mistaken passage is refused" with scenarios {
+  with_marked_song(() => {
+    expect_mistake("--from 1:5", "--from 1:5 isn't a mark's name, or a time")
+    expect_mistake("--to -1", "--to -1 isn't a mark's name, or a time")
+    expect_mistake("--section 4", "there's no mark named 4")
+    expect_mistake("--lead B", "must be a time")
+    for other in ["--from 0", "--to Coda"] {
+      expect_mistake("--section B {other}", "--section can't be given with --from or --to")
+    }
+
+    for options in [
+      "--to 0", "--from B --to 4", "--from Coda --to B", "--from 12", "--from 13 --to 14",
+    ] {
+      expect_mistake("{options} --lead 5", "the passage is empty")
+    }
   })
 }
 
@@ -764,7 +844,8 @@ test "a song whose last block can't be read isn't played at all, even with a goo
     if part == "mix" { last.mix.truncate(3) } else { last.map.push(0) }
     write_file("bad.choir", song.encode())
     write_file("out", "the old file")
-    expect run_command("{command} bad.choir -o {each("out", "/dev/stdout")}")
+    passage = each("", "--to 0.1")
+    expect run_command("{command} bad.choir {passage} -o {each("out", "/dev/stdout")}")
       == refusal(1, "bad.choir: the practice file is damaged")
     expect bytes_in("out") == "the old file".bytes
   })

@@ -4,6 +4,7 @@ import ./base_mix
 import ./grid { band_count, band_edge }
 import ./mdct { Hop, Row, Transform, block_frames }
 import ./practice { Practice, Unreadable }
+import ./selection { Span }
 import ./volumes { Change, Volume, follow_shares, gain_at }
 import ./wav
 
@@ -40,11 +41,11 @@ fn Playback.changes(self, index: Int) -> List<Change> {
   volumes.changes(@song.map(index), @chosen)
 }
 
-// Returns the highest sample. The song is decoded once for this and again to be written, so that it
-// never has to be in memory.
+// Returns the whole song's highest sample. It's decoded once for this and again to be written, so
+// that it never has to be in memory.
 pub fn Playback.peak(self) -> F32 {
   var highest: F32 = 0.0
-  @each_stretch(samples => highest = max(highest, peak_of(samples)))
+  @each_stretch(selection.whole(@song), samples => highest = max(highest, peak_of(samples)))
   highest
 }
 
@@ -53,26 +54,32 @@ pub fn gain_to_fit(peak: F32) -> F32 {
   if peak > wav.max_level { wav.max_level / peak } else { 1.0 }
 }
 
-pub fn Playback.write_wav<E>(self, gain: F32, add: fn([u8]) fails E) {
-  add(wav.header(@song.rate, @song.length, wav.mark_size))
-  @each_stretch(samples => add(wav.encode(samples, gain)))
-  add(wav.mark(@song.length))
+pub fn Playback.write_wav<E>(self, span: Span, gain: F32, add: fn([u8]) fails E) {
+  add(wav.header(@song.rate, span.end - span.start, wav.mark_size))
+  @each_stretch(span, samples => add(wav.encode(samples, gain)))
+  add(wav.mark(span.end - span.start))
 }
 
-// Calls `visit` with all of the song's samples, in order.
-fn Playback.each_stretch<E>(self, visit: fn([F32]) fails E) {
+// Calls `visit` with all of a span's samples, in order.
+fn Playback.each_stretch<E>(self, span: Span, visit: fn([F32]) fails E) {
+  require span.end <= @song.length
+
   hop = @song.hop()
   transform = Transform(hop)
   var overlap = List.filled(hop, F32(0))
-  for first in 0..@song.blocks.size by batch_blocks {
-    count = min(batch_blocks, @song.blocks.size - first)
+
+  // A block's first hop also needs the block before, so decoding starts a hop before the span.
+  end_block = practice.block_at(span.end - 1, hop) + 1
+  for first in practice.block_at(span.start - hop, hop)..end_block by batch_blocks {
+    count = min(batch_blocks, end_block - first)
     var batch = parallel.filled_by(count, i => @decode_block(first + i, transform))
     for i, edit samples in batch {
       for n in 0..hop { samples[n] += overlap[n] }
       overlap.copy_from(samples[block_frames * hop..])
 
       start = practice.frame_start((first + i) * block_frames, hop)
-      visit(samples[max(-start, 0)..min(block_frames * hop, @song.length - start)])
+      (from, to) = (max(span.start - start, 0), min(span.end - start, block_frames * hop))
+      if from < to { visit(samples[from..to]) }
     }
   }
 }

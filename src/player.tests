@@ -5,10 +5,15 @@ import ./drawn_songs { drawn_song }
 import ./packed { packed }
 import ./singers { Note, closeness, hold, mixed, rate, samples_of, sing }
 
-fn heard(playback: Playback) -> List<F32> {
+fn heard_in(playback: Playback, span: Span, gain: F32) -> List<F32> {
   var file = List<u8>()
-  playback.write_wav(gain_to_fit(playback.peak()), bytes => file.extend(bytes))
+  playback.write_wav(span, gain, bytes => file.extend(bytes))
+  expect wav.is_marked(file.size, (at, size) => copy file[at..at + size])
   samples_of(file)
+}
+
+fn heard(playback: Playback) -> List<F32> {
+  heard_in(playback, selection.whole(playback.song), gain_to_fit(playback.peak()))
 }
 
 // Three parts whose harmonics never meet, though the upper two swap notes.
@@ -145,6 +150,28 @@ test "every sample comes back, at the edges of a block and of a batch" {
   played = heard(base(song))
   expect played.size == length
   for n, sample in samples { expect played[n].is_near(sample, 0.03) }
+}
+
+// A hop is 64 samples here, and blocks start at 960, 1,984 and so on. A batch is 16,384 samples.
+test "a span is that stretch of the whole song, at the edges of a hop, a block and a batch" {
+  song = drawn_song(1, 1000, 2, 18)
+  playback = at_volumes(song, [200, 50])
+  all = heard(playback)
+  edges = [0, 1, 959, 960, 1023, 1024, 16_319, 16_320, 16_384, 17_344, song.length - 1, song.length]
+  for i, end in edges {
+    for start in edges[..i] {
+      expect heard_in(playback, Span { start, end }, 1.0) == all[start..end]
+    }
+  }
+}
+
+test "so is a drawn span of a drawn song" (seed: u32, percents: [u8; 2]) {
+  song = drawn_song(seed, if seed % 2 == 0 { 1000 } else { 3000 }, 2, 3)
+  playback = at_volumes(song, percents.map(percent => Volume(percent)))
+  var rng = random.new(seed)
+  start = rng.below(song.length)
+  end = start + 1 + rng.below(song.length - start)
+  expect heard_in(playback, Span { start, end }, 1.0) == heard(playback)[start..end]
 }
 
 test "a block that can't be read is refused, even if the file's checksum was good" {

@@ -40,6 +40,13 @@ pub fn block_count(rate: Rate, length: Length) -> Int {
 // The first sample that a frame covers. Frame 0 starts a hop before the song does.
 pub fn frame_start(frame: Int, hop: Hop) -> Int { (frame - 1) * hop }
 
+// The block whose time holds a sample. That runs from its first frame's start to the next block's.
+pub fn block_at(sample: Int, hop: Hop) -> Int {
+  require sample >= -hop
+
+  (sample + hop) / (block_frames * hop)
+}
+
 pub fn Practice.hop(self) -> Hop { mdct.hop_for(@rate) }
 
 pub fn Practice.map(self, block: Int) -> ShareMap {

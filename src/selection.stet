@@ -1,0 +1,71 @@
+// Which passage of a song `play` and `base` write.
+import cli
+import ./marks { Mark }
+import ./practice { Practice }
+import ./times { Time }
+
+// The options that the two commands share.
+pub data Request {
+  from: Text?,                       // where to start, such as 1:15.25 or B (the start by default)
+  to: Text?,                         // stop just before this (the end by default)
+  section: Text?,                    // play from this mark to the next
+  lead: Time = Time { seconds: 0 },  // start this much earlier
+}
+  where section is none or (from is none and to is none),
+    "--section can't be given with --from or --to"
+
+pub Request is cli.Cli {
+  from as "--from TIME|MARK",
+  to as "--to TIME|MARK",
+  section as "--section MARK",
+  lead as "--lead TIME"
+}
+
+// The song's samples in `start..end`.
+pub data Span { start: Size, end: Size } where start < end
+
+pub data BadRequest { message: Text }
+
+pub fn whole(song: Practice) -> Span { Span { start: 0, end: song.length } }
+
+pub fn Request.select(self, song: Practice) -> Span {
+  (from, to) = @bounds(song)
+  end = min(to, song.length)
+  if from >= end {
+    fail BadRequest {
+      message: "the passage is empty: it must start before it stops, and before the song ends",
+    }
+  }
+
+  Span { start: max(from - @lead.samples(song.rate), 0), end }
+}
+
+// Where the passage is asked to start and stop, which may be in any order, or after the song.
+fn Request.bounds(self, song: Practice) -> (Int, Int) {
+  if @section is some(name) {
+    at = find_mark(name, song.marks)
+    return (song.marks[at].sample, song.marks.get(at + 1)?.sample else song.length)
+  }
+
+  from = if @from is some(place) { sample_at("--from", place, song) } else { 0 }
+  to = if @to is some(place) { sample_at("--to", place, song) } else { song.length }
+  (from, to)
+}
+
+fn sample_at(option: Str, place: Str, song: Practice) -> Int {
+  if Time.read(place) is some(time) { return time.samples(song.rate) }
+  if marks.Name.of(place) is none {
+    fail BadRequest {
+      message: "{option} {place} isn't a mark's name, or a time such as 75, 1:15 or 1:15.25",
+    }
+  }
+
+  song.marks[find_mark(place, song.marks)].sample
+}
+
+fn find_mark(name: Str, known: [Mark]) -> Int {
+  if known.find_where(mark => mark.name == name) is some(at) { return at }
+  names = known.map(mark => mark.name).join(", ")
+  others = if known.is_empty() { "the song has no marks" } else { "the marks are {names}" }
+  fail BadRequest { message: "there's no mark named {name}; {others}" }
+}
