@@ -4,6 +4,7 @@ import ./grid
 import ./mdct { block_frames }
 import ./meter { Warning }
 import ./practice { Practice }
+import ./selection { Span }
 import ./separation { Passage }
 
 pub fn summary(song: Practice) -> Text {
@@ -38,9 +39,10 @@ pub fn cells<E>(song: Practice, add: fn([u8]) fails E) {
   }
 }
 
-pub fn passage(song: Practice, poor: Passage) -> Text {
-  from = max(practice.frame_start(poor.block * block_frames, song.hop()), 0)
-  to = min(practice.frame_start(poor.end_block * block_frames, song.hop()), song.length)
+// The times are the song's own, cut to the span that's played.
+pub fn passage(song: Practice, poor: Passage, played: Span) -> Text {
+  from = max(practice.frame_start(poor.block * block_frames, song.hop()), played.start)
+  to = min(practice.frame_start(poor.end_block * block_frames, song.hop()), played.end)
   times = "{clock_time(song, from)}-{clock_time(song, to)}"
   (part, rival) = (shown(song.names[poor.part]), shown(song.names[poor.rival]))
   "{times}  {part} is poorly separated from {rival} ({poor.percent}% astray)"

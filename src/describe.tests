@@ -11,7 +11,8 @@ fn lasting(seconds: Int) -> Practice {
 }
 
 fn reported(block: Int, end_block: Int) -> Text {
-  passage(lasting(4000), Passage { part: 1, block, end_block, percent: 34, rival: 0 })
+  song = lasting(4000)
+  passage(song, Passage { part: 1, block, end_block, percent: 34, rival: 0 }, selection.whole(song))
 }
 
 test reported {
@@ -49,7 +50,8 @@ test "a name can't control the terminal, or add a line" {
   song = Practice { ..drawn_song(1, 1000, 2, 1), names: ["\u{1b}[2J", "a\nb"] }
   var listing = List<u8>()
   cells(song, line => listing.extend(line))
-  poor = passage(song, Passage { part: 0, block: 0, end_block: 1, percent: 50, rival: 1 })
+  found = Passage { part: 0, block: 0, end_block: 1, percent: 50, rival: 1 }
+  poor = passage(song, found, selection.whole(song))
   for text in [summary(song), poor, listing.utf8_lossy()] {
     expect not text.contains("\u{1b}") and not text.contains("a\nb")
   }

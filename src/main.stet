@@ -227,8 +227,8 @@ fn play(
     chosen = choose_volumes(song.names, named, others)
     span = request.select(song)
     write_wav(player.at_volumes(song, chosen), span, out, force)
-    for poor in separation.poor_passages(song, chosen) {
-      io.print_error(describe.passage(song, poor))
+    for poor in separation.poor_passages(song, chosen, span) {
+      io.print_error(describe.passage(song, poor, span))
     }
   })
 }

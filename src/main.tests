@@ -72,7 +72,9 @@ test "play prints every poor passage, in order" with scenarios {
   with_tool(() => {
     song = drawn_song(1, 1000, 3, 20)
     write_file("song.choir", song.encode())
-    report = separation.poor_passages(song, [0, 0, 100]).map(poor => describe.passage(song, poor))
+    all = selection.whole(song)
+    passages = separation.poor_passages(song, [0, 0, 100], all)
+    report = passages.map(poor => describe.passage(song, poor, all))
     result = run_command(`play song.choir -v "part 3=100" --others 0 -o out`)
     expect result.stderr.lines().map(line => "{line}") == report and report.size > 8
   })
@@ -784,6 +786,25 @@ test "a passage is turned down as the whole song is, though it wouldn't clip" wi
     samples = samples_of(bytes_in("loop.wav"))
     expect samples == samples_of(bytes_in("whole.wav"))[9216..]
     expect samples.all(sample => sample.abs() < 0.7)
+  })
+}
+
+// The times of the report's lines. The alto's poor blocks end at 7.9375 s, and the tenor's a block
+// later, since his last hop is in that one.
+fn reported_times(options: Str) -> List<Text> {
+  result = run_command("play song.choir -v alto=50 --others 25 {options} -o loop.wav")
+  expect result.exit_code == 0
+  result.stderr.lines().map(line => "{line.cut(' ').0}")
+}
+
+test "the report covers what's played, with the lead, in the song's own times" with scenarios {
+  with_marked_song(() => {
+    expect reported_times("") == ["0:00.0-0:07.9", "0:00.0-0:08.9"]
+    expect reported_times("--section B --lead 1") == ["0:03.0-0:07.9", "0:03.0-0:08.9"]
+    expect reported_times("--section verse-1") == ["0:01.3-0:04.0", "0:01.3-0:04.0"]
+    expect reported_times("--from 7.937") == ["0:07.9-0:07.9", "0:07.9-0:08.9"]
+    expect reported_times("--from 7.938") == ["0:07.9-0:08.9"]
+    expect reported_times("--section Coda") == []
   })
 }
 

@@ -1,5 +1,6 @@
 // Finds the passages where the parts can't be told apart at the chosen volumes.
 import ./practice { Practice }
+import ./selection { Span }
 import ./shares { Shares, whole }
 import ./volumes { Volume }
 
@@ -10,22 +11,38 @@ pub data Passage { part: Int, block: Int, end_block: Int, percent: Int, rival: I
 // How many 32nds of one part's sound in one block go astray to each part.
 type Stray = List<u8>
 
-pub fn poor_passages(song: Practice, chosen: [Volume]) -> List<Passage> {
-  require chosen.size == song.names.size
+// A block's time, as the report counts it, has a sample in common with the span.
+spec fn overlaps(block: Int, hop: Int, span: Span) -> Bool {
+  (16 * block - 1) * hop < span.end and span.start < (16 * block + 15) * hop
+}
 
-  // Every block of the song is judged by its own map, and is reported just if it's poor.
+pub fn poor_passages(song: Practice, chosen: [Volume], span: Span) -> List<Passage> {
+  require chosen.size == song.names.size, span.end <= song.length
+
+  // Every block that's played is judged by its own map, and is reported just if it's poor. No other
+  // block is reported.
   claim if succeeds {
     every index in 0..song.blocks.size {
-      song.map(index) returns map and every part, follows in map.follows {
-        is_reported(part, index, result) == is_over_a_fifth(stray(part, follows, chosen))
+      if overlaps(index, song.hop(), span) {
+        song.map(index) returns map and every part, follows in map.follows {
+          is_reported(part, index, result) == is_over_a_fifth(stray(part, follows, chosen))
+        }
+      } else {
+        every part: Int { not is_reported(part, index, result) }
       }
     }
   }
 
-  var strays = List.filled(chosen.size, List<Stray>())
-  for index in 0..song.blocks.size {
+  // Nothing goes astray in the blocks before the span.
+  first = practice.block_at(span.start, song.hop())
+  var strays = List.filled(chosen.size, List.filled(first, Stray()))
+  for index in first..practice.block_at(span.end - 1, song.hop()) + 1 {
     invariant strays.size == chosen.size and every blocks in strays { blocks.size == index }
-    invariant every done in 0..index {
+    invariant every blocks in strays {
+      every skipped in 0..first { blocks[skipped].is_empty() }
+    }
+
+    invariant every done in first..index {
       song.map(done) returns map and every part, follows in map.follows {
         strays[part][done] == stray(part, follows, chosen)
       }

@@ -1,6 +1,11 @@
+import random
 import ./drawn_songs { drawn_song }
 import ./packed { packed }
 import ./singers { Note, hold, sing }
+
+fn whole_report(song: Practice, chosen: [Volume]) -> List<Passage> {
+  poor_passages(song, chosen, selection.whole(song))
+}
 
 // A block lasts 0.68 s. The second part joins the first for blocks 2 and 3, a little out of tune.
 fn unison_in_the_middle() -> Practice {
@@ -13,7 +18,7 @@ fn unison_in_the_middle() -> Practice {
 }
 
 test "a unison is reported for both of its parts, and nothing else is" {
-  passages = poor_passages(unison_in_the_middle(), [200, 100, 100])
+  passages = whole_report(unison_in_the_middle(), [200, 100, 100])
   expect passages.map(found => (found.part, found.block, found.end_block, found.rival))
     == [(0, 2, 4, 1), (1, 2, 4, 0)]
   expect passages.all(found => 25 <= found.percent <= 55)
@@ -21,25 +26,25 @@ test "a unison is reported for both of its parts, and nothing else is" {
 
 test "a unison doesn't matter if its parts have one volume" {
   chosen: List<Volume> = each([100, 100, 100], [100, 100, 300], [0, 0, 100])
-  expect poor_passages(unison_in_the_middle(), chosen).is_empty()
+  expect whole_report(unison_in_the_middle(), chosen).is_empty()
 }
 
 test "a soft part that has no share at all is reported" {
   song = packed([hold(392.0, 1500, 0.03), hold(392.0, 1500, 0.3)])
-  expect poor_passages(song, [400, 100])
+  expect whole_report(song, [400, 100])
     == [Passage { part: 0, block: 0, end_block: 1, percent: 100, rival: 1 }]
 }
 
 test "a part that's only a murmur isn't reported" {
   (murmur, other) = each((0.0, 0.3), (0.003, 0.3), (0.0005, 0.0005))
   song = packed([hold(392.0, 1500, murmur), hold(392.0, 1500, other)])
-  expect poor_passages(song, [400, 100]).is_empty()
+  expect whole_report(song, [400, 100]).is_empty()
 }
 
 test "maps too coarse to separate anything are reported as that" {
   parts = [hold(523.0, 3000), hold(330.0, 3000)]
-  expect poor_passages(packed(parts, 0), [200, 100]).size == 2
-  expect poor_passages(packed(parts), [200, 100]).is_empty()
+  expect whole_report(packed(parts, 0), [200, 100]).size == 2
+  expect whole_report(packed(parts), [200, 100]).is_empty()
 }
 
 test "a part is judged down to 30 dB below the choir, and 60 dB below full scale" {
@@ -48,16 +53,26 @@ test "a part is judged down to 30 dB below the choir, and 60 dB below full scale
   (level, other, is_judged) =
     each((0.0106, 0.3, true), (0.0085, 0.3, false), (0.0015, 0.01, true), (0.0011, 0.01, false))
   song = packed([hold(200.0, 1920, level), hold(200.0, 1920, other)])
-  expect poor_passages(song, [400, 100]).any(found => found.part == 0) == is_judged
+  expect whole_report(song, [400, 100]).any(found => found.part == 0) == is_judged
 }
 
 // The report as NOTES.md gives it, a block at a time. A tie for the rival goes to the earlier part.
-fn plain_report(song: Practice, chosen: [Volume]) -> List<Passage> {
+fn plain_report(song: Practice, chosen: [Volume], span: Span) -> List<Passage> {
+  var is_played = List.filled(song.blocks.size, false), current = 0
+  hop = song.hop()
+  for sample in span.start..span.end {
+    while sample >= (16 * current + 15) * hop { current += 1 }
+    is_played[current] = true
+  }
+
   follows = List.filled_by(song.blocks.size, block => song.map(block).follows)
   var report = List<Passage>()
   for block in 0..follows.size {
     for part in 0..chosen.size {
-      is_bad = follows.map(shares => plain_astray([shares], part, chosen).sum() >= 7)
+      is_bad = List.filled_by(follows.size, at => {
+        is_played[at] and plain_astray([follows[at]], part, chosen).sum() >= 7
+      })
+
       if not is_bad[block] or (block > 0 and is_bad[block - 1]) { continue }
 
       var end_block = block, rival = 0
@@ -91,13 +106,28 @@ type Level = soft | plain | loud
 test "the report on a drawn song is the plain one" (seed: u32, levels: [Level; 5]) {
   chosen = levels[..2 + seed % 4].map(level => Volume(100 * Int(level)))
   song = drawn_song(seed, 1000, chosen.size, 8)
-  expect poor_passages(song, chosen) == plain_report(song, chosen)
+  expect whole_report(song, chosen) == plain_report(song, chosen, selection.whole(song))
 }
 
 test "so is the report on a long song, where passages start at all times and rivals change" {
   song = drawn_song(1, 1000, 4, 60)
-  report = poor_passages(song, [0, 50, 100, 200])
-  expect report == plain_report(song, [0, 50, 100, 200]) and report.size > 30
+  report = whole_report(song, [0, 50, 100, 200])
+  expect report == plain_report(song, [0, 50, 100, 200], selection.whole(song)) and report.size > 30
+}
+
+// Blocks start at 960, 1,984 and so on, and these spans start and end within a sample of one.
+test "so is the report on a span, whose percentages and rivals come from its own blocks" (
+  seed: u32,
+) {
+  song = drawn_song(seed, 1000, 4, 8)
+  var rng = random.new(seed)
+  for _ in 0..8 {
+    ends = List.filled_by(2, _ => (1024 * rng.below(9) - 65 + rng.below(3)).clamp(0, song.length))
+    if ends[0] == ends[1] { continue }
+    span = Span { start: min(ends[0], ends[1]), end: max(ends[0], ends[1]) }
+    expect poor_passages(song, [0, 50, 100, 200], span)
+      == plain_report(song, [0, 50, 100, 200], span)
+  }
 }
 
 expect is_poor([0, 3, 4]) and not is_poor([0, 3, 3])
