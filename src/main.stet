@@ -11,7 +11,7 @@ import ./meter
 import ./packer { Track }
 import ./player
 import ./practice { Practice, Unreadable }
-import ./selection { BadRequest, Request, Span }
+import ./selection { BadRequest, Request, Selection }
 import ./separation
 import ./shares { max_parts }
 import ./volumes { Volume }
@@ -225,10 +225,10 @@ fn play(
   refuse_to_overwrite(file, out)
   with_practice(file, song => {
     chosen = choose_volumes(song.names, named, others)
-    span = request.select(song)
-    write_wav(player.at_volumes(song, chosen), span, out, force)
-    for poor in separation.poor_passages(song, chosen, span) {
-      io.print_error(describe.passage(song, poor, span))
+    selected = request.select(song)
+    write_wav(player.at_volumes(song, chosen), selected, out, force)
+    for poor in separation.poor_passages(song, chosen, selected.span) {
+      io.print_error(describe.passage(song, poor, selected.span))
     }
   })
 }
@@ -264,9 +264,9 @@ fn write_base(file: cli.File, out: Path, force: Bool, request: Request) {
   with_practice(file, song => write_wav(player.base(song), request.select(song), out, force))
 }
 
-fn write_wav(playback: player.Playback, span: Span, out: Path, force: Bool) {
+fn write_wav(playback: player.Playback, selected: Selection, out: Path, force: Bool) {
   gain = player.gain_to_fit(playback.peak())
-  save(out, :playback, force, add => playback.write_wav(span, gain, add))
+  save(out, :playback, force, add => playback.write_wav(selected, gain, add))
   if gain < 1.0 {
     decibels = (-20.0 * gain.log10()).to_fixed(1)
     io.print_error("Turned everything down by {decibels} dB, so that it doesn't clip.")

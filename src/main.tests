@@ -808,6 +808,40 @@ test "the report covers what's played, with the lead, in the song's own times" w
   })
 }
 
+test "every repeat is the same stretch, and there's only silence between them" with scenarios {
+  with_marked_song(() => {
+    command = each(players)
+    passage = copy played(command)[3072..5120]
+    for (options, repeat, gap) in [
+      ("--repeat 2", 2, 1024),
+      ("--repeat 3 --gap 0", 3, 0),
+      ("--repeat 99 --gap 0.001", 99, 1),
+      ("--repeat 2 --gap 1:04", 2, 65_536),
+      ("--repeat 2 --gap 1:04.001", 2, 65_537),
+      ("--gap 99999999999999999999", 1, 0),
+    ] {
+      var wanted = copy passage
+      for _ in 1..repeat { wanted += List.filled(gap, F32(0)) + passage }
+      expect played("{command} --from B --to 5 --lead 1 {options}") == wanted
+    }
+  })
+}
+
+test "three times through letter B last 19 seconds, and are reported once" with scenarios {
+  with_marked_song(() => {
+    times = reported_times("--section B --lead 1 --repeat 3 --gap 0.5")
+    expect times == ["0:03.0-0:07.9", "0:03.0-0:08.9"]
+    expect run_command("pack loop.wav -o loop.choir") == CommandResult {}
+    expect run_command("info loop.choir").stdout.lines() == [
+      "parts   loop",
+      "length  0:19.0 at 1024 Hz",
+      "mix     2,241 bytes, 0.9 kbit/s",
+      "maps    20 bytes, 0.0 kbit/s, 20 cells",
+    ]
+    expect played("base song.choir --from Coda --to 1:00").size == 3072
+  })
+}
+
 // `play` and `base` both refuse these options, and write nothing.
 fn expect_mistake(options: Str, message: Str) {
   for command in players {
@@ -832,7 +866,12 @@ test "a mistaken passage is refused" with scenarios {
     expect_mistake("--from 1:5", "--from 1:5 isn't a mark's name, or a time")
     expect_mistake("--to -1", "--to -1 isn't a mark's name, or a time")
     expect_mistake("--section 4", "there's no mark named 4")
-    expect_mistake("--lead B", "must be a time")
+    for option in ["--lead", "--gap"] { expect_mistake("{option} B", "must be a time") }
+    for count in ["0", "100", "-1", "1.5", "x"] { expect_mistake("--repeat {count}", "--repeat") }
+    for options in ["--repeat 2 --gap 34953:00", "--repeat 99 --gap 99999999999999999999"] {
+      expect_mistake(options, "too long for a WAV file")
+    }
+
     for other in ["--from 0", "--to Coda"] {
       expect_mistake("--section B {other}", "--section can't be given with --from or --to")
     }
@@ -876,7 +915,12 @@ test "whatever fails, the output is the old file or the new one" with scenarios 
   with_tool(() => {
     write_file("short.wav", wav_file(hold(440.0, 100)))
     expect run_command("pack short.wav -o song.choir") == CommandResult {}
-    command = each("pack short.wav", "base song.choir", "play song.choir -v short=50")
+    command = each(
+      "pack short.wav",
+      "base song.choir",
+      "play song.choir -v short=50",
+      "base song.choir --from 0.01 --repeat 2 --gap 0.01",
+    )
     if each(true, false) {
       write_file("out", "the old file")
       check_all_or_nothing("{command} -o out --force")

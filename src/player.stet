@@ -4,11 +4,14 @@ import ./base_mix
 import ./grid { band_count, band_edge }
 import ./mdct { Hop, Row, Transform, block_frames }
 import ./practice { Practice, Unreadable }
-import ./selection { Span }
+import ./selection { Selection, Span }
 import ./volumes { Change, Volume, follow_shares, gain_at }
 import ./wav
 
 const batch_blocks = 16
+
+// A gap can last for hours, so it's written this many samples at a time.
+const gap_piece = 1 << 16
 
 // All that decides what's heard.
 pub type Playback { song: read Practice, chosen: List<Volume> }
@@ -54,10 +57,21 @@ pub fn gain_to_fit(peak: F32) -> F32 {
   if peak > wav.max_level { wav.max_level / peak } else { 1.0 }
 }
 
-pub fn Playback.write_wav<E>(self, span: Span, gain: F32, add: fn([u8]) fails E) {
-  add(wav.header(@song.rate, span.end - span.start, wav.mark_size))
-  @each_stretch(span, samples => add(wav.encode(samples, gain)))
-  add(wav.mark(span.end - span.start))
+pub fn Playback.write_wav<E>(self, selected: Selection, gain: F32, add: fn([u8]) fails E) {
+  length = selected.length() else panic("a selection that's too long was refused")
+  add(wav.header(@song.rate, length, wav.mark_size))
+  for turn in 0..selected.repeat {
+    if turn > 0 { write_silence(selected.gap, add) }
+    @each_stretch(selected.span, samples => add(wav.encode(samples, gain)))
+  }
+
+  add(wav.mark(length))
+}
+
+fn write_silence<E>(count: Int, add: fn([u8]) fails E) {
+  for done in 0..count by gap_piece {
+    add(wav.encode(List.filled(min(gap_piece, count - done), F32(0)), 1.0))
+  }
 }
 
 // Calls `visit` with all of a span's samples, in order.

@@ -7,7 +7,7 @@ import ./singers { Note, closeness, hold, mixed, rate, samples_of, sing }
 
 fn heard_in(playback: Playback, span: Span, gain: F32) -> List<F32> {
   var file = List<u8>()
-  playback.write_wav(span, gain, bytes => file.extend(bytes))
+  playback.write_wav(Selection { span, repeat: 1, gap: 0 }, gain, bytes => file.extend(bytes))
   expect wav.is_marked(file.size, (at, size) => copy file[at..at + size])
   samples_of(file)
 }

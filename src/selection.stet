@@ -3,13 +3,18 @@ import cli
 import ./marks { Mark }
 import ./practice { Practice }
 import ./times { Time }
+import ./wav { Length }
+
+type Repeats = Int where 1 <= it <= 99
 
 // The options that the two commands share.
 pub data Request {
-  from: Text?,                       // where to start, such as 1:15.25 or B (the start by default)
-  to: Text?,                         // stop just before this (the end by default)
-  section: Text?,                    // play from this mark to the next
+  from: Text? = none,                // where to start, such as 1:15.25 or B (the start by default)
+  to: Text? = none,                  // stop just before this (the end by default)
+  section: Text? = none,             // play from this mark to the next
   lead: Time = Time { seconds: 0 },  // start this much earlier
+  repeat: Repeats = 1,               // write the passage this many times, each with its lead
+  gap: Time = Time { seconds: 1 },   // the seconds of silence between repeats
 }
   where section is none or (from is none and to is none),
     "--section can't be given with --from or --to"
@@ -18,17 +23,27 @@ pub Request is cli.Cli {
   from as "--from TIME|MARK",
   to as "--to TIME|MARK",
   section as "--section MARK",
-  lead as "--lead TIME"
+  lead as "--lead TIME",
+  repeat as "--repeat N",
+  gap as "--gap TIME"
 }
 
 // The song's samples in `start..end`.
 pub data Span { start: Size, end: Size } where start < end
 
+// What to write: a span, `repeat` times, with `gap` samples of silence between them.
+pub data Selection { span: Span, repeat: Repeats, gap: Int } where gap >= 0
+
 pub data BadRequest { message: Text }
 
 pub fn whole(song: Practice) -> Span { Span { start: 0, end: song.length } }
 
-pub fn Request.select(self, song: Practice) -> Span {
+// How many samples are written, or none if a WAV file can't hold them.
+pub fn Selection.length(self) -> Length? {
+  Length.of(i128(@span.end - @span.start) * @repeat + i128(@gap) * (@repeat - 1))
+}
+
+pub fn Request.select(self, song: Practice) -> Selection {
   (from, to) = @bounds(song)
   end = min(to, song.length)
   if from >= end {
@@ -37,7 +52,13 @@ pub fn Request.select(self, song: Practice) -> Span {
     }
   }
 
-  Span { start: max(from - @lead.samples(song.rate), 0), end }
+  span = Span { start: max(from - @lead.samples(song.rate), 0), end }
+  selected = Selection { span, repeat: @repeat, gap: @gap.samples(song.rate) }
+  if selected.length() is none {
+    fail BadRequest { message: "with its repeats and gaps, the passage is too long for a WAV file" }
+  }
+
+  selected
 }
 
 // Where the passage is asked to start and stop, which may be in any order, or after the song.

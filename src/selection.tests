@@ -1,0 +1,25 @@
+import ./practice { Block }
+
+// At this rate a thousandth of a second is one sample.
+fn lasting(length: Length) -> Practice {
+  blocks = List.filled(practice.block_count(1000, length), Block { mix: [], map: [] })
+  Practice { names: ["alto"], rate: 1000, length, blocks }
+}
+
+fn time_of(samples: Int) -> Time {
+  Time { seconds: samples / 1000, thousandths: samples % 1000 }
+}
+
+test "the output can fill a WAV file, and not be one sample longer" {
+  gap = wav.max_length - 2 * 5000
+  request = Request { repeat: 2, gap: time_of(gap) }
+  expect request.select(lasting(5000)).length() == wav.max_length
+  expect Request { ..request, gap: time_of(gap + 1) }.select(lasting(5000)) fails BadRequest { .. }
+}
+
+test "the lead counts toward that, every time through" {
+  song = lasting(30_000_000)
+  request = Request { from: "29000", repeat: 99, gap: time_of(0) }
+  expect request.select(song).length() == 99_000_000
+  expect Request { ..request, lead: time_of(21_000_000) }.select(song) fails BadRequest { .. }
+}
