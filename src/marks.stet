@@ -38,9 +38,32 @@ pub fn fit(marks: [Mark], length: Length) -> Bool {
   }
 }
 
+// Each is before the song's end, and no two have the same name or sample.
+spec fn are_allowed(given: [Given], rate: Rate, length: Length) -> Bool {
+  every i, one in given {
+    one.time.samples(rate) < length and every other in given[..i] {
+      other.name != one.name and other.time.samples(rate) != one.time.samples(rate)
+    }
+  }
+}
+
 // Finds each mark's sample, and puts them in order of time.
 pub fn place(given: [Given], rate: Rate, length: Length) -> List<Mark> {
   require given.size <= max_marks
+
+  claim succeeds == are_allowed(given, rate, length)
+
+  // No mark is lost, added or moved.
+  claim if succeeds {
+    result.size == given.size and every one in given {
+      any mark in result {
+        mark.name == one.name and mark.sample == one.time.samples(rate)
+      }
+    }
+  }
+
+  // So the song's own check of its marks can't fail.
+  claim if succeeds { fit(result, length) }
 
   var marks = List<Mark>()
   for Given { name, time } in given {

@@ -44,6 +44,8 @@ pub fn frame_start(frame: Int, hop: Hop) -> Int { (frame - 1) * hop }
 pub fn block_at(sample: Int, hop: Hop) -> Int {
   require sample >= -hop
 
+  claim (16 * result - 1) * hop <= sample < (16 * result + 15) * hop
+
   (sample + hop) / (block_frames * hop)
 }
 

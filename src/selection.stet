@@ -43,7 +43,51 @@ pub fn Selection.length(self) -> Length? {
   Length.of(i128(@span.end - @span.start) * @repeat + i128(@gap) * (@repeat - 1))
 }
 
+// Whether `--from` or `--to`, which defaults to `usual`, stands for this sample.
+spec fn stands_for(option: Text?, usual: Int, song: Practice, sample: Int) -> Bool {
+  place = option else return sample == usual
+  if Time.read(place) is some(time) { return sample == time.samples(song.rate) }
+  any mark in song.marks { mark.name == place and mark.sample == sample }
+}
+
+// Whether a section runs from its mark to the next one, or else to the end.
+spec fn is_section(name: Str, song: Practice, from: Int, to: Int) -> Bool {
+  from < to
+    and any mark in song.marks { mark.name == name and mark.sample == from }
+    and (to == song.length or any mark in song.marks { mark.sample == to })
+    and every mark in song.marks { not from < mark.sample < to }
+}
+
+spec fn Request.asks_for(self, song: Practice, from: Int, to: Int) -> Bool {
+  if @section is some(name) { return is_section(name, song, from, to) }
+  stands_for(@from, 0, song, from) and stands_for(@to, song.length, song, to)
+}
+
 pub fn Request.select(self, song: Practice) -> Selection {
+  // It's what was asked for, and is only refused if that's empty or too long for a WAV file.
+  claim every from: Int {
+    every to: Int {
+      if @asks_for(song, from, to) {
+        (start, end) = (max(from - @lead.samples(song.rate), 0), min(to, song.length))
+        gap = @gap.samples(song.rate)
+        if from < end and @repeat * (end - start) + (@repeat - 1) * gap <= wav.max_length {
+          succeeds
+            and result.span.start == start
+            and result.span.end == end
+            and result.repeat == @repeat
+            and result.gap == gap
+        } else {
+          fails
+        }
+      }
+    }
+  }
+
+  // Whatever is asked for, nothing outside the song is played, and a WAV file can hold it all.
+  claim if succeeds {
+    result.span.end <= song.length and result.length() is not none
+  }
+
   (from, to) = @bounds(song)
   end = min(to, song.length)
   if from >= end {
@@ -63,6 +107,13 @@ pub fn Request.select(self, song: Practice) -> Selection {
 
 // Where the passage is asked to start and stop, which may be in any order, or after the song.
 fn Request.bounds(self, song: Practice) -> (Int, Int) {
+  claim if succeeds { @asks_for(song, result.0, result.1) }
+  claim every from: Int {
+    every to: Int {
+      if @asks_for(song, from, to) { succeeds and result.0 == from and result.1 == to }
+    }
+  }
+
   if @section is some(name) {
     at = find_mark(name, song.marks)
     return (song.marks[at].sample, song.marks.get(at + 1)?.sample else song.length)
