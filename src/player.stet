@@ -58,6 +58,19 @@ pub fn gain_to_fit(peak: F32) -> F32 {
 }
 
 pub fn Playback.write_wav<E>(self, selected: Selection, gain: F32, add: fn([u8]) fails E) {
+  // Every time through is the same span, and there's a gap before each but the first.
+  claim before Playback.each_stretch(playback, span, _) {
+    identical(playback, self)
+      and span == selected.span
+      and write_silence.calls.size == Playback.each_stretch.calls.size
+  }
+
+  claim before write_silence(count, _) { count == selected.gap }
+  claim if succeeds {
+    Playback.each_stretch.calls.size == selected.repeat
+      and write_silence.calls.size == selected.repeat - 1
+  }
+
   length = selected.length() else panic("a selection that's too long was refused")
   add(wav.header(@song.rate, length, wav.mark_size))
   for turn in 0..selected.repeat {
@@ -74,28 +87,165 @@ fn write_silence<E>(count: Int, add: fn([u8]) fails E) {
   }
 }
 
+// Whether `joined` is `own`, with `overlap` added to its start.
+spec fn is_joined(joined: [F32], own: [F32], overlap: [F32]) -> Bool {
+  joined.size == own.size and every n, sample in joined {
+    identical(sample, if n < overlap.size { own[n] + overlap[n] } else { own[n] })
+  }
+}
+
+// A block's last hop, which overlaps the next block's first.
+spec fn last_hop(samples: [F32]) -> [F32] { samples[samples.size - samples.size / 17..] }
+
+// Whether these are the song's samples from a block's start, which don't depend on what's played.
+spec fn Playback.sounds_as(self, transform: Transform, block: Int, samples: [F32]) -> Bool {
+  @decode_block(block - 1, transform) returns earlier
+    and @decode_block(block, transform) returns own
+    and is_joined(samples, own, last_hop(earlier))
+}
+
+// The same, for all but the first hop.
+spec fn Playback.ends_as(self, transform: Transform, block: Int, samples: [F32]) -> Bool {
+  @decode_block(block, transform) returns own
+    and samples.size == own.size
+    and every n in transform.hop..own.size { identical(samples[n], own[n]) }
+}
+
 // Calls `visit` with all of a span's samples, in order.
 fn Playback.each_stretch<E>(self, span: Span, visit: fn([F32]) fails E) {
   require span.end <= @song.length
+
+  // The blocks are taken in order, from one that starts by the span's start to the one that holds
+  // its end.
+  claim before cut(_, block, hop, _) { block == span.start / (16 * hop) + cut.calls.size }
+  claim if succeeds {
+    span.end <= (16 * (span.start / (16 * @song.hop()) + cut.calls.size) - 1) * @song.hop()
+  }
+
+  // What's cut from each is the song's own sound there. Its first hop is right if the span has it.
+  claim before cut(wanted, block, hop, samples) {
+    wanted == span
+      and hop == @song.hop()
+      and any Transform.new(size) returned transform {
+        size == hop
+          and if span.start < 16 * block * hop {
+            @sounds_as(transform, block, samples)
+          } else {
+            @ends_as(transform, block, samples)
+          }
+      }
+  }
 
   hop = @song.hop()
   transform = Transform(hop)
   var overlap = List.filled(hop, F32(0))
 
   // A block's first hop also needs the block before, so decoding starts a hop before the span.
+  first_block = practice.block_at(span.start - hop, hop)
   end_block = practice.block_at(span.end - 1, hop) + 1
-  for first in practice.block_at(span.start - hop, hop)..end_block by batch_blocks {
-    count = min(batch_blocks, end_block - first)
-    var batch = parallel.filled_by(count, i => @decode_block(first + i, transform))
-    for i, edit samples in batch {
-      for n in 0..hop { samples[n] += overlap[n] }
-      overlap.copy_from(samples[block_frames * hop..])
+  for first in first_block..end_block by batch_blocks {
+    invariant overlap.size == hop and cut.calls.size == min(first, end_block) - first_block
+    invariant first == first_block
+      or (@decode_block(first - 1, transform) returns earlier
+        and identical(overlap[..], last_hop(earlier)))
 
-      start = practice.frame_start((first + i) * block_frames, hop)
-      (from, to) = (max(span.start - start, 0), min(span.end - start, block_frames * hop))
-      if from < to { visit(samples[from..to]) }
+    batch = @decode_batch(first, min(batch_blocks, end_block - first), transform, edit overlap)
+    for i, samples in batch {
+      invariant cut.calls.size == first + i - first_block
+
+      visit(cut(span, first + i, hop, samples))
     }
   }
+}
+
+// Decodes some blocks, and adds the last hop of each to the next one's first. `overlap` carries
+// that from one batch to the next.
+fn Playback.decode_batch(
+  self,
+  first: Int,
+  count: Int,
+  transform: Transform,
+  edit overlap: [F32],
+) -> List<List<F32>> {
+  require 0 <= first < first + count <= @song.blocks.size, overlap.size == transform.hop
+
+  claim if succeeds {
+    result.size == count and every i in 1..count { @sounds_as(transform, first + i, result[i]) }
+  }
+
+  claim if succeeds {
+    @decode_block(first, transform) returns own and is_joined(result[0], own, old overlap)
+  }
+
+  claim if succeeds {
+    @decode_block(first + count - 1, transform) returns own and identical(overlap, last_hop(own))
+  }
+
+  var batch = @decode_blocks(first, count, transform)
+  spec own = batch
+  prove every i in 0..count {
+    @decode_block(first + i, transform) returns decoded and identical(decoded, own[i])
+  }
+
+  prove every i in 1..=count {
+    @decode_block(first + i - 1, transform) returns decoded and identical(decoded, own[i - 1])
+  }
+
+  prove @decode_block(first, transform) returns decoded and identical(decoded, own[0])
+  for i in 0..count {
+    invariant batch.size == count
+      and every later in i..count { identical(batch[later], own[later]) }
+    invariant if i == 0 {
+      identical(overlap, old overlap)
+    } else {
+      is_joined(batch[0], own[0], old overlap) and identical(overlap, last_hop(own[i - 1]))
+    }
+
+    invariant every done in 1..i { is_joined(batch[done], own[done], last_hop(own[done - 1])) }
+
+    join(edit batch[i], edit overlap)
+  }
+
+  batch
+}
+
+// Decodes some blocks on all cores.
+fn Playback.decode_blocks(self, first: Int, count: Int, transform: Transform) -> List<List<F32>> {
+  require 0 <= first < first + count <= @song.blocks.size
+  claim if succeeds {
+    result.size == count and every i, samples in result {
+      if @decode_block(first + i, transform) returns own { identical(samples, own) }
+    }
+  }
+
+  claim if succeeds {
+    every i in 0..count { @decode_block(first + i, transform) returns _ }
+  }
+
+  parallel.filled_by(count, i => @decode_block(first + i, transform))
+}
+
+fn join(edit samples: [F32], edit overlap: [F32]) {
+  require samples.size == (block_frames + 1) * overlap.size
+
+  claim is_joined(samples, old samples, old overlap)
+  claim identical(overlap, last_hop(old samples))
+
+  for n in 0..overlap.size { samples[n] += overlap[n] }
+  overlap.copy_from(samples[block_frames * overlap.size..])
+}
+
+// Those of the samples in a block's time that are in the span, which may be none.
+fn cut(span: Span, block: Int, hop: Hop, samples: [F32]) -> [F32] {
+  claim result.size
+    == max(min(span.end, (16 * block + 15) * hop) - max(span.start, (16 * block - 1) * hop), 0)
+  claim every n, sample in result {
+    identical(sample, samples[max(span.start - (16 * block - 1) * hop, 0) + n])
+  }
+
+  start = practice.frame_start(block * block_frames, hop)
+  end = start + block_frames * hop
+  samples[span.start.clamp(start, end) - start..span.end.clamp(start, end) - start]
 }
 
 fn Playback.decode_block(self, index: Int, transform: Transform) -> List<F32> {
