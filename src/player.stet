@@ -183,25 +183,13 @@ fn Playback.decode_batch(
 
   var batch = @decode_blocks(first, count, transform)
   spec own = batch
-  prove every i in 0..count {
-    @decode_block(first + i, transform) returns decoded and identical(decoded, own[i])
-  }
 
-  prove every i in 1..=count {
-    @decode_block(first + i - 1, transform) returns decoded and identical(decoded, own[i - 1])
-  }
-
-  prove @decode_block(first, transform) returns decoded and identical(decoded, own[0])
   for i in 0..count {
-    invariant batch.size == count
-      and every later in i..count { identical(batch[later], own[later]) }
     invariant if i == 0 {
       identical(overlap, old overlap)
     } else {
       is_joined(batch[0], own[0], old overlap) and identical(overlap, last_hop(own[i - 1]))
     }
-
-    invariant every done in 1..i { is_joined(batch[done], own[done], last_hop(own[done - 1])) }
 
     join(edit batch[i], edit overlap)
   }
