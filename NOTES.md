@@ -53,7 +53,7 @@ None.
 - `play` and `base` write 16-bit mono. If the whole song would clip, all of it is turned down just
   enough, and a message says so. A passage is turned down by as much, with the same message.
 - A time has digits on both sides of its point, so `.5` and `5.` are refused. It has no hours, and
-  no limit on its minutes or bare seconds. Each time, `--lead` too, is rounded to samples by itself.
+  no limit on its minutes or bare seconds. `--lead` is rounded to samples before it's subtracted.
 - A practice file that has marks is called damaged by versions from before there were marks.
 - A passage's report judges just the blocks that share a sample with what's played, including the
   lead. Each is judged whole, and counts in full however little of it is played.

@@ -23,10 +23,33 @@ error. "Astray" is how much of a part's sound follows a volume other than its ow
 
     0:07.4-0:11.1  alto is poorly separated from tenor (33% astray)
 
+To practice one passage, the director gives the song rehearsal marks, and the singer names one:
+
+    ./choirmix pack soprano.wav alto.wav --mark A=0:04 --mark B=1:15 -o song.choir
+    ./choirmix play song.choir -v alto=200 --section B --lead 2 --repeat 5 -o letter-b.wav
+
+A time is seconds, or minutes and seconds, with up to three decimals, such as `75`, `1:15` or
+`1:15.25`. It's rounded to the nearest sample, with halves going up. A mark's name is 1 to 32 ASCII
+letters, digits and hyphens, beginning with a letter, and capitals matter. A song can have 1,000
+marks, each before its end, and no two with the same name or sample. `play` and `base` both take:
+
+| Option | Meaning | Default |
+|-|-|-|
+| `--from TIME\|MARK` | the first sample that's played | the song's start |
+| `--to TIME\|MARK` | the first that isn't, or the end if it's past that | the song's end |
+| `--section MARK` | from that mark to the next, or to the end; not with `--from` or `--to` | |
+| `--lead TIME` | start that much earlier, but not before the song does | 0 |
+| `--repeat N` | write the passage 1 to 99 times, each with its lead | 1 |
+| `--gap TIME` | the silence between repeats | 1 second |
+
+If the whole song would clip, a passage is turned down by just as much, so every passage plays at
+one level. The report covers only what's played, once, in the song's own times. A mistaken time,
+mark or count, an empty passage, or an output too long for a WAV file gives exit code 2.
+
 The other commands show what's stored:
 
     ./choirmix base song.choir -o mix.wav    # the base mix, without using the maps
-    ./choirmix info song.choir               # the parts, the length and the sizes
+    ./choirmix info song.choir               # the parts, the length, the sizes and the marks
     ./choirmix cells song.choir              # each cell's seconds, hertz and shares, in 32nds
 
 `pack` takes `--quality` for the mix, from 1 to 10 (5 by default), and `--map-rate` for the most
@@ -86,18 +109,30 @@ crash.
 
 **Playback**
 - With every volume at 100, `play` gives the decoder what `base` does, and each block comes out as
-  its stored mix, whatever its map holds. Joining the blocks and writing the WAV file are only
-  tested.
+  its stored mix, whatever its map holds. Writing the WAV file is only tested.
 - At other volumes, a cell's gain is the average of the volumes, weighted by its stored shares. So
   if the parts that hold it all have one volume, that's its gain. The step that applies the gains
   multiplies every bin by its own. That playback takes that step, and the decoding before and after
   it, are only tested.
 - A part gets the last volume that's given for its name, or else `--others`, and a name that isn't a
   part's is refused. Parsing the options is only tested.
-- However long the song is, a block is reported for a part just if its own map says that over a
-  fifth of the part goes astray. Given those amounts, each passage is a whole run of such blocks,
-  and names a rival that takes the most over all of it. They're in order of time. Measuring the
-  amounts, the percentage and the printing are only tested.
+- However long the song is, a block is reported for a part just if it overlaps what's played, and
+  its own map says that over a fifth of the part goes astray. Given those amounts, each line is a
+  whole run of such blocks, and names a rival that takes the most over all of it. They're in order
+  of time. Measuring the amounts, the percentage, and printing the lines with their times cut to the
+  passage are only tested.
+
+**Marks and passages**
+- A time stands for the nearest sample, with halves going up. Reading a time or a name from its text
+  is only tested.
+- Marks are accepted just if each is before the song's end and no two share a name or a sample. They
+  come out in order of time, each at its own sample. Storing and listing them are only tested.
+- If its times and marks are known, a passage has the start, end, repeats and gap that its options
+  ask for, and is refused just if it's empty or too long for a WAV file. Refusing unknown ones is
+  only tested.
+- Every time through, what's cut out for a passage is, sample for sample, that stretch of the song's
+  decoded and joined blocks, and there's one gap between each two. Turning it down as the whole song
+  is, rounding it to 16 bits, and writing it and the gaps are only tested.
 
 **Files**
 - No command writes to `--out` until each file that it has read has been found not to be that one.
@@ -109,7 +144,8 @@ crash.
   names are standard streams, and that a command does replace its own kind, are only tested.
 
 ## What's checked at run time
-A practice file's checksum is checked whenever it's read, before any of it is used.
+A practice file's checksum is checked whenever it's read, before any of it is used. So are
+its marks' names, order and places.
 
 ## What's only tested
 - The transform matches its definition, the mix's levels read back as they were written, and the
@@ -118,7 +154,10 @@ A practice file's checksum is checked whenever it's read, before any of it is us
 - No part's rest is merged with singing, on drawn rests and on whole songs.
 - At rates from 8 to 192 kHz, playback matches a plain player that works from what `cells` prints.
   It's also close to a true remix of the recordings.
-- The report matches a plain one on drawn songs, unisons are reported, and faint parts aren't.
+- A passage's file has the same samples as that stretch of the whole song's, at the edges of blocks
+  and on drawn songs. A song with no marks is stored in the same bytes as by the first version.
+- The report matches a plain one on drawn songs and passages, unisons are reported, and faint parts
+  aren't.
 - In a song of 68,400 blocks, `cells` and the report both show just when a tenor doubles the alto.
 - A recording is refused just when its two channels cancel, on drawn ones and in every encoding.
 - A damaged file is refused. A mix that's wrong but has a good checksum is refused or decoded,
