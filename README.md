@@ -125,8 +125,9 @@ crash.
 **Marks and passages**
 - A time stands for the nearest sample, with halves going up. Reading a time or a name from its text
   is only tested.
-- Marks are accepted just if each is before the song's end and no two share a name or a sample. They
-  come out in order of time, each at its own sample. Storing and listing them are only tested.
+- Once they've been read and counted, marks are accepted just if each is before the song's end and
+  no two share a name or a sample. They come out in order of time, each at its own sample. Storing
+  and listing them are only tested.
 - If its times and marks are known, a passage has the start, end, repeats and gap that its options
   ask for, and is refused just if it's empty or too long for a WAV file. Refusing unknown ones is
   only tested.
