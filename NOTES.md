@@ -1,7 +1,10 @@
 # Notes
 
 ## Open questions
-None.
+- **May a fade that's longer than the gap be heard over a neighboring repeat?** The ticket
+  for `--fade` says that sounds that overlap are added, but that would break rule 9, which it doesn't
+  name. So rule 9 is kept, and between repeats such a fade is shortened to fit the gap. The cost is
+  that `--gap 0` still clicks between repeats. Adding it over the passage could also clip.
 
 ## Rules that must always hold
 1. The shares in every cell add up to exactly one whole.
@@ -16,6 +19,9 @@ None.
    practice files still play.
 9. Every time through, a passage is, sample for sample, that stretch of the whole song at the same
    volumes.
+10. Whatever the fade, the repeats start as far apart as they do without it.
+11. Without `--fade`, or with `--fade 0`, every command writes the same bytes as before there were
+    fades.
 
 ## Other rules
 - A part is named after its file, without the folder or the extension. Names must differ, and
@@ -57,6 +63,8 @@ None.
 - A practice file that has marks is called damaged by versions from before there were marks.
 - A passage's report judges just the blocks that share a sample with what's played, including the
   lead. Each is judged whole, and counts in full however little of it is played.
+- Between repeats, a fade is at most one sample longer than the gap, since its outermost sample is
+  silent. The first fade in and the last fade out are never shortened for the gap.
 - Damage anywhere in a song is refused, even if it's outside the passage.
 - The exit code is 0 even with poor passages, 1 for a file that can't be used, and 2 for a mistake
   in the command line. If the reader of standard output goes away, it ends quietly with 141.
