@@ -842,6 +842,74 @@ test "three times through letter B last 19 seconds, and are reported once" with 
   })
 }
 
+// A passage of the song `all`, with its fades, in the ticket's words.
+fn plainly_faded(all: [F32], start: Int, end: Int, fade: Int) -> List<F32> {
+  (before, after) = (min(fade, start), min(fade, all.size - end))
+  var sound = copy all[start - before..end + after]
+  for k in 1..=before { sound[before - k] *= F32(before - k) / F32(before) }
+  for k in 1..=after {
+    sound[before + end - start - 1 + k] *= F32(after - k) / F32(after)
+  }
+
+  sound
+}
+
+// Both were rounded to 16 bits, which accounts for one step.
+fn sounds_like(heard: [F32], wanted: [F32]) -> Bool {
+  heard.size == wanted.size
+    and every n, sample in heard { sample.is_near(wanted[n], 1.01 / 32768.0) }
+}
+
+test "a passage fades in before its lead and out after it, as far as the song goes" with scenarios {
+  with_marked_song(() => {
+    command = each(players)
+    all = played(command)
+    for (options, start, end, fade) in [
+      ("--section B --lead 1 --fade 0.5", 3072, 9216, 512),
+      ("--section B --gap 0 --fade 0.5", 4096, 9216, 512),
+      ("--section B --fade 0.001", 4096, 9216, 1),
+      ("--section B --fade 0.003", 4096, 9216, 3),
+      ("--section verse-1 --fade 2", 1280, 4096, 2048),
+      ("--section verse-1 --lead 2 --fade 2", 0, 4096, 2048),
+      ("--from Coda --to 11.5 --fade 0:02", 9216, 11_776, 2048),
+      ("--from Coda --to 1:00 --fade 1", 9216, 12_288, 1024),
+      ("--section B --fade 99999999999999999999", 4096, 9216, 12_288),
+    ] {
+      expect sounds_like(played("{command} {options}"), plainly_faded(all, start, end, fade))
+    }
+  })
+}
+
+test "a fade of 0 changes nothing, and nor does one around the whole song" with scenarios {
+  with_marked_song(() => {
+    command = each(players)
+    for (options, fade) in [("--section B --repeat 2", 0), ("", 3), ("--repeat 2 --gap 4", 3)] {
+      plain = run_command("{command} {options} -o plain.wav")
+      expect run_command("{command} {options} --fade {fade} -o loop.wav") == plain
+      expect bytes_in("loop.wav") == bytes_in("plain.wav")
+    }
+
+    expect samples_of(bytes_in("loop.wav")).size == 28 * 1024
+  })
+}
+
+// The tenor still doubles the alto during the fade in.
+test "a fade changes neither the report nor the message about clipping" with scenarios {
+  with_marked_song(() => {
+    command = "{each(players)} --from Coda --to 11.5 -o loop.wav"
+    plain = run_command(command)
+    expect plain.exit_code == 0 and plain.stderr.starts_with("Turned everything down")
+    expect run_command("{command} --fade 0:02") == plain
+    expect samples_of(bytes_in("loop.wav")).size == 5 * 1024
+  })
+}
+
+test "the help shows --fade" with scenarios {
+  with_tool(() => {
+    expect run_command("{each("play", "base")} --help").stdout.contains("--fade TIME")
+  })
+}
+
 // `play` and `base` both refuse these options, and write nothing.
 fn expect_mistake(options: Str, message: Str) {
   for command in players {
@@ -867,6 +935,11 @@ test "a mistaken passage is refused" with scenarios {
     expect_mistake("--to -1", "--to -1 isn't a mark's name, or a time")
     expect_mistake("--section 4", "there's no mark named 4")
     for option in ["--lead", "--gap"] { expect_mistake("{option} B", "must be a time") }
+    for time in ["1:5", "-1", "B"] { expect_mistake("--section B --fade {time}", "--fade") }
+    expect_mistake(
+      "--section B --repeat 2 --gap 34952:20 --fade 2",
+      "and fades, the passage is too",
+    )
     for count in ["0", "100", "-1", "1.5", "x"] { expect_mistake("--repeat {count}", "--repeat") }
     for options in ["--repeat 2 --gap 34953:00", "--repeat 99 --gap 99999999999999999999"] {
       expect_mistake(options, "too long for a WAV file")

@@ -4,14 +4,14 @@ import ./base_mix
 import ./grid { band_count, band_edge }
 import ./mdct { Hop, Row, Transform, block_frames }
 import ./practice { Practice, Unreadable }
-import ./selection { Selection, Span }
+import ./selection { Pause, Selection, Span }
 import ./volumes { Change, Volume, follow_shares, gain_at }
 import ./wav
 
 const batch_blocks = 16
 
-// A gap can last for hours, so it's written this many samples at a time.
-const gap_piece = 1 << 16
+// A gap or a fade can last for hours, so a pause is written this many samples at a time.
+const pause_piece = 1 << 16
 
 // All that decides what's heard.
 pub type Playback { song: read Practice, chosen: List<Volume> }
@@ -58,33 +58,74 @@ pub fn gain_to_fit(peak: F32) -> F32 {
 }
 
 pub fn Playback.write_wav<E>(self, selected: Selection, gain: F32, add: fn([u8]) fails E) {
-  // Every time through is the same span, and there's a gap before each but the first.
-  claim before Playback.each_stretch(playback, span, _) {
+  // Every time through is the same span, and there's one pause before each and one after the last.
+  claim before Playback.write_passage(playback, span, level, _) {
     identical(playback, self)
       and span == selected.span
-      and write_silence.calls.size == Playback.each_stretch.calls.size
+      and identical(level, gain)
+      and Playback.write_pause.calls.size == Playback.write_passage.calls.size + 1
   }
 
-  claim before write_silence(count, _) { count == selected.gap }
+  claim before Playback.write_pause(playback, span, pause, level, _) {
+    identical(playback, self)
+      and span == selected.span
+      and identical(level, gain)
+      and pause == selected.pause_after(Playback.write_passage.calls.size)
+  }
+
   claim if succeeds {
-    Playback.each_stretch.calls.size == selected.repeat
-      and write_silence.calls.size == selected.repeat - 1
+    Playback.write_passage.calls.size == selected.repeat
+      and Playback.write_pause.calls.size == selected.repeat + 1
   }
 
   length = selected.length() else panic("a selection that's too long was refused")
   add(wav.header(@song.rate, length, wav.mark_size))
   for turn in 0..selected.repeat {
-    if turn > 0 { write_silence(selected.gap, add) }
-    @each_stretch(selected.span, samples => add(wav.encode(samples, gain)))
+    @write_pause(selected.span, selected.pause_after(turn), gain, add)
+    @write_passage(selected.span, gain, add)
   }
 
+  @write_pause(selected.span, selected.pause_after(selected.repeat), gain, add)
   add(wav.mark(length))
 }
 
-fn write_silence<E>(count: Int, add: fn([u8]) fails E) {
-  for done in 0..count by gap_piece {
-    add(wav.encode(List.filled(min(gap_piece, count - done), F32(0)), 1.0))
+fn Playback.write_passage<E>(self, passage: Span, gain: F32, add: fn([u8]) fails E) {
+  claim before Playback.each_stretch(playback, span, _) {
+    identical(playback, self) and span == passage
   }
+
+  claim if succeeds { Playback.each_stretch.calls.size == 1 }
+
+  @each_stretch(passage, samples => add(wav.encode(samples, gain)))
+}
+
+fn Playback.write_pause<E>(self, passage: Span, pause: Pause, gain: F32, add: fn([u8]) fails E) {
+  for done in 0..pause.length by pause_piece {
+    var piece = List.filled(min(pause_piece, pause.length - done), F32(0))
+    @add_fade(passage, pause.fade_out, passage.end + done, edit piece)
+    @add_fade(passage, pause.fade_in, passage.start - pause.length + done, edit piece)
+    add(wav.encode(piece, gain))
+  }
+}
+
+// Adds what `piece` holds of a fade that lasts `length` samples. The piece is on one side of the
+// passage, and starts at the song's sample `first`, though it may reach beyond the song.
+fn Playback.add_fade(self, passage: Span, length: Size, first: Int, edit piece: [F32]) {
+  require first + piece.size <= passage.start or first >= passage.end
+
+  start = max(first, passage.start - length)
+  end = min(first + piece.size, passage.end + length)
+  if start >= end { return }
+
+  var at = start
+  @each_stretch(
+    Span { start, end },
+    samples => for sample in samples {
+      places_outside = if at < passage.start { passage.start - at } else { at + 1 - passage.end }
+      piece[at - first] += sample * F32(F64(length - places_outside) / F64(length))
+      at += 1
+    },
+  )
 }
 
 // Whether `joined` is `own`, with `overlap` added to its start.

@@ -15,6 +15,7 @@ pub data Request {
   lead: Time = Time { seconds: 0 },  // start this much earlier
   repeat: Repeats = 1,               // write the passage this many times, each with its lead
   gap: Time = Time { seconds: 1 },   // the seconds of silence between repeats
+  fade: Time = Time { seconds: 0 },  // fade in for this long before the passage, and out after it
 }
   where section is none or (from is none and to is none),
     "--section can't be given with --from or --to"
@@ -25,14 +26,21 @@ pub Request is cli.Cli {
   section as "--section MARK",
   lead as "--lead TIME",
   repeat as "--repeat N",
-  gap as "--gap TIME"
+  gap as "--gap TIME",
+  fade as "--fade TIME"
 }
 
 // The song's samples in `start..end`.
 pub data Span { start: Size, end: Size } where start < end
 
-// What to write: a span, `repeat` times, with `gap` samples of silence between them.
-pub data Selection { span: Span, repeat: Repeats, gap: Int } where gap >= 0
+// What to write: a span, `repeat` times, with `gap` samples between them. The fades are how many of
+// the song's samples are heard just before the span, and just after it.
+pub data Selection { span: Span, repeat: Repeats, gap: Int, fade_in: Size = 0, fade_out: Size = 0 }
+  where gap >= 0
+
+// The samples before, between or after the times through. They're silent but for a fade out that
+// starts with them, and a fade in that ends with them.
+pub data Pause { length: Int, fade_out: Size = 0, fade_in: Size = 0 } where length >= 0
 
 pub data BadRequest { message: Text }
 
@@ -40,7 +48,15 @@ pub fn whole(song: Practice) -> Span { Span { start: 0, end: song.length } }
 
 // How many samples are written, or none if a WAV file can't hold them.
 pub fn Selection.length(self) -> Length? {
-  Length.of(i128(@span.end - @span.start) * @repeat + i128(@gap) * (@repeat - 1))
+  passages = i128(@span.end - @span.start) * @repeat
+  Length.of(passages + i128(@gap) * (@repeat - 1) + @fade_in + @fade_out)
+}
+
+// The pause that comes once the span has been played this many times.
+pub fn Selection.pause_after(self, turns: Int) -> Pause {
+  if turns == 0 { return Pause { length: @fade_in, fade_in: @fade_in } }
+  if turns == @repeat { return Pause { length: @fade_out, fade_out: @fade_out } }
+  Pause { length: @gap }
 }
 
 // Whether `--from` or `--to`, which defaults to `usual`, stands for this sample.
@@ -97,9 +113,18 @@ pub fn Request.select(self, song: Practice) -> Selection {
   }
 
   span = Span { start: max(from - @lead.samples(song.rate), 0), end }
-  selected = Selection { span, repeat: @repeat, gap: @gap.samples(song.rate) }
+  fade = @fade.samples(song.rate)
+  selected = Selection {
+    span,
+    repeat: @repeat,
+    gap: @gap.samples(song.rate),
+    fade_in: min(fade, span.start),
+    fade_out: min(fade, song.length - end),
+  }
+
   if selected.length() is none {
-    fail BadRequest { message: "with its repeats and gaps, the passage is too long for a WAV file" }
+    extras = if fade == 0 { "repeats and gaps" } else { "repeats, gaps and fades" }
+    fail BadRequest { message: "with its {extras}, the passage is too long for a WAV file" }
   }
 
   selected
