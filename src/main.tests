@@ -842,13 +842,32 @@ test "three times through letter B last 19 seconds, and are reported once" with 
   })
 }
 
-// A passage of the song `all`, with its fades, in the ticket's words.
-fn plainly_faded(all: [F32], start: Int, end: Int, fade: Int) -> List<F32> {
-  (before, after) = (min(fade, start), min(fade, all.size - end))
-  var sound = copy all[start - before..end + after]
-  for k in 1..=before { sound[before - k] *= F32(before - k) / F32(before) }
-  for k in 1..=after {
-    sound[before + end - start - 1 + k] *= F32(after - k) / F32(after)
+// A passage of the song `all` with its fades, worked out from the ticket's words. Where a fade
+// would be heard over another repeat, it's shortened until it isn't.
+fn plainly_faded(
+  all: [F32],
+  start: Int,
+  end: Int,
+  fade: Int,
+  repeat: Int = 1,
+  gap: Int = 0,
+) -> List<F32> {
+  (opening, closing) = (min(fade, start), min(fade, all.size - end))
+  size = end - start
+  var sound = List.filled(opening + repeat * size + (repeat - 1) * gap + closing, F32(0))
+  for turn in 0..repeat {
+    at = opening + turn * (size + gap)
+    var before = opening, after = closing
+    while turn > 0 and before - 1 > gap { before -= 1 }
+    while turn < repeat - 1 and after - 1 > gap { after -= 1 }
+    for k in 1..=before {
+      sound[at - k] += all[start - k] * F32(before - k) / F32(before)
+    }
+
+    for n in 0..size { sound[at + n] += all[start + n] }
+    for k in 1..=after {
+      sound[at + size - 1 + k] += all[end - 1 + k] * F32(after - k) / F32(after)
+    }
   }
 
   sound
@@ -876,6 +895,70 @@ test "a passage fades in before its lead and out after it, as far as the song go
       ("--section B --fade 99999999999999999999", 4096, 9216, 12_288),
     ] {
       expect sounds_like(played("{command} {options}"), plainly_faded(all, start, end, fade))
+    }
+  })
+}
+
+test "three times through letter B last 20.5 seconds with fades, which share the gaps"
+    with scenarios {
+  with_marked_song(() => {
+    all = played("play song.choir -v alto=50 --others 25")
+    times = reported_times("--section B --lead 1 --repeat 3 --gap 0.75 --fade 0.5")
+    expect times == ["0:03.0-0:07.9", "0:03.0-0:08.9"]
+    heard = samples_of(bytes_in("loop.wav"))
+    expect heard.size == 20 * 1024 + 512
+    expect sounds_like(heard, plainly_faded(all, 3072, 9216, 512, 3, 768))
+    expect run_command("pack loop.wav --mark Last=20.499 --mark Beyond=20.5 -o loop.choir")
+      == refusal(2, "mark Beyond isn't before the song's end")
+  })
+}
+
+// Each fade is 10 samples. The two are apart, touch, overlap, just fit, and then don't fit.
+test "whatever the gap, the fades fit in it, and each repeat is just the song" with scenarios {
+  with_marked_song(() => {
+    command = each(players)
+    all = played(command)
+    for (gap_time, gap) in [
+      ("0.021", 22),
+      ("0.02", 20),
+      ("0.015", 15),
+      ("0.01", 10),
+      ("0.009", 9),
+      ("0.008", 8),
+      ("0.001", 1),
+      ("0", 0),
+    ] {
+      heard = played("{command} --from B --to 5 --repeat 3 --gap {gap_time} --fade 0.01")
+      expect sounds_like(heard, plainly_faded(all, 4096, 5120, 10, 3, gap))
+      for turn in 0..3 {
+        expect heard[10 + turn * (1024 + gap)..][..1024] == all[4096..5120]
+      }
+    }
+  })
+}
+
+// At this rate a thousandth of a second is one sample. Lengths are drawn at every scale.
+test "drawn fades of a drawn song are the plain ones, even if it's turned down" (seed: u32)
+    with scenarios {
+  with_tool(() => {
+    write_file("song.choir", drawn_song(seed, 1000, 2, 2).encode())
+    command = `play song.choir -v "part 1=9000" --others `
+      + if seed % 2 == 0 { "0" } else { "7000" }
+    all = played(command)
+    var rng = random.new(seed), options = ""
+    start = rng.below(all.size)
+    end = start + 1 + rng.below(min(all.size - start, 1 << rng.below(12)))
+    (fade, gap) = (rng.below(1 << rng.below(12)), rng.below(1 << rng.below(12)))
+    for (name, count) in [("from", start), ("to", end), ("fade", fade), ("gap", gap)] {
+      options.add("--{name} {count / 1000}.{(count % 1000).zero_pad(3)} ")
+    }
+
+    repeat = 1 + rng.below(4)
+    heard = played("{command} {options} --repeat {repeat}")
+    expect sounds_like(heard, plainly_faded(all, start, end, fade, repeat, gap))
+    for turn in 0..repeat {
+      at = min(fade, start) + turn * (end - start + gap)
+      expect heard[at..at + end - start] == all[start..end]
     }
   })
 }

@@ -14,7 +14,7 @@ pub data Request {
   section: Text? = none,             // play from this mark to the next
   lead: Time = Time { seconds: 0 },  // start this much earlier
   repeat: Repeats = 1,               // write the passage this many times, each with its lead
-  gap: Time = Time { seconds: 1 },   // the seconds of silence between repeats
+  gap: Time = Time { seconds: 1 },   // the seconds between repeats, which are silent but for fades
   fade: Time = Time { seconds: 0 },  // fade in for this long before the passage, and out after it
 }
   where section is none or (from is none and to is none),
@@ -56,7 +56,11 @@ pub fn Selection.length(self) -> Length? {
 pub fn Selection.pause_after(self, turns: Int) -> Pause {
   if turns == 0 { return Pause { length: @fade_in, fade_in: @fade_in } }
   if turns == @repeat { return Pause { length: @fade_out, fade_out: @fade_out } }
-  Pause { length: @gap }
+
+  // A longer fade would be heard over the next or the previous time through, which has to be just
+  // the song. The one sample that's left to reach it is the fade's outermost, which is silent.
+  room = @gap + 1
+  Pause { length: @gap, fade_out: min(@fade_out, room), fade_in: min(@fade_in, room) }
 }
 
 // Whether `--from` or `--to`, which defaults to `usual`, stands for this sample.

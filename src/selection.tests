@@ -24,6 +24,13 @@ test "the first fade in and the last fade out count toward that" {
   expect Request { ..request, fade: time_of(501) }.select(lasting(5000)) fails BadRequest { .. }
 }
 
+test "a gap that's never played doesn't shorten the fades" {
+  selected =
+    Request { from: "2", to: "3", gap: time_of(0), fade: time_of(500) }.select(lasting(5000))
+  expect selected.pause_after(0) == Pause { length: 500, fade_in: 500 }
+  expect selected.pause_after(1) == Pause { length: 500, fade_out: 500 }
+}
+
 test "the lead counts toward that, every time through" {
   song = lasting(30_000_000)
   request = Request { from: "29000", repeat: 99, gap: time_of(0) }
