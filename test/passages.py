@@ -64,3 +64,19 @@ for gap in [1000, 48_693_773]:
 assert megabytes[1] < megabytes[0] + 10, megabytes
 refused = run(*twice, clock_time(48_693_774), check=False)
 assert (refused.returncode, refused.stdout) == (2, "") and "too long" in refused.stderr
+
+# The longest fades: all the rest of the song, on both sides, crossing in a gap that's just as long.
+start, end, gap = 120 * RATE, 121 * RATE, 120 * RATE
+faded = run(*play, "--from", "120", "--to", "121", "--repeat", "2", "--gap", "120", "--fade", "9:00")
+assert faded.stderr.splitlines()[0] == turned_down
+heard = load("out.wav")
+before, after, second = start, len(whole) - end, end + gap
+assert len(heard) == before + 2 * RATE + gap + after
+assert heard[start:end] == heard[second:second + RATE] == whole[start:end]
+for k in range(1, gap + 1, 97):
+    fading_in = whole[start - k] * (before - k) / before
+    assert abs(heard[start - k] - fading_in) <= 1.01
+    out = gap + 1 - k
+    fading_out = whole[end - 1 + out] * (after - out) / after if out <= after else 0
+    assert abs(heard[second - k] - fading_in - fading_out) <= 1.01
+    assert out > after or abs(heard[second + RATE - 1 + out] - fading_out) <= 1.01
