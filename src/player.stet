@@ -100,7 +100,16 @@ fn Playback.write_passage<E>(self, passage: Span, gain: F32, add: fn([u8]) fails
 }
 
 fn Playback.write_pause<E>(self, passage: Span, pause: Pause, gain: F32, add: fn([u8]) fails E) {
+  // Whatever its fades are, it's written in pieces that come to just its length.
+  claim before wav.encode(samples, _) {
+    samples.size == min(pause_piece, pause.length - pause_piece * wav.encode.calls.size)
+  }
+
+  claim if succeeds { wav.encode.calls.size == pause.length.ceil_div(pause_piece) }
+
   for done in 0..pause.length by pause_piece {
+    invariant done == pause_piece * wav.encode.calls.size
+
     var piece = List.filled(min(pause_piece, pause.length - done), F32(0))
     @add_fade(passage, pause.fade_out, passage.end + done, edit piece)
     @add_fade(passage, pause.fade_in, passage.start - pause.length + done, edit piece)

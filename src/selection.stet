@@ -52,8 +52,42 @@ pub fn Selection.length(self) -> Length? {
   Length.of(passages + i128(@gap) * (@repeat - 1) + @fade_in + @fade_out)
 }
 
+// What the sample that's `k` places outside a passage is multiplied by, in units of 1 / `fade`.
+spec fn level(fade: Int, k: Int) -> Int { max(fade - k, 0) }
+
 // The pause that comes once the span has been played this many times.
 pub fn Selection.pause_after(self, turns: Int) -> Pause {
+  // Whatever the fades, the repeats are a gap apart. Each fade is whole if it fits, and otherwise
+  // is as long as will fit.
+  claim if turns != 0 and turns != @repeat {
+    result.length == @gap
+      and result.fade_out == (if level(@fade_out, @gap + 1) == 0 { @fade_out } else { @gap + 1 })
+      and result.fade_in == (if level(@fade_in, @gap + 1) == 0 { @fade_in } else { @gap + 1 })
+  }
+
+  // The file opens with a whole fade in, and closes with a whole fade out.
+  claim if turns == 0 {
+    result.length == @fade_in and result.fade_in == @fade_in and result.fade_out == 0
+  }
+
+  claim if turns == @repeat {
+    result.length == @fade_out and result.fade_out == @fade_out and result.fade_in == 0
+  }
+
+  // A fade is never cut off with a click, since it's silent by the pause's far end.
+  claim every k: Int {
+    if k > result.length {
+      level(result.fade_out, k) == 0 and level(result.fade_in, k) == 0
+    }
+  }
+
+  // Two fades that overlap are no louder than the song, since their levels add up to at most 1.
+  claim every k in 1..=result.length {
+    level(result.fade_out, k) * result.fade_in
+        + level(result.fade_in, result.length + 1 - k) * result.fade_out
+      <= result.fade_out * result.fade_in
+  }
+
   if turns == 0 { return Pause { length: @fade_in, fade_in: @fade_in } }
   if turns == @repeat { return Pause { length: @fade_out, fade_out: @fade_out } }
 
@@ -90,12 +124,17 @@ pub fn Request.select(self, song: Practice) -> Selection {
       if @asks_for(song, from, to) {
         (start, end) = (max(from - @lead.samples(song.rate), 0), min(to, song.length))
         gap = @gap.samples(song.rate)
-        if from < end and @repeat * (end - start) + (@repeat - 1) * gap <= wav.max_length {
+        fade = @fade.samples(song.rate)
+        (fade_in, fade_out) = (min(fade, start), min(fade, song.length - end))
+        total = fade_in + @repeat * (end - start) + (@repeat - 1) * gap + fade_out
+        if from < end and total <= wav.max_length {
           succeeds
             and result.span.start == start
             and result.span.end == end
             and result.repeat == @repeat
             and result.gap == gap
+            and result.fade_in == fade_in
+            and result.fade_out == fade_out
         } else {
           fails
         }
@@ -105,7 +144,9 @@ pub fn Request.select(self, song: Practice) -> Selection {
 
   // Whatever is asked for, nothing outside the song is played, and a WAV file can hold it all.
   claim if succeeds {
-    result.span.end <= song.length and result.length() is not none
+    result.fade_in <= result.span.start
+      and result.span.end + result.fade_out <= song.length
+      and result.length() is not none
   }
 
   (from, to) = @bounds(song)
