@@ -62,7 +62,7 @@
   no limit on its minutes or bare seconds. `--lead` is rounded to samples before it's subtracted.
 - A practice file that has marks is called damaged by versions from before there were marks.
 - A passage's report judges just the blocks that share a sample with what's played, including the
-  lead. Each is judged whole, and counts in full however little of it is played.
+  lead but not the fades. Each is judged whole, and counts in full however little of it is played.
 - Between repeats, a fade is at most one sample longer than the gap, since its outermost sample is
   silent. The first fade in and the last fade out are never shortened for the gap.
 - Damage anywhere in a song is refused, even if it's outside the passage.

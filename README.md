@@ -26,7 +26,7 @@ error. "Astray" is how much of a part's sound follows a volume other than its ow
 To practice one passage, the director gives the song rehearsal marks, and the singer names one:
 
     ./choirmix pack soprano.wav alto.wav --mark A=0:04 --mark B=1:15 -o song.choir
-    ./choirmix play song.choir -v alto=200 --section B --lead 2 --repeat 5 -o letter-b.wav
+    ./choirmix play song.choir -v alto=200 --section B --lead 2 --repeat 5 --fade 0.5 -o letter-b.wav
 
 A time is seconds, or minutes and seconds, with up to three decimals, such as `75`, `1:15` or
 `1:15.25`. It's rounded to the nearest sample, with halves going up. A mark's name is 1 to 32 ASCII
@@ -40,11 +40,19 @@ marks, each before its end, and no two with the same name or sample. `play` and 
 | `--section MARK` | from that mark to the next, or to the end; not with `--from` or `--to` | |
 | `--lead TIME` | start that much earlier, but not before the song does | 0 |
 | `--repeat N` | write the passage 1 to 99 times, each with its lead | 1 |
-| `--gap TIME` | the silence between repeats | 1 second |
+| `--gap TIME` | the time between repeats, which is silent but for fades | 1 second |
+| `--fade TIME` | fade in for that long before the passage and its lead, and out after it | 0 |
+
+A fade keeps a passage from clicking. It's a straight line over the song's own sound just outside the
+passage, so it's shorter where the song runs out. The first fade in and the last fade out make the
+file longer. Between repeats, the fades take their time from the gap, and are added where they
+overlap. There a fade that's too long for the gap is shortened to fit, so that it's never heard over
+the passage. So with `--gap 0`, only the file's two ends fade.
 
 If the whole song would clip, a passage is turned down by just as much, so every passage plays at
-one level. The report covers only what's played, once, in the song's own times. A mistaken time,
-mark or count, an empty passage, or an output too long for a WAV file gives exit code 2.
+one level, and so do its fades. The report covers only what's played, without the fades, once, in
+the song's own times. A mistaken time, mark or count, an empty passage, or an output too long for a
+WAV file gives exit code 2.
 
 The other commands show what's stored:
 
@@ -128,12 +136,17 @@ crash.
 - Once they've been read and counted, marks are accepted just if each is before the song's end and
   no two share a name or a sample. They come out in order of time, each at its own sample. Storing
   and listing them are only tested.
-- If its times and marks are known, a passage has the start, end, repeats and gap that its options
-  ask for, and is refused just if it's empty or too long for a WAV file. Refusing unknown ones is
-  only tested.
+- If its times and marks are known, a passage has the start, end, repeats, gap and fades that its
+  options ask for, with the fades kept inside the song. It's refused just if it's empty or too long
+  for a WAV file. Refusing unknown ones is only tested.
 - Every time through, what's cut out for a passage is, sample for sample, that stretch of the song's
-  decoded and joined blocks, and there's one gap between each two. Turning it down as the whole song
-  is, rounding it to 16 bits, and writing it and the gaps are only tested.
+  decoded and joined blocks. Whatever the fade, just the gap's number of samples is made between
+  each two. Turning it down as the whole song is, rounding it to 16 bits, and writing it and the
+  gaps are only tested.
+- The first and last fades get their whole length, and one between repeats is shortened only as much
+  as the gap needs. At those lengths, a straight fade is silent before it reaches another repeat,
+  and the levels of two that overlap add up to at most 1. Fetching a fade's samples and multiplying
+  them by those levels are only tested.
 
 **Files**
 - No command writes to `--out` until each file that it has read has been found not to be that one.
@@ -157,6 +170,8 @@ its marks' names, order and places.
   It's also close to a true remix of the recordings.
 - A passage's file has the same samples as that stretch of the whole song's, at the edges of blocks
   and on drawn songs. A song with no marks is stored in the same bytes as by the first version.
+- Fades match a plain version to within one step of 16 bits, on drawn songs, passages and gaps. They
+  change neither the report nor the message about clipping, and `--fade 0` changes nothing.
 - The report matches a plain one on drawn songs and passages, unisons are reported, and faint parts
   aren't.
 - In a song of 68,400 blocks, `cells` and the report both show just when a tenor doubles the alto.
