@@ -90,8 +90,9 @@ been tried on real singers.
   warns, and only if even the part's loudest second is soft beside the loudest part's.
 
 ## What's proved
-Except where it says otherwise, each proof is about the calls that return, and doesn't rule out a
-crash.
+Except where it says otherwise, a proof doesn't rule out a crash, or the refusal of a good file.
+Each is about one step of a command. That the commands hand each step the right values, and that a
+practice file reads back as it was packed, are only tested.
 
 **The shares**
 - The shares in every cell add up to exactly one whole, whether they were just measured or were
@@ -101,14 +102,17 @@ crash.
   time. This is proved from a block's decoded samples to what the player reads from the bytes of
   each map that could be chosen for it. Reading the samples from the WAV files, and that a faint
   sound still reaches some bin, are only tested.
-- However long the song is, each block is stored in its place, with the mix and one of the maps that
-  were made for it. Which bytes of the recordings are read for it is only tested.
-- Dividing a cell gives each part its fraction of the energy, to within the cell's precision. How
-  much energy a sound is measured to have is only tested.
+- However long the song is, each block (under a second of it, at the usual rates) is packed in its
+  place, with its own mix and one of its own maps. That its mix is the sum of the recordings at that
+  time is only tested.
+- Each part's share of a cell is less than one step from its fraction of the energy. A step is a
+  32nd or a quarter, except in a cell that's given wholly to one part. There it's only proved that a
+  silent part isn't chosen over one that sounds. Choosing the loudest, choosing the step and
+  measuring the energy are only tested.
 - A map reads back from its bytes as it was written. Reading one ends without a panic, whatever
   the bytes are.
-- The maps that are chosen keep to the map rate if any of those drafted do, or else are the
-  smallest. Passing on `--map-rate` or its default, and spending it well, are only tested.
+- `pack` drafts several maps for each block. Those that it chooses keep to the map rate, averaged
+  over the song, or else are the smallest that it drafted. Spending the rate well is only tested.
 
 **Soft parts**
 - Given each part's level, the parts that get a warning are just those that are silent or more than
@@ -116,19 +120,19 @@ crash.
   levels, the number of decibels and the printing are only tested.
 
 **Playback**
-- With every volume at 100, `play` gives the decoder what `base` does, and each block comes out as
-  its stored mix, whatever its map holds. Writing the WAV file is only tested.
+- With every volume at 100, `play` decodes just what `base` does: each block's stored mix, whatever
+  its shares are. Writing the WAV file is only tested.
 - At other volumes, a cell's gain is the average of the volumes, weighted by its stored shares. So
-  if the parts that hold it all have one volume, that's its gain. The step that applies the gains
-  multiplies every bin by its own. That playback takes that step, and the decoding before and after
-  it, are only tested.
+  if the parts that share it all have one volume, that's its gain. Applying the gains multiplies
+  each frequency bin by its cell's gain. That playback does apply them, and the decoding before and
+  after, are only tested.
 - A part gets the last volume that's given for its name, or else `--others`, and a name that isn't a
   part's is refused. Parsing the options is only tested.
-- However long the song is, a block is reported for a part just if it overlaps what's played, and
-  its own map says that over a fifth of the part goes astray. Given those amounts, each line is a
-  whole run of such blocks, and names a rival that takes the most over all of it. They're in order
-  of time. Measuring the amounts, the percentage, and printing the lines with their times cut to the
-  passage are only tested.
+- However long the song is, a block is reported for a part just if it overlaps the passage or its
+  lead, and its own map says that over a fifth of the part goes astray. Each line is a whole run of
+  such blocks, and names the part that it strays to most. The lines are in order of time. What the
+  map says goes astray is only tested, and for a very soft part it says that nothing does (see
+  Limits). The percentage and the printed times are only tested too.
 
 **Marks and passages**
 - A time stands for the nearest sample, with halves going up. Reading a time or a name from its text
@@ -139,23 +143,24 @@ crash.
 - If its times and marks are known, a passage has the start, end, repeats, gap and fades that its
   options ask for, with the fades kept inside the song. It's refused just if it's empty or too long
   for a WAV file. Refusing unknown ones is only tested.
-- Every time through, what's cut out for a passage is, sample for sample, that stretch of the song's
-  decoded and joined blocks. Whatever the fade, just the gap's number of samples is made between
-  each two. Turning it down as the whole song is, rounding it to 16 bits, and writing it and the
-  gaps are only tested.
-- The first and last fades get their whole length, and one between repeats is shortened only as much
-  as the gap needs. At those lengths, a straight fade is silent before it reaches another repeat,
-  and the levels of two that overlap add up to at most 1. Fetching a fade's samples and multiplying
-  them by those levels are only tested.
+- Every time through, what's cut out for a passage is, sample for sample, that stretch of the
+  decoded song. Whatever the fade, the pause between two repeats is just as long as the gap. Turning
+  a passage down as the whole song is, rounding it to 16 bits, and writing it and the pauses are
+  only tested.
+- The lengths worked out for the fades are right: the first and last are whole, and one between
+  repeats is shortened only as much as the gap needs. Straight fades of those lengths never reach
+  another repeat, and their levels add up to at most 1 where they overlap. That the fades in the
+  file have those lengths, are straight and hold the right sound is only tested.
 
 **Files**
 - No command writes to `--out` until each file that it has read has been found not to be that one.
   That doesn't cover files that another program swaps meanwhile, or where the shell sends what's
   printed.
-- Without `--force`, `pack` only writes over a file that begins as a practice file does, and `play`
-  and `base` only over one that ends with their mark, unless it's found to be empty, a pipe, a
-  device or a standard stream. Again, that's if no other program changes it meanwhile. Telling which
-  names are standard streams, and that a command does replace its own kind, are only tested.
+- Without `--force`, `pack` only writes over a file that begins with `CHOIRMIX`, and `play` and
+  `base` only over one that ends with the tag that they add. Any of them may write to an empty file,
+  a pipe, a device or a standard stream. Again, that's if no other program changes it meanwhile.
+  Telling which names are standard streams, and that a command does replace its own kind, are only
+  tested.
 
 ## What's checked at run time
 A practice file's checksum is checked whenever it's read, before any of it is used. So are
