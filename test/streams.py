@@ -40,3 +40,51 @@ for command in [
 ]:
     assert b"--force" in expect_kept(f"{command} 1< keep.wav", recording).stderr
     assert b"--force" in expect_kept(f"{command} 2< keep.wav", recording).stdout
+
+# Whatever name leads to the file, and however the streams have it open.
+os.mkdir("dev")
+os.link("keep.wav", "hard")
+links = {
+    "absolute": os.path.abspath("keep.wav"),
+    "twice": "link.wav",
+    "to-hard": "hard",
+    "dev/stdout": "../keep.wav",
+    "lookalike": "dev/stdout",
+}
+for name, target in links.items():
+    os.symlink(target, name)
+
+for command in ["base song.choir", "play song.choir", "pack alto.wav"]:
+    for name in ["hard", "link.choir", *links]:
+        for before in [recording, b"fLaC and then a recording of another kind"]:
+            for mode in ["<", "<>", ">>"]:
+                for streams in ["0", "1", "2", "12"]:
+                    redirections = " ".join(f"{stream}{mode} keep.wav" for stream in streams)
+                    refused = expect_kept(f"{command} -o {name} {redirections}", before)
+                    has_message = b"--force" in refused.stdout + refused.stderr
+                    assert has_message == (streams != "12"), (name, redirections, refused)
+
+# --force still replaces it.
+assert shell("base song.choir -o base.wav").returncode == 0
+assert shell("base song.choir -o link.wav --force 1< keep.wav").returncode == 0
+assert contents("keep.wav") == contents("base.wav")
+
+# A stream's own name, or a link to that name, only ever writes to the stream.
+for stream, word in [(1, "stdout"), (2, "stderr")]:
+    for target in [f"/dev/{word}", f"/dev/fd/{stream}", f"/proc/self/fd/{stream}"]:
+        if not os.path.exists(target):
+            continue
+        os.symlink(target, "shown")
+        for name in [target, "shown"]:
+            command = f"base song.choir -o {name}"
+            assert getattr(shell(command), word) == contents("base.wav"), command
+            for mode, exit_code, after in [
+                (">", 0, contents("base.wav")),
+                (">>", 0, recording + contents("base.wav")),
+                ("<", 1, recording),
+            ]:
+                with open("log", "wb") as file:
+                    file.write(recording)
+                result = shell(f"{command} {stream}{mode} log")
+                assert result.returncode == exit_code and contents("log") == after, (command, mode)
+        os.remove("shown")
