@@ -1,6 +1,10 @@
 # Notes
 
 ## Open questions
+- **Should `-o /dev/stdout 1<> keep.wav` be refused?** That redirection has the shell open the
+  recording to be written from its start, so what's printed overwrites it. Rule 7 holds for any name,
+  but `-o /dev/stdout` into a file has to go on working, and the program can't tell this from `>>`.
+  So a standard stream is written to wherever the shell sent it.
 - **May a fade that's longer than the gap be heard over a neighboring repeat?** The ticket
   for `--fade` says that sounds that overlap are added, but that would break rule 9, which it doesn't
   name. So rule 9 is kept, and between repeats such a fade is shortened to fit the gap. The cost is
@@ -14,7 +18,8 @@
 5. A damaged practice file is refused, and never played as noise.
 6. A command never overwrites a file that it reads, and one that fails or is stopped with Ctrl-C
    leaves no half-written file.
-7. Without `--force`, no command replaces a file unless it's empty or of the command's own kind.
+7. Without `--force`, no command replaces a file unless it's empty or of the command's own kind,
+   whatever name leads to it.
 8. Without `--mark` or a passage's options, every command writes the same bytes as before, and older
    practice files still play.
 9. Every time through, a passage is, sample for sample, that stretch of the whole song at the same
@@ -42,7 +47,11 @@
   but its samples is just as they write it. So one that's been cut short, added to or tagged needs
   `--force`, and so does any file that can't be read.
 - The file in the way is looked at just before it would be replaced, so any other refusal comes
-  first. Standard error is written to as standard output is.
+  first. If standard error has that file open, the refusal is printed on standard output, and if
+  both have, it isn't printed.
+- `--out` is a standard stream if it's /dev/stdout, /dev/fd/1 or /proc/self/fd/1, the like for
+  standard error, or a link whose target is one of those names. Any other link, even a link to such a
+  link, is judged by the file that it ends at.
 - At any quality, each frame of the mix is at least 6 dB above its error, so a clap or a loud hiss
   takes the bits that it needs. Only a frame that's 60 dB below full scale may be dropped.
 - Shares are shares of energy, with the treble counted up to 9 dB more. They're stored in 32nds, in

@@ -69,7 +69,8 @@ channels' mean energy, as it does with a miswired cable.
 A command only replaces an empty file or its own kind. For `pack` that's a practice file, even a
 damaged one, and for `play` and `base` it's a WAV file that either of them wrote. Anything else may
 be a recording, so it's left alone, with exit code 2, unless you give `--force`. That goes for WAV
-files from earlier versions too, which aren't marked.
+files from earlier versions too, which aren't marked, and for a file that a link leads to.
+`-o /dev/stdout` writes wherever the shell sends standard output.
 
 On a synthesized four-part chorale at 44.1 kHz, the mix takes 46 kbit/s and the maps 4 kbit/s. The
 mix is 27 dB above its error, and a part played alone is 6 to 10 dB above. Five minutes of it pack

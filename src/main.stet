@@ -1,5 +1,6 @@
 // The command line, and everything that touches a file.
 import cli
+import file_details
 import io
 import sockets
 import system
@@ -94,7 +95,7 @@ table Kind      | description: Str {
 }
 
 // Why a run stops. A mistake is in the command line.
-type Failure = mistake(Text) | bad_input(Text)
+type Failure = mistake(Text) | bad_input(Text) | mistake_without_stderr
 
 // Nothing is written until every file that was read has been found to be some other file.
 claim never uses files except [
@@ -116,6 +117,7 @@ fn main() -> u8 {
   run(command) catch e {
     (code, message) = match e {
       Failure(:mistake(message)) => (2, message)
+      Failure(:mistake_without_stderr) => return 2
       BadMark(bad) => (2, bad.message)
       BadRequest(bad) => (2, bad.message)
       Failure(:bad_input(message)) => (1, message)
@@ -279,14 +281,12 @@ fn save<E>(
   force: Bool,
   fill: fn(fn([u8]) fails io.Error) fails E | io.Error,
 ) {
-  claim never uses files except [io.stat, may_replace, io.save_or_print]
+  claim never uses files except [io.stat, io.is_same_file, may_replace, io.save_or_print]
   claim before io.save_or_print(path, _) {
     path == out and (force or may_replace(out, kind) returned true)
   }
 
-  if not force and not may_replace(out, kind) {
-    fail Failure.mistake("{out.display()} isn't {kind.description}; --force replaces it")
-  }
+  if not force and not may_replace(out, kind) { fail refuse_to_replace(out, kind) }
 
   // A pipe has nothing to clean up, and a write to it may block, so a signal ends the run at once.
   if io.stat(out) is some(found) and found.kind is not :file { return io.save_or_print(out, fill) }
@@ -300,6 +300,17 @@ fn save<E>(
   })
 
   if received is some(signal) { Signals.exit_with_signal(signal) }
+}
+
+// If a stream has the file open, a message there would be lost, or be written into the file.
+fn refuse_to_replace(out: Path, kind: Kind) -> Failure {
+  message = "{out.display()} isn't {kind.description}; --force replaces it"
+  if not io.is_same_file(out, "/dev/stderr") { return :mistake(message) }
+  if not io.is_same_file(out, "/dev/stdout") {
+    Console.print("choirmix: {system.unquoted_line(message)}")
+  }
+
+  :mistake_without_stderr
 }
 
 // It was found to be missing, empty, a standard stream, or not a file at all.
@@ -334,10 +345,18 @@ fn may_replace(out: Path, kind: Kind) -> Bool {
   }
 }
 
-// After `>> log`, /dev/stdout is a link to that file. Such a link is printed to, and not replaced.
+const stream_names: List<Text> = [
+  "/dev/stdout", "/dev/fd/1", "/proc/self/fd/1", "/dev/stderr", "/dev/fd/2", "/proc/self/fd/2",
+]
+
+// After `>> log`, /dev/stdout is a link to that file, but it's printed to and not replaced. This
+// goes by name, since a stream may also have a recording open that some other link leads to.
 fn is_standard_stream(out: Path) -> Bool {
-  io.stat_no_follow(out)?.kind is some(:link)
-    and (io.is_same_file(out, "/dev/stdout") or io.is_same_file(out, "/dev/stderr"))
+  if stream_names.has(out.display()) { return true }
+  if io.stat_no_follow(out)?.kind is not some(:link) { return false }
+
+  target = file_details.link_target(out) catch io.Error { reason: :denied, .. } { return false }
+  stream_names.any(name => name.bytes == target)
 }
 
 fn refuse_to_overwrite(input: cli.File, out: Path) {
