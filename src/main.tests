@@ -431,6 +431,24 @@ test "recordings that can't be packed are named" with scenarios {
   })
 }
 
+test "a recording whose header counts too few samples is refused" with scenarios {
+  with_tool(() => {
+    cycle: [u8] = [64, 64, 64, 64, 112, 112, 112, 112]
+    second = drone(cycle, 1024)
+    uncounted = List.filled_by(each(1, 15) * 1024, n => cycle[n % 8])
+    write_file("alto.wav", second + uncounted)
+    expect run_command("pack alto.wav -o song.choir")
+      == refusal(1, "alto.wav: its header counts too few samples")
+    expect read_file_bytes("song.choir") is none
+
+    // A long tag is skipped, and what's left is just short of a second.
+    tag = concat(["id3 ", u32(2048).le_bytes(), List.filled(2048, u8('x'))])
+    write_file("alto.wav", second + tag + uncounted[..1023])
+    expect run_command("pack alto.wav -o song.choir") == CommandResult {}
+    expect Practice.decode(bytes_in("song.choir")).length == 1024
+  })
+}
+
 // A 16-bit recording at 1,024 Hz, where a batch of blocks is 16,384 samples. The channels of each
 // sample come together.
 fn interleaved(levels: [Int], channels: Int) -> List<u8> {
