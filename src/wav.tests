@@ -1,3 +1,5 @@
+import random
+
 fn chunk(name: Str, body: [u8]) -> List<u8> {
   concat([name.bytes, u32(body.size).le_bytes(), body, List.filled(body.size % 2, u8(0))])
 }
@@ -80,6 +82,73 @@ test "each problem is named" {
 test "a file that's cut short anywhere is refused" {
   file = file_of(1, 1, 16, [1, 2, 3, 4])
   expect samples_in(file[..each(12..file.size)]) fails Problem.cut_short
+}
+
+const too_few = "its header counts too few samples"
+
+// The file's bytes are `start`, and then zeros.
+fn verdict(start: [u8], file_size: Size) -> Text {
+  contents = locate(file_size, (at, size) => {
+    expect at + size <= file_size
+    List.filled_by(size, n => start.get(at + n) else 0)
+  }) catch Problem(problem) {
+    return problem.message
+  }
+
+  "{contents.length} samples"
+}
+
+fn drawn_name(edit rng: random.Rng) -> List<u8> {
+  List.filled_by(4, _ => u8([0x20, 0x7e, 0x20 + rng.below(95)][rng.below(3)]))
+}
+
+// These bytes only just fail to be a chunk, by their name or by their size.
+fn drawn_leftover(edit rng: random.Rng, size: Int) -> List<u8> {
+  var name = drawn_name(edit rng), declared = max(size - 8, 0)
+  match rng.below(3) {
+    0 => name[rng.below(4)] = u8([0, 0x1f, 0x7f, 0x80, 0xff][rng.below(5)])
+    1 => declared += 1
+    else => declared = 0xffff_ffff
+  }
+
+  copy concat([name, u32(declared).le_bytes(), List.filled(size, u8(0))])[..size]
+}
+
+test "a drawn file is refused just if what isn't in a chunk could hold a second" (seed: u32) {
+  var rng = random.new(seed)
+  for _ in 0..20 {
+    (channels, width, rate) = (1 + rng.below(3), 1 + rng.below(4), 1 + rng.below(30))
+    second = rate * channels * width
+    counted = rng.below(3 * second)
+    var file = file_of(1, u16(channels), u16(8 * width), List.filled(counted, u8('a')))
+    file.store_le32(4, u32([0, file.size - 8, 0xffff_ffff][rng.below(3)]))
+    file.store_le32(24, u32(rate))
+    for _ in 0..rng.below(4) {
+      file += chunk(drawn_name(edit rng).utf8_lossy(), List.filled(rng.below(2 * second), u8(0)))
+    }
+
+    leftover = [0, second - 1, second, rng.below(3 * second)][rng.below(4)]
+    file += drawn_leftover(edit rng, leftover)
+    length = counted / (channels * width)
+    expect verdict(file, file.size)
+      == if leftover >= second {
+        too_few
+      } else if length == 0 {
+        "it has no samples"
+      } else {
+        "{length} samples"
+      }
+  }
+}
+
+test "the last chunk needn't have its pad byte" {
+  file = file_of(1, 1, 8, [1, 2, 3]) + chunk("id3 ", List.filled(9001, u8(0)))
+  expect verdict(file, file.size - 1) == "3 samples" and verdict(file, 47) == "3 samples"
+}
+
+test "a recording whose size has wrapped around is refused" {
+  start = file_of(1, 2, 32, List.filled(each(0, 8, 80_000), u8(0)))
+  expect verdict(start, start.size + (1 << 32)) == too_few
 }
 
 test "a recording too long to write back is refused" {
