@@ -36,6 +36,8 @@
 - There are 1 to 255 parts. They all start together, and shorter ones are padded with silence.
 - A recording must be a file and not a pipe. One that's empty or cut short is refused, and so is
   one with a sample that isn't a number or is over 65,536 times full scale.
+- After the samples, a chunk of odd size is always taken to have a pad byte, as the samples are. A
+  header that counts no samples, above a second or more of them, is also said to count too few.
 - Silent means having no energy at all. Room noise isn't silence, though it's normally too quiet to
   get a share.
 - A sample that isn't zero but is over 600 dB below full scale is raised to that, so that it

@@ -66,6 +66,10 @@ float WAV files, which must have one sample rate. Each recording's channels are 
 two-channel one is refused if, over its whole length, that average has less than a tenth of the
 channels' mean energy, as it does with a miswired cable.
 
+A recording is also refused if its header counts too few samples, as it may after a recorder crashes
+or passes 4 GB. That's when the bytes after the counted samples, and after any whole chunks that
+follow them, could hold a second or more. Anything less is ignored.
+
 A command only replaces an empty file or its own kind. For `pack` that's a practice file, even a
 damaged one, and for `play` and `base` it's a WAV file that either of them wrote. Anything else may
 be a recording, so it's left alone, with exit code 2, unless you give `--force`. That goes for WAV
@@ -182,6 +186,8 @@ its marks' names, order and places.
   aren't.
 - In a song of 68,400 blocks, `cells` and the report both show just when a tenor doubles the alto.
 - A recording is refused just when its two channels cancel, on drawn ones and in every encoding.
+- A recording is refused just when a second or more is left over after its samples and chunks, on
+  drawn files.
 - A damaged file is refused. A mix that's wrong but has a good checksum is refused or decoded,
   without a crash.
 - A kill or a power cut leaves the old output or the new one. Ctrl-C leaves nothing else beside it.

@@ -31,6 +31,7 @@ pub table Encoding | tag: Int | size: Int {
 pub table Problem | message: Str {
   not_wav         | "it isn't a WAV file"
   cut_short       | "the WAV file is cut short"
+  undercounted    | "its header counts too few samples"
   bad_format      | "the WAV file's format is missing or impossible"
   unsupported     | "its samples aren't 8, 16, 24 or 32-bit PCM, or 32 or 64-bit floats"
   empty           | "it has no samples"
@@ -66,6 +67,10 @@ pub fn locate<E>(file_size: Size, read: fn(Int, Int) -> List<u8> fails E) -> Con
     if chunk.starts_with("fmt ") { found = parse_format(read(at, min(size, 40))) }
     if chunk.starts_with("data") {
       format = found else fail Problem.bad_format
+      if has_leftover(at + size + size % 2, file_size, format.rate * format.stride(), read) {
+        fail Problem.undercounted
+      }
+
       if size < format.stride() { fail Problem.empty }
       length = Length.of(size / format.stride()) else fail Problem.too_long
       return Contents { format, offset: at, length }
@@ -75,6 +80,26 @@ pub fn locate<E>(file_size: Size, read: fn(Int, Int) -> List<u8> fails E) -> Con
   }
 
   fail Problem.cut_short
+}
+
+// Whether `least` bytes or more are left in the file, after the whole chunks that begin at `start`.
+fn has_leftover<E>(
+  start: Int,
+  file_size: Size,
+  least: Int,
+  read: fn(Int, Int) -> List<u8> fails E,
+) -> Bool {
+  var at = start
+  while file_size - at >= least {
+    if file_size - at < 8 { return true }
+    chunk = read(at, 8)
+    at += 8
+    size = Int(chunk.load_le32(4))
+    if size > file_size - at or not chunk[..4].all(byte => byte is ' '..='~') { return true }
+    at += size + size % 2
+  }
+
+  false
 }
 
 fn parse_format(chunk: [u8]) -> Format {

@@ -154,7 +154,8 @@ test "a recording whose size has wrapped around is refused" {
 test "a recording too long to write back is refused" {
   var start = file_of(1, 1, 8, [])
   start.store_le32(40, max_length + 1)
-  expect locate(1 << 32, (at, size) => copy start[at..at + size]) fails Problem.too_long
+  expect verdict(start, 44 + max_length + 1) == Problem.too_long.message
+  expect verdict(start, 1 << 32) == too_few
 }
 
 test "what's written is a plain 16-bit file" (first: i16, second: i16) {

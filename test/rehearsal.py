@@ -109,3 +109,9 @@ if os.path.exists("/dev/full"):
             failed = subprocess.run(arguments, stdout=full, stderr=subprocess.PIPE)
         assert failed.returncode == 1, (command, failed)
         assert failed.stderr == b"choirmix: standard output: the disk is full\n", (command, failed)
+
+# A recording of over 4 GB has a size that has wrapped around. The file is sparse.
+os.truncate("alto.wav", os.path.getsize("alto.wav") + 2**32)
+refused = run("pack", "alto.wav", "-o", "wrapped.choir", check=False)
+assert refused.stderr == b"choirmix: alto.wav: its header counts too few samples\n"
+assert refused.returncode == 1 and not os.path.exists("wrapped.choir")
