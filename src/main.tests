@@ -68,6 +68,80 @@ test "play reports the passages where separation is poor" with scenarios {
   })
 }
 
+// A sine wave at 44.1 kHz.
+fn tone(pitch: F64, height: F64, seconds: Int) -> List<F32> {
+  List.filled_by(44_100 * seconds, n => F32(height * (tau * pitch * F64(n) / 44_100.0).sin()))
+}
+
+fn height_at(decibels: F64) -> F64 { F64(10).pow(decibels / 20.0) }
+
+test "room noise isn't reported" with scenarios {
+  // The bass rests too, or else sings 35 dB above the noise.
+  (noise, bass_height) =
+    each((height_at(-65.0), 0.0), (height_at(-35.0) / 8.0, F64(2).sqrt() / 8.0))
+  with_tool(() => {
+    var rng = random.new(1)
+    for (name, opening, pitch) in [("alto", 0.0, 440.0), ("bass", bass_height, 110.0)] {
+      noisy = tone(220.0, opening, 4).map(sample => sample + F32(noise * rng.normal()))
+      write_file("{name}.wav", wav_file(noisy + tone(pitch, 0.25, 2), 44_100))
+    }
+
+    expect run_command("pack alto.wav bass.wav -o song.choir") == CommandResult {}
+    expect run_command("play song.choir -v alto=200 -o out") == CommandResult {}
+  })
+}
+
+test "a soft, low unison is reported, whatever the descant's pitch" with scenarios {
+  with_tool(() => {
+    write_file("descant.wav", wav_file(tone(each(440.0, 2000.0), 0.5, 2), 44_100))
+    for name in ["tenor.wav", "bass.wav"] {
+      write_file(name, wav_file(tone(165.0, 0.5 * height_at(-25.0), 2), 44_100))
+    }
+
+    expect run_command("pack descant.wav tenor.wav bass.wav -o song.choir").exit_code == 0
+    expect run_command("play song.choir -v tenor=100 --others 0 -o out").stderr.lines() == [
+      "0:00.0-0:02.0  tenor is poorly separated from bass (50% astray)",
+      "0:00.0-0:02.0  bass is poorly separated from tenor (50% astray)",
+    ]
+  })
+}
+
+fn square_wave(period: Int, height: F32, length: Int) -> List<F32> {
+  List.filled_by(length, n => if n % period < period / 2 { height } else { -height })
+}
+
+// At 4,096 Hz, a block lasts a second.
+test "a unison between two stretches of room noise is reported alone" with scenarios {
+  with_tool(() => {
+    var rng = random.new(1)
+    hiss = [0.0007, 0.0007, 0.0057].map(height => {
+      List.filled_by(4352, _ => F32(if rng.chance(0.5) { height } else { -height }))
+    })
+
+    sung = square_wave(32, 0.25, 12_288)
+    write_file("alto.wav", wav_file(hiss[0][..4096] + sung[..7936] + hiss[2], 4096))
+    write_file("bass.wav", wav_file(hiss[1][..4096] + sung, 4096))
+    expect run_command("pack alto.wav bass.wav -o song.choir") == CommandResult {}
+    report = run_command("play song.choir -v alto=50 -o out").stderr
+    expect report.starts_with("0:00.9-0:02.9  alto is poorly separated from bass")
+    expect report.count("alto is") == 1
+  })
+}
+
+test "a unison is reported from 28 dB below a high descant" with scenarios {
+  with_tool(() => {
+    write_file("descant.wav", wav_file(square_wave(4, 0.375, 16_384), 4096))
+    for name in ["tenor.wav", "bass.wav"] {
+      write_file(name, wav_file(square_wave(32, 0.0157, 16_384), 4096))
+    }
+
+    packing = run_command("pack descant.wav tenor.wav bass.wav -o song.choir")
+    expect packing.exit_code == 0 and packing.stderr.contains("tenor is 28 dB softer than descant")
+    expect run_command("play song.choir -v tenor=100 --others 0 --to 3 -o out").stderr
+      .starts_with("0:00.0-0:03.0  tenor is poorly separated from bass")
+  })
+}
+
 test "play prints every poor passage, in order" with scenarios {
   with_tool(() => {
     song = drawn_song(1, 1000, 3, 20)
