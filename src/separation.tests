@@ -1,7 +1,9 @@
+import math { tau }
 import random
 import ./drawn_songs { drawn_song }
 import ./packed { packed }
 import ./singers { Note, hold, sing }
+import ./mdct
 
 fn whole_report(song: Practice, chosen: [Volume]) -> List<Passage> {
   poor_passages(song, chosen, selection.whole(song))
@@ -54,6 +56,39 @@ test "a part is judged down to 30 dB below the choir, and 60 dB below full scale
     each((0.0106, 0.3, true), (0.0085, 0.3, false), (0.0015, 0.01, true), (0.0011, 0.01, false))
   song = packed([hold(200.0, 1920, level), hold(200.0, 1920, other)])
   expect whole_report(song, [400, 100]).any(found => found.part == 0) == is_judged
+}
+
+// Two blocks of a steady sound with this mean square. It's a hiss, or a tone of any pitch.
+fn drawn_sound(edit rng: random.Rng, rate: Int, mean_square: F64) -> List<F32> {
+  (is_hiss, phase) = (rng.chance(0.25), tau * rng.float())
+  pitch = 60.0 * (0.45 * F64(rate) / 60.0).pow(rng.float())
+  List.filled_by(32 * mdct.hop_for(rate), n => {
+    unit = if is_hiss {
+      if rng.chance(0.5) { 1.0 } else { -1.0 }
+    } else {
+      F64(2).sqrt() * (phase + tau * pitch * F64(n) / F64(rate)).sin()
+    }
+
+    F32(unit * mean_square.sqrt())
+  })
+}
+
+// The last two parts are the same, so the last is poor whenever it's judged. It's a twentieth of a
+// decibel to one side of a limit, and well above the other limit.
+test "whether a part is judged depends on the levels, and never on pitch" (seed: u32) {
+  var rng = random.new(seed)
+  rate = [8000, 16_000, 44_100][rng.below(3)]
+  for (limit, choir) in [(1e-6, 1e-4), (1e-4, 0.1)] {
+    for is_judged in [false, true] {
+      level = limit * F64(10).pow(if is_judged { 0.005 } else { -0.005 })
+      soft = drawn_sound(edit rng, rate, level)
+      loud = drawn_sound(edit rng, rate, choir - 2.0 * level)
+      song = packed([loud, soft, soft], sample_rate: rate)
+      second_block = Span { start: 16 * song.hop(), end: 17 * song.hop() }
+      expect poor_passages(song, [0, 0, 100], second_block).any(found => found.part == 2)
+        == is_judged
+    }
+  }
 }
 
 // The report as NOTES.md gives it, a block at a time. A tie for the rival goes to the earlier part.
