@@ -20,13 +20,14 @@
    leaves no half-written file.
 7. Without `--force`, no command replaces a file unless it's empty or of the command's own kind,
    whatever name leads to it.
-8. Without `--mark` or a passage's options, every command writes the same bytes as before, and older
-   practice files still play.
+8. Without `--mark` or a passage's options, every command writes the same bytes as it would if there
+   were no marks or passages. Older practice files play and report as before.
 9. Every time through, a passage is, sample for sample, that stretch of the whole song at the same
    volumes.
 10. Whatever the fade, the repeats start as far apart as they do without it.
-11. Without `--fade`, or with `--fade 0`, every command writes the same bytes as before there were
-    fades.
+11. Without `--fade`, or with `--fade 0`, every command writes the same bytes as it would if there
+    were no fades.
+12. Whether the report skips a part as too faint depends on the levels alone, and never on pitch.
 
 ## Other rules
 - A part is named after its file, without the folder or the extension. Names must differ, and
@@ -63,8 +64,9 @@
 - Cells don't cross blocks, which last 0.74 s at 44.1 kHz. `cells` shows all the time that a cell
   touches, so neighbors overlap, and the first and last reach beyond the song.
 - A passage is poor for a part if more than a fifth of its sound follows parts at other volumes, so
-  equal volumes report nothing. It's judged a block at a time. A part isn't judged where it's 30 dB
-  below the choir, or 60 dB below full scale.
+  equal volumes report nothing. It's judged a block at a time.
+- For the report's limits, a part's level is its mean square over a whole block, even where that
+  reaches beyond the song. Where two blocks overlap, a sample is shared between them by the window.
 - `pack` warns of soft and silent parts only once it has written the practice file. The 15 dB are
   judged before rounding, so a part can be called 15 dB softer.
 - `play` and `base` write 16-bit mono. If the whole song would clip, all of it is turned down just

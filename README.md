@@ -91,8 +91,11 @@ been tried on real singers.
   and the part's rests aren't silent. If two parts have offsets as large as their singing, they're
   reported as poorly separated when they aren't. Remove an offset before packing.
 - **The report skips a very soft part.** Where a part is 30 dB below the choir, or 60 dB below full
-  scale, `play` takes it for room noise and says nothing, however badly it separates. Only `pack`
-  warns, and only if even the part's loudest second is soft beside the loudest part's.
+  scale, `play` takes it for room noise and says nothing, however badly it separates. That's by
+  plain energy in a block, with every pitch counting alike. The choir's is the sum of the parts', and
+  full scale is a mean square of 1. It's decided when a song is packed, and earlier versions counted
+  the treble for more, so pack an older song again. Only `pack` warns of such a part, and only if
+  even its loudest second is soft beside the loudest part's.
 
 ## What's proved
 Except where it says otherwise, a proof doesn't rule out a crash, or the refusal of a good file.
@@ -183,7 +186,7 @@ its marks' names, order and places.
 - Fades match a plain version to within one step of 16 bits, on drawn songs, passages and gaps. They
   change neither the report nor the message about clipping, and `--fade 0` changes nothing.
 - The report matches a plain one on drawn songs and passages, unisons are reported, and faint parts
-  aren't.
+  aren't. Both limits hold to a twentieth of a decibel, on hiss and on drawn tones from 60 Hz up.
 - In a song of 68,400 blocks, `cells` and the report both show just when a tenor doubles the alto.
 - A recording is refused just when its two channels cancel, on drawn ones and in every encoding.
 - A recording is refused just when a second or more is left over after its samples and chunks, on

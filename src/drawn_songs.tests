@@ -5,8 +5,7 @@ import ./grid { Axis, Tiles }
 import ./layout { Layout }
 import ./mdct { block_frames }
 import ./practice { Block, Practice }
-import ./sample_tiles { tiles_where }
-import ./share_map { ShareMap }
+import ./sample_tiles { map_of, tiles_where }
 import ./shares { Precision }
 
 // The song is as long as its blocks can hold.
@@ -19,7 +18,7 @@ pub fn drawn_song(seed: Int, rate: Int, parts: Int, block_count: Int) -> Practic
       for edit value in row { value = F32(0.02 * rng.normal()) }
     }
 
-    map = ShareMap.measure(drawn_layout(edit rng), drawn_tiles(edit rng, parts))
+    map = map_of(drawn_layout(edit rng), drawn_tiles(edit rng, parts))
     blocks.push(Block { mix: base_mix.encode(rows, 10), map: map.encode() })
   }
 

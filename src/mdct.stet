@@ -108,6 +108,28 @@ pub simd fn Transform.forward(self, samples: [F32]) -> List<Row> {
   rows
 }
 
+// Returns the mean square of a block's samples. Its first and last hops are shared with its
+// neighbors, by the window. The bins' energy would be up to 4% off, depending on a tone's pitch and
+// phase.
+pub simd fn Transform.mean_square(self, samples: [F32]) -> F64 {
+  require samples.size == block_span(@hop)
+
+  var middle = [0.0; 16], ends = [0.0; 16]
+  for start in @hop..block_frames * @hop by 16 {
+    for lane, sample in samples[start..start + 16] { middle[lane] += F64(sample).powi(2) }
+  }
+
+  for start in 0..@hop by 16 {
+    for lane in 0..16 {
+      n = start + lane
+      (early, late) = (samples[n] * @window[n], samples[samples.size - 1 - n] * @window[n])
+      ends[lane] += F64(early).powi(2) + F64(late).powi(2)
+    }
+  }
+
+  (middle.sum() + ends.sum() * F64(@hop) / 2.0) / F64(block_frames * @hop)
+}
+
 // Returns the sum of the block's frames. Its first and last hops are incomplete, until those of the
 // neighboring blocks are added to them.
 pub simd fn Transform.inverse(self, take rows: List<Row>) -> List<F32> {

@@ -41,6 +41,15 @@ test "the inverse gives back the samples, where two blocks overlap too" (seed: u
   for n in 64..32 * 64 { expect restored[n].is_near(samples[n], 1e-5) }
 }
 
+test "each sample counts once toward the blocks' mean squares" {
+  (transform, at) = (Transform(64), each(14 * 64..18 * 64))
+  var samples = List.filled(33 * 64, F32(0))
+  samples[at] = 32.0
+  (first, second) =
+    (transform.mean_square(samples[..17 * 64]), transform.mean_square(samples[16 * 64..]))
+  expect (first + second).is_near(1.0, 1e-6) and (first > second) == (at < 16 * 64 + 32)
+}
+
 test "the hop follows the sample rate" {
   expect [1, 8000, 44_100, 48_000, 96_000, 1_000_000].map(rate => Int(hop_for(rate)))
     == [64, 512, 2048, 2048, 4096, 8192]

@@ -161,9 +161,9 @@ fn Excerpt.block_samples(self, index: Int, hop: Hop) -> List<F32> {
   @samples(practice.frame_start(index * block_frames, hop), mdct.block_span(hop))
 }
 
-// A part's bins in a block.
-fn Excerpt.spectrum(self, index: Int, transform: Transform) -> List<Row> {
-  claim if succeeds { result.size == transform.hop }
+// A part's bins in a block, and its mean square there.
+fn Excerpt.analyze(self, index: Int, transform: Transform) -> (List<Row>, F64) {
+  claim if succeeds { result.0.size == transform.hop }
 
   // A part whose samples are zero for all of an area's time counts as silent there.
   claim if succeeds and @block_samples(index, transform.hop) returns samples {
@@ -171,12 +171,13 @@ fn Excerpt.spectrum(self, index: Int, transform: Transform) -> List<Row> {
       if every frame in area.frame..area.end_frame {
         mdct.has_no_samples(samples, frame, transform.hop)
       } {
-        has_no_sound(result, transform.hop, area)
+        has_no_sound(result.0, transform.hop, area)
       }
     }
   }
 
-  transform.forward(@block_samples(index, transform.hop))
+  samples = @block_samples(index, transform.hop)
+  (transform.forward(samples), transform.mean_square(samples))
 }
 
 // Whether a part has nothing in any bin of an area.
@@ -224,7 +225,7 @@ fn pack_block(
   // Whichever map is chosen, what the player reads from its bytes keeps the rule about silence.
   claim every spectra: List<List<Row>> {
     if succeeds and spectra.size == excerpts.size and every part, excerpt in excerpts {
-      excerpt.spectrum(index, transform) returns rows and identical(rows, spectra[part])
+      excerpt.analyze(index, transform) returns found and identical(found.0, spectra[part])
     } {
       every stored in result.1.maps {
         ShareMap.decode(stored, excerpts.size) is some(map)
@@ -234,16 +235,18 @@ fn pack_block(
   }
 
   var mix = List.filled(transform.hop, [F32(0); block_frames]), measured = List<Measured>()
+  var levels = List<F64>()
   for part, excerpt in excerpts {
-    rows = excerpt.spectrum(index, transform) catch problem {
+    (rows, level) = excerpt.analyze(index, transform) catch problem {
       fail Refusal.bad_track(part, problem)
     }
 
     measured.push(grid.measure(rows, transform.hop))
+    levels.push(level)
     add_rows(edit mix, rows)
   }
 
-  (base_mix.encode(mix, quality), draft_maps(measured, transform.hop))
+  (base_mix.encode(mix, quality), draft_maps(measured, levels, transform.hop))
 }
 
 // The energies are zero just where the spectra are.
@@ -269,7 +272,7 @@ spec fn are_tiles_of(tiles: Tiles, spectra: [List<Row>], hop: Hop) -> Bool {
   }
 }
 
-fn draft_maps(measured: [Measured], hop: Hop) -> Drafts {
+fn draft_maps(measured: [Measured], levels: [F64], hop: Hop) -> Drafts {
   claim every spectra: List<List<Row>> {
     if are_measures(measured, spectra, hop) {
       every stored in result.maps {
@@ -284,15 +287,15 @@ fn draft_maps(measured: [Measured], hop: Hop) -> Drafts {
     if are_measures(measured, spectra, hop) { are_tiles_of(tiles, spectra, hop) }
   }
 
-  Drafts { maps: planner.propose(tiles).map(layout => draft_map(layout, tiles)) }
+  Drafts { maps: planner.propose(tiles).map(layout => draft_map(layout, tiles, levels)) }
 }
 
-fn draft_map(layout: Layout, tiles: Tiles) -> List<u8> {
+fn draft_map(layout: Layout, tiles: Tiles, levels: [F64]) -> List<u8> {
   claim ShareMap.decode(result, tiles.of_part.size) is some(map)
     and map.follows.size == tiles.of_part.size
     and every cell in map.cells { respects_silence(cell, tiles) }
 
-  ShareMap.measure(layout, tiles).encode()
+  ShareMap.measure(layout, tiles, levels).encode()
 }
 
 simd fn add_rows(edit sums: [Row], rows: [Row]) {

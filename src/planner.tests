@@ -1,10 +1,8 @@
 import random
-import ./sample_tiles { tiles_where }
+import ./sample_tiles { map_of, tiles_where }
 import ./share_map { Cell, ShareMap }
 
-fn maps_of(tiles: Tiles) -> List<ShareMap> {
-  propose(tiles).map(layout => ShareMap.measure(layout, tiles))
-}
+fn maps_of(tiles: Tiles) -> List<ShareMap> { propose(tiles).map(layout => map_of(layout, tiles)) }
 
 fn finest_cells(tiles: Tiles) -> List<Cell> { maps_of(tiles)[price_count - 1].cells }
 

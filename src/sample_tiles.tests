@@ -1,5 +1,7 @@
 // Made-up grids for the tests.
 import ./grid { Measured, Tiles }
+import ./layout { Layout }
+import ./share_map { ShareMap }
 
 // `energy` is given a part, a band and a frame.
 pub fn tiles_where(parts: Int, energy: fn(Int, Int, Int) -> F64) -> Tiles {
@@ -11,4 +13,9 @@ pub fn tiles_where(parts: Int, energy: fn(Int, Int, Int) -> F64) -> Tiles {
   }
 
   Tiles.of(measured, 2048)
+}
+
+// A map in which no part is too faint for the report.
+pub fn map_of(take layout: Layout, tiles: Tiles) -> ShareMap {
+  ShareMap.measure(layout, tiles, List.filled(tiles.parts(), 1.0))
 }

@@ -4,7 +4,7 @@ part proofs/share_map
 import ./bit_list { Reader, stores }
 import ./grid { Area, Tiles, band_count, is_silent }
 import ./layout { Layout, Step, cells_at }
-import ./mdct { block_frames }
+import ./mdct { block_frames, hush_energy }
 import ./shares { Energy, PartCount, Precision, Shares, max_parts, whole }
 
 pub data Cell { area: Area, shares: Shares }
@@ -71,7 +71,10 @@ pub spec fn respects_silence(cell: Cell, tiles: Tiles) -> Bool {
 }
 
 // The shares come from the tiles alone, so they keep the rules whatever layout was proposed.
-pub fn ShareMap.measure(take layout: Layout, tiles: Tiles) -> ShareMap {
+// `levels` has each part's mean square in the block.
+pub fn ShareMap.measure(take layout: Layout, tiles: Tiles, levels: [F64]) -> ShareMap {
+  require levels.size == tiles.of_part.size
+
   claim result.follows.size == tiles.of_part.size
   claim every cell in result.cells { respects_silence(cell, tiles) }
 
@@ -80,8 +83,9 @@ pub fn ShareMap.measure(take layout: Layout, tiles: Tiles) -> ShareMap {
     if step is :keep(precision) { cells.push(measure_cell(area, precision, tiles)) }
   }
 
-  faint = faint_energy(tiles)
-  follows = List.filled_by(tiles.parts(), part => measure_follows(part, cells, tiles, faint))
+  faint = faint_level(levels)
+  follows =
+    List.filled_by(tiles.parts(), part => measure_follows(part, cells, tiles, levels[part] > faint))
   ShareMap(layout, cells, follows)
 }
 
@@ -93,18 +97,15 @@ fn measure_cell(area: Area, precision: Precision, tiles: Tiles) -> Cell {
   Cell { area, shares: Shares.of(energies, precision) }
 }
 
-// A part with less energy than this is taken to be room noise, with nothing to separate. It's 30 dB
-// below the choir, or a hush.
-fn faint_energy(tiles: Tiles) -> F64 {
-  choir = List.filled_by(tiles.parts(), part => F64(tiles.energy(part, grid.whole_block))).sum()
-  max(choir / 1000.0, tiles.hush)
-}
+// A part that's no louder than this is taken to be room noise, with nothing to separate. It's 30 dB
+// below the choir, or a hush. The tiles can't tell, since they count the treble for more.
+fn faint_level(levels: [F64]) -> F64 { max(levels.sum() / 1000.0, hush_energy) }
 
-fn measure_follows(part: Int, cells: [Cell], tiles: Tiles, faint: F64) -> Shares {
+fn measure_follows(part: Int, cells: [Cell], tiles: Tiles, is_judged: Bool) -> Shares {
   claim result.of_part.size == tiles.of_part.size and result.precision is :fine
 
   var followed = List.filled(tiles.parts(), 0)
-  if F64(tiles.energy(part, grid.whole_block)) > faint {
+  if is_judged and tiles.energy(part, grid.whole_block) > 0 {
     for cell in cells {
       energy = tiles.energy(part, cell.area)
       for other, share in cell.shares.of_part { followed[other] += energy * share }
