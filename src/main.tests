@@ -200,6 +200,17 @@ test "info and cells show what's stored" with scenarios {
   })
 }
 
+test "a tab in a name becomes an escape, which --volume takes" with scenarios {
+  with_tool(() => {
+    write_file("al\tto.wav", wav_file(bass()))
+    expect run_command("pack 'al\tto.wav' bass.wav -o song.choir") == CommandResult {}
+    expect run_command("info song.choir").stdout.lines()[0] == `parts   al\x09to, bass`
+    result = run_command(`play song.choir -v 'al\x09to=50' -o out`)
+    expect result.exit_code == 0
+      and result.stderr.contains(`al\x09to is poorly separated from bass`)
+  })
+}
+
 // A recording at 8 kHz, in floats of 4 or 8 bytes.
 fn float_tone(height: F64, size: Int) -> List<u8> {
   length = 4000
