@@ -2,6 +2,7 @@
 import file_details
 import math { tau }
 import random
+import shlex
 import server/scenarios {
   CommandResult, check_all_or_nothing, read_file_bytes, run_command, write_file,
 }
@@ -209,6 +210,31 @@ test "a tab in a name becomes an escape, which --volume takes" with scenarios {
     expect result.exit_code == 0
       and result.stderr.contains(`al\x09to is poorly separated from bass`)
   })
+}
+
+// These are all of Latin-1 that a file's name can hold, and every character that can't be printed,
+// which includes those that stand for bytes that aren't UTF-8.
+fn odd_characters() -> List<Char> {
+  var found = List<Char>()
+  for code in 1..=0x10_ffff {
+    char = Char.of(u32(code)) else continue
+    if char != '/' and (code < 256 or char.is_unsafe_to_print()) { found.push(char) }
+  }
+
+  found
+}
+
+test "whatever is in a name, --volume takes it as info shows it" with scenarios {
+  with_tool(
+    () => for char in odd_characters() {
+      file = "a{char}z.wav"
+      write_file(file, wav_file([0.5]))
+      expect run_command(shlex.join(["pack", file, "-o", "song.choir"])) == CommandResult {}
+      shown = run_command("info song.choir").stdout.lines()[0].trim_prefix("parts   ")
+      expect run_command(shlex.join(["play", "song.choir", "-v", "{shown}=50", "-o", "out"]))
+        == CommandResult {}
+    }
+  )
 }
 
 // A recording at 8 kHz, in floats of 4 or 8 bytes.
