@@ -32,8 +32,9 @@
 ## Other rules
 - A part is named after its file, without the folder or the extension. Names must differ, and
   `--volume` must match one exactly. If a part is named twice there, the last volume wins.
-- In a name, a line break, a direction mark or a byte that isn't UTF-8 becomes an escape such as
-  `\x{e4}`. `--volume` needs the escape, which `info` shows.
+- In a name, a tab, a line break, a direction mark or a byte that isn't UTF-8 becomes an escape such
+  as `\x09` or `\x{e4}`. `--volume` needs the escape, which `info` shows. An older practice file
+  keeps its tab, which `info` shows as U+FFFD and `--volume` needs as a tab.
 - There are 1 to 255 parts. They all start together, and shorter ones are padded with silence.
 - A recording must be a file and not a pipe. One that's empty or cut short is refused, and so is
   one with a sample that isn't a number or is over 65,536 times full scale.

@@ -201,12 +201,13 @@ fn explain(refusal: packer.Refusal, recordings: [cli.File]) -> Failure {
   }
 }
 
-// A part is named after its file, without the folder or the extension.
+// A part is named after its file, without the folder or the extension. `path` is as it's shown in a
+// message, where tabs are the only unprintable characters that haven't been escaped.
 fn part_name(path: Str) -> Text {
   (before, after) = path.cut_last('/')
   name = after else before
   stem = name.cut_last('.').0
-  if stem.is_empty() { name } else { stem }
+  (if stem.is_empty() { name } else { stem }).replace("\t", `\x09`)
 }
 
 // Reads a practice file for `use`, and names the file if any of it turns out to be damaged.
