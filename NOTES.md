@@ -5,10 +5,6 @@
   recording to be written from its start, so what's printed overwrites it. Rule 7 holds for any name,
   but `-o /dev/stdout` into a file has to go on working, and the program can't tell this from `>>`.
   So a standard stream is written to wherever the shell sent it.
-- **May a fade that's longer than the gap be heard over a neighboring repeat?** The ticket
-  for `--fade` says that sounds that overlap are added, but that would break rule 9, which it doesn't
-  name. So rule 9 is kept, and between repeats such a fade is shortened to fit the gap. The cost is
-  that `--gap 0` still clicks between repeats. Adding it over the passage could also clip.
 
 ## Rules that must always hold
 1. The shares in every cell add up to exactly one whole.
@@ -24,7 +20,8 @@
    were no marks or passages. Older practice files play and report as before.
 9. Every time through, a passage is, sample for sample, that stretch of the whole song at the same
    volumes.
-10. Whatever the fade, the repeats start as far apart as they do without it.
+10. Whatever the fade, the repeats start as far apart as they do without it, and no fade is heard over
+    a neighboring repeat.
 11. Without `--fade`, or with `--fade 0`, every command writes the same bytes as it would if there
     were no fades.
 12. Whether the report skips a part as too faint depends on the levels alone, and never on pitch.

@@ -96,6 +96,16 @@ been tried on real singers.
   full scale is a mean square of 1. It's decided when a song is packed, and earlier versions counted
   the treble for more, so pack an older song again. Only `pack` warns of such a part, and only if
   even its loudest second is soft beside the loudest part's.
+- **A clap at the start of each take can silence the warning about a soft part.** It may be in every
+  part's loudest second, and then their levels are alike.
+- **Channels that cancel for only some of a recording can lose that stretch unnoticed.** They're
+  judged over its whole length.
+- **Where a header gives its size as all ones, a tag after the samples is packed as noise.** A
+  recording that was written to a pipe has such a header, and is read to the file's end.
+- **The percentage astray counts the treble for more,** by up to 9 dB. So a unison of very bright
+  voices can go unreported.
+- **A very small `--map-rate` can be exceeded, even with few parts,** and with no warning. At
+  `--map-rate 50`, the chorale's maps take about 100 bits a second.
 
 ## What's proved
 Except where it says otherwise, a proof doesn't rule out a crash, or the refusal of a good file.
@@ -193,5 +203,7 @@ its marks' names, order and places.
   drawn files.
 - A damaged file is refused. A mix that's wrong but has a good checksum is refused or decoded,
   without a crash.
+- A recording isn't replaced through a link, however the standard streams have it open.
+- `--volume` takes each name as `info` shows it, whatever unprintable character the file's name has.
 - A kill or a power cut leaves the old output or the new one. Ctrl-C leaves nothing else beside it.
 - Playing at other volumes takes hardly more memory than writing the base mix.
