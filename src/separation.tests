@@ -2,7 +2,7 @@ import math { tau }
 import random
 import ./drawn_songs { drawn_song }
 import ./packed { packed }
-import ./singers { Note, hold, sing }
+import ./singers { Note, hold, samples_of, sing, wav_file }
 import ./mdct
 
 fn whole_report(song: Practice, chosen: [Volume]) -> List<Passage> {
@@ -69,7 +69,8 @@ fn drawn_sound(edit rng: random.Rng, rate: Int, mean_square: F64) -> List<F32> {
       F64(2).sqrt() * (phase + tau * pitch * F64(n) / F64(rate)).sin()
     }
 
-    F32(unit * mean_square.sqrt())
+    // Without dither, rounding to 16 bits would move a soft hiss by more than the test's margin.
+    F32(unit * mean_square.sqrt() + (rng.float() - 0.5) / 32768.0)
   })
 }
 
@@ -83,6 +84,9 @@ test "whether a part is judged depends on the levels, and never on pitch" (seed:
       level = limit * F64(10).pow(if is_judged { 0.005 } else { -0.005 })
       soft = drawn_sound(edit rng, rate, level)
       loud = drawn_sound(edit rng, rate, choir - 2.0 * level)
+      stored = samples_of(wav_file(soft))
+      expect (stored.sum(sample => F64(sample).powi(2)) / F64(stored.size) > limit) == is_judged
+
       song = packed([loud, soft, soft], sample_rate: rate)
       second_block = Span { start: 16 * song.hop(), end: 17 * song.hop() }
       expect poor_passages(song, [0, 0, 100], second_block).any(found => found.part == 2)
