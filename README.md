@@ -73,8 +73,8 @@ follow them, could hold a second or more. Anything less is ignored.
 A command only replaces an empty file or its own kind. For `pack` that's a practice file, even a
 damaged one, and for `play` and `base` it's a WAV file that either of them wrote. Anything else may
 be a recording, so it's left alone, with exit code 2, unless you give `--force`. That goes for WAV
-files from earlier versions too, which aren't marked, and for a file that a link leads to.
-`-o /dev/stdout` writes wherever the shell sends standard output.
+files from earlier versions too, which aren't marked. A link is judged by the file that it leads to,
+but `-o /dev/stdout` writes wherever the shell sends standard output.
 
 On a synthesized four-part chorale at 44.1 kHz, the mix takes 46 kbit/s and the maps 4 kbit/s. The
 mix is 27 dB above its error, and a part played alone is 6 to 10 dB above. Five minutes of it pack
@@ -203,7 +203,7 @@ its marks' names, order and places.
   drawn files.
 - A damaged file is refused. A mix that's wrong but has a good checksum is refused or decoded,
   without a crash.
-- A recording isn't replaced through a link, however the standard streams have it open.
+- A recording isn't replaced through a link to it, however the standard streams have it open.
 - `--volume` takes each name as `info` shows it, whatever unprintable character the file's name has.
 - A kill or a power cut leaves the old output or the new one. Ctrl-C leaves nothing else beside it.
 - Playing at other volumes takes hardly more memory than writing the base mix.
