@@ -106,6 +106,8 @@ been tried on real singers.
   voices can go unreported.
 - **A very small `--map-rate` can be exceeded, even with few parts,** and with no warning. At
   `--map-rate 50`, the chorale's maps take about 100 bits a second.
+- **`-o /dev/stdout 1<> keep.wav` writes over keep.wav,** even without `--force`, since you had the
+  shell open that file for writing.
 
 ## What's proved
 Except where it says otherwise, a proof doesn't rule out a crash, or the refusal of a good file.
