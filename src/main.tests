@@ -1,13 +1,14 @@
 // These tests run the real main on a simulated machine.
 import file_details
-import math { tau }
 import random
 import shlex
 import server/scenarios {
   CommandResult, check_all_or_nothing, read_file_bytes, run_command, write_file,
 }
 import ./drawn_songs { drawn_song }
-import ./singers { closeness, hold, mixed, samples_of, wav_file }
+import ./singers { buzz, closeness, height_at, hold, hum, mixed, noise, square_wave, tone }
+import ./wav { Encoding, Format }
+import ./wav_files { chunk, drone, file_of, pcm_file, recording, samples_of, wav_file }
 
 fn alto() -> List<F32> { hold(440.0, 3000) }
 fn bass() -> List<F32> { hold(150.0, 2500) }
@@ -69,22 +70,20 @@ test "play reports the passages where separation is poor" with scenarios {
   })
 }
 
-// A sine wave at 44.1 kHz.
-fn tone(pitch: F64, height: F64, seconds: Int) -> List<F32> {
-  List.filled_by(44_100 * seconds, n => F32(height * (tau * pitch * F64(n) / 44_100.0).sin()))
+fn tone_at_cd_rate(pitch: F64, height: F64, seconds: Int) -> List<F32> {
+  tone(pitch, height, 44_100 * seconds, 44_100).map(sample => F32(sample))
 }
-
-fn height_at(decibels: F64) -> F64 { F64(10).pow(decibels / 20.0) }
 
 test "room noise isn't reported" with scenarios {
   // The bass rests too, or else sings 35 dB above the noise.
-  (noise, bass_height) =
+  (deviation, bass_height) =
     each((height_at(-65.0), 0.0), (height_at(-35.0) / 8.0, F64(2).sqrt() / 8.0))
   with_tool(() => {
     var rng = random.new(1)
     for (name, opening, pitch) in [("alto", 0.0, 440.0), ("bass", bass_height, 110.0)] {
-      noisy = tone(220.0, opening, 4).map(sample => sample + F32(noise * rng.normal()))
-      write_file("{name}.wav", wav_file(noisy + tone(pitch, 0.25, 2), 44_100))
+      noisy =
+        tone_at_cd_rate(220.0, opening, 4).map(sample => sample + F32(deviation * rng.normal()))
+      write_file("{name}.wav", wav_file(noisy + tone_at_cd_rate(pitch, 0.25, 2), 44_100))
     }
 
     expect run_command("pack alto.wav bass.wav -o song.choir") == CommandResult {}
@@ -94,9 +93,9 @@ test "room noise isn't reported" with scenarios {
 
 test "a soft, low unison is reported, whatever the descant's pitch" with scenarios {
   with_tool(() => {
-    write_file("descant.wav", wav_file(tone(each(440.0, 2000.0), 0.5, 2), 44_100))
+    write_file("descant.wav", wav_file(tone_at_cd_rate(each(440.0, 2000.0), 0.5, 2), 44_100))
     for name in ["tenor.wav", "bass.wav"] {
-      write_file(name, wav_file(tone(165.0, 0.5 * height_at(-25.0), 2), 44_100))
+      write_file(name, wav_file(tone_at_cd_rate(165.0, 0.5 * height_at(-25.0), 2), 44_100))
     }
 
     expect run_command("pack descant.wav tenor.wav bass.wav -o song.choir").exit_code == 0
@@ -105,10 +104,6 @@ test "a soft, low unison is reported, whatever the descant's pitch" with scenari
       "0:00.0-0:02.0  bass is poorly separated from tenor (50% astray)",
     ]
   })
-}
-
-fn square_wave(period: Int, height: F32, length: Int) -> List<F32> {
-  List.filled_by(length, n => if n % period < period / 2 { height } else { -height })
 }
 
 // At 4,096 Hz, a block lasts a second.
@@ -237,62 +232,38 @@ test "whatever is in a name, --volume takes it as info shows it" with scenarios 
   )
 }
 
-// A recording at 8 kHz, in floats of 4 or 8 bytes.
-fn float_tone(height: F64, size: Int) -> List<u8> {
-  length = 4000
-  var file = wav.header(8000, length * size / 2)
-  for (at, value) in [(20, 3), (32, size), (34, 8 * size)] { file.store_le16(at, u16(value)) }
-  for n in 0..length {
-    sample = height * (tau * 440.0 * F64(n) / 8000.0).sin()
-    if size == 4 { file.put_le32(F32(sample).bits()) } else { file.put_le64(sample.bits()) }
-  }
-
-  file
+fn float_tone(height: F64, encoding: Encoding) -> List<u8> {
+  recording(Format { encoding, channels: 1, rate: 8000 }, tone(440.0, height, 4000, 8000))
 }
 
 // These used to round to zero: when they were squared, when they were windowed, and when they were
 // read.
 test "a silent part gets no share, however faint the other part is" with scenarios {
-  (height, size) = each((1e-25, 4), (1.5e-45, 4), (1e-300, 8))
+  (height, encoding) =
+    each((1e-25, Encoding.float32), (1.5e-45, Encoding.float32), (1e-300, Encoding.float64))
   with_tool(() => {
-    write_file("silent.wav", float_tone(0.0, size))
-    write_file("faint.wav", float_tone(height, size))
+    write_file("silent.wav", float_tone(0.0, encoding))
+    write_file("faint.wav", float_tone(height, encoding))
     expect run_command("pack silent.wav faint.wav -o song.choir")
       == CommandResult { stderr: "silent is silent\n" }
     expect run_command("cells song.choir").stdout.lines()[1..] == ["-0.064\t1.024\t0\t4000\t0\t32"]
   })
 }
 
-// A recording whose channels all hold these 128ths of full scale, which every encoding can.
-fn encoded(levels: [Int], encoding: wav.Encoding, channels: Int) -> List<u8> {
-  stride = channels * encoding.size
-  var file = wav.header(1000, levels.size * stride / 2)
-  for (at, value) in [(20, encoding.tag), (22, channels), (32, stride), (34, 8 * encoding.size)] {
-    file.store_le16(at, u16(value))
-  }
-
-  for level in levels {
-    bits = match encoding {
-      :unsigned8 => u64(level + 128)
-      :float32 => u64((F32(level) / 128.0).bits())
-      :float64 => (F64(level) / 128.0).bits()
-      else => u64(u8.wrap(level)) << (8 * encoding.size - 8)
-    }
-
-    for _ in 0..channels { file.extend(bits.le_bytes()[..encoding.size]) }
-  }
-
-  file
+// A recording whose channels all hold these samples.
+fn on_every_channel(samples: [F64], encoding: Encoding, channels: Int) -> List<u8> {
+  format = Format { encoding, channels, rate: 1000 }
+  recording(format, samples.flat_map(sample => List.filled(channels, sample)))
 }
 
-// At this rate, a batch of blocks is 16,384 samples.
+// Every encoding can hold 128ths of full scale. At this rate, a batch of blocks is 16,384 samples.
 test "a sound packs to the same file in any encoding, over more than one batch" with scenarios {
   var rng = random.new(1)
-  levels = List.filled_by(17_000, _ => rng.below(256) - 128)
+  samples = List.filled_by(17_000, _ => F64(rng.below(256) - 128) / 128.0)
   with_tool(() => {
-    write_file("alto.wav", encoded(levels, :signed16, 1))
+    write_file("alto.wav", on_every_channel(samples, :signed16, 1))
     expect run_command("pack alto.wav -o wanted") == CommandResult {}
-    write_file("alto.wav", encoded(levels, each(wav.Encoding.all), each(1, 2, 3)))
+    write_file("alto.wav", on_every_channel(samples, each(Encoding.all), each(1, 2, 3)))
     expect run_command("pack alto.wav -o out") == CommandResult {}
     expect bytes_in("out") == bytes_in("wanted")
   })
@@ -300,15 +271,13 @@ test "a sound packs to the same file in any encoding, over more than one batch" 
 
 // The window is at its lowest at the highest rate, and at a frame's two ends.
 test "one sample of the faintest sound is enough to take a silent part's share" with scenarios {
-  (hop, length) = (8192, 3 * 8192)
-  var silent = wav.header(192_000, 2 * length) + List.filled(4 * length, u8(0))
-  for (at, value) in [(20, 3), (32, 4), (34, 32)] { silent.store_le16(at, u16(value)) }
+  (hop, format) = (8192, Format { encoding: :float32, channels: 1, rate: 192_000 })
+  silent = List.filled(3 * hop, 0.0)
   var faint = copy silent
-  position = each(0, hop - 1, hop)
-  faint[44 + 4 * position] = 1
+  faint[each(0, hop - 1, hop)] = F64(F32.from_bits(1))
   with_tool(() => {
-    write_file("silent.wav", silent)
-    write_file("faint.wav", faint)
+    write_file("silent.wav", recording(format, silent))
+    write_file("faint.wav", recording(format, faint))
     expect run_command("pack silent.wav faint.wav -o song.choir")
       == CommandResult { stderr: "silent is silent\n" }
     expect Practice.decode(bytes_in("song.choir")).map(0).cells.map(cell => cell.shares.of_part)
@@ -318,8 +287,8 @@ test "one sample of the faintest sound is enough to take a silent part's share" 
 
 test "floats can be as loud as 16-bit values, and no louder" with scenarios {
   with_tool(() => {
-    write_file("loud.wav", float_tone(65_536.0, 4))
-    write_file("louder.wav", float_tone(65_600.0, 4))
+    write_file("loud.wav", float_tone(65_536.0, :float32))
+    write_file("louder.wav", float_tone(65_600.0, :float32))
     expect run_command("pack loud.wav -o song.choir") == CommandResult {}
     expect run_command("base song.choir -o out").stderr.starts_with("Turned everything down by 96.")
     expect run_command("pack louder.wav -o out").exit_code == 1
@@ -337,9 +306,7 @@ test "the maps keep to --map-rate, and only use it all if parts collide" with sc
   with_tool(() => {
     // The step between one block's drafts may go unspent, so this needs several blocks.
     var rng = random.new(1)
-    for name in ["sh.wav", "ss.wav"] {
-      write_file(name, wav_file(List.filled_by(15_000, _ => F32(rng.float() - 0.5))))
-    }
+    for name in ["sh.wav", "ss.wav"] { write_file(name, wav_file(noise(edit rng, 15_000))) }
 
     map_rate = each(160, 400, 2000)
     expect map_rate / 2 < map_bits("sh.wav ss.wav", map_rate) <= map_rate
@@ -365,9 +332,7 @@ test "by default, the maps have 1,000 bits a second for each part" with scenario
   with_tool(() => {
     var rng = random.new(1)
     names = List.filled_by(each(2, 3), part => "{part}.wav")
-    for name in names {
-      write_file(name, wav_file(List.filled_by(15_000, _ => F32(rng.float() - 0.5))))
-    }
+    for name in names { write_file(name, wav_file(noise(edit rng, 15_000))) }
 
     expect run_command("pack {names.join(" ")} -o default") == CommandResult {}
     expect map_bits(names.join(" "), 1000 * names.size) > 750 * names.size
@@ -418,15 +383,6 @@ test "an input is never overwritten, even with --force" with scenarios {
     expect bytes_in("take") == wav_file(alto()) and bytes_in("alto.wav") == wav_file(alto())
   })
 }
-
-// An 8-bit recording at 1,024 Hz, where a block lasts a second. It repeats `cycle`.
-fn drone(cycle: [u8], length: Int) -> List<u8> {
-  var file = wav.header(1024, length / 2)
-  for (at, value) in [(28, 1024), (32, 1), (34, 8)] { file.store_le16(at, u16(value)) }
-  file + List.filled_by(length, n => cycle[n % cycle.size])
-}
-
-const hum: [u8] = [48, 80, 112, 126, 112, 80, 48, 40]
 
 test "play doesn't replace a recording" with scenarios {
   with_song(() => {
@@ -532,9 +488,7 @@ test "recordings that can't be packed are named" with scenarios {
       == refusal(2, "alto.wav and ./alto.wav would have the same part name")
 
     // This is 32-bit floats, whose one sample is a NaN.
-    var broken = wav.header(3000, 2) + List.filled(4, u8(0xff))
-    for (at, value) in [(20, 3), (32, 4), (34, 32)] { broken.store_le16(at, u16(value)) }
-    write_file("nan.wav", broken)
+    write_file("nan.wav", file_of(3, 1, 32, [0xff, 0xff, 0xff, 0xff], singers.rate))
     expect run_command("pack alto.wav nan.wav -o out")
       == refusal(1, "nan.wav: it has a sample that isn't a number, or is far beyond full scale")
     expect run_command("pack alto.wav -q 11 -o out").exit_code == 2
@@ -544,36 +498,23 @@ test "recordings that can't be packed are named" with scenarios {
 
 test "a recording whose header counts too few samples is refused" with scenarios {
   with_tool(() => {
-    cycle: [u8] = [64, 64, 64, 64, 112, 112, 112, 112]
-    second = drone(cycle, 1024)
-    uncounted = List.filled_by(each(1, 15) * 1024, n => cycle[n % 8])
+    second = drone(buzz, 1024)
+    uncounted = List.filled_by(each(1, 15) * 1024, n => buzz[n % 8])
     write_file("alto.wav", second + uncounted)
     expect run_command("pack alto.wav -o song.choir")
       == refusal(1, "alto.wav: its header counts too few samples")
     expect read_file_bytes("song.choir") is none
 
     // A long tag is skipped, and what's left is just short of a second.
-    tag = concat(["id3 ", u32(2048).le_bytes(), List.filled(2048, u8('x'))])
+    tag = chunk("id3 ", List.filled(2048, u8('x')))
     write_file("alto.wav", second + tag + uncounted[..1023])
     expect run_command("pack alto.wav -o song.choir") == CommandResult {}
     expect Practice.decode(bytes_in("song.choir")).length == 1024
   })
 }
 
-// A 16-bit recording at 1,024 Hz, where a batch of blocks is 16,384 samples. The channels of each
-// sample come together.
-fn interleaved(levels: [Int], channels: Int) -> List<u8> {
-  var file = wav.header(1024, levels.size)
-  for (at, value) in [(22, channels), (28, 2048 * channels), (32, 2 * channels)] {
-    file.store_le16(at, u16(value))
-  }
-
-  for level in levels { file.put_le16(u16.wrap(level)) }
-  file
-}
-
 fn stereo(pairs: [(Int, Int)]) -> List<u8> {
-  interleaved(pairs.flat_map(((left, right)) => [left, right]), 2)
+  pcm_file(pairs.flat_map(((left, right)) => [left, right]), 2)
 }
 
 fn canceled(name: Str) -> CommandResult {
@@ -643,18 +584,17 @@ test "silent channels don't cancel, and nor do other numbers of channels" with s
   with_tool(() => {
     levels: List<Int> =
       each([0, 0], [9000, 0], [0, -9000], [9000, -9000, 1], [9000, -9000, 9000, -9000])
-    write_file("take.wav", interleaved(levels, levels.size))
+    write_file("take.wav", pcm_file(levels, levels.size))
     expect run_command("pack take.wav -o out").exit_code == 0
   })
 }
 
 test "channels cancel in every encoding" with scenarios {
   with_tool(() => {
-    encoding = each(wav.Encoding.all)
+    encoding = each(Encoding.all)
     for (right, exit_code) in [(-50, 0), (-51, 1), (-127, 1)] {
-      var file = encoded([100, right], encoding, 1)
-      for (at, value) in [(22, 2), (32, 2 * encoding.size)] { file.store_le16(at, u16(value)) }
-      write_file("take.wav", file)
+      format = Format { encoding, channels: 2, rate: 1000 }
+      write_file("take.wav", recording(format, [100.0 / 128.0, F64(right) / 128.0]))
       expect run_command("pack take.wav -o out").exit_code == exit_code
     }
   })
@@ -663,10 +603,8 @@ test "channels cancel in every encoding" with scenarios {
 test "channels cancel however faint they are" with scenarios {
   with_tool(() => {
     (left, (factor, exit_code)) = (each(1e-20, 1e-300), each((-0.1, 0), (-0.9, 1), (-1.0, 1)))
-    var file = wav.header(1024, 8)
-    for (at, value) in [(20, 3), (22, 2), (32, 16), (34, 64)] { file.store_le16(at, u16(value)) }
-    for sample in [left, factor * left] { file.put_le64(sample.bits()) }
-    write_file("take.wav", file)
+    format = Format { encoding: :float64, channels: 2, rate: 1024 }
+    write_file("take.wav", recording(format, [left, factor * left]))
     expect run_command("pack take.wav -o out").exit_code == exit_code
   })
 }
@@ -714,7 +652,7 @@ fn plain_warnings(parts: [List<Int>]) -> Text {
 fn warnings_for(parts: [List<Int>], channels: Int = 1) -> Text {
   for part, samples in parts {
     levels = samples.flat_map(sample => [channels * sample] + List.filled(channels - 1, 0))
-    write_file("{part}.wav", interleaved(levels, channels))
+    write_file("{part}.wav", pcm_file(levels, channels))
   }
 
   result = run_command("pack {List.filled_by(parts.size, part => "{part}.wav").join(" ")} -o out")

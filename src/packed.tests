@@ -2,8 +2,9 @@
 import ./base_mix { Quality }
 import ./packer
 import ./practice { Practice }
-import ./singers { wav_file }
+import ./singers
 import ./wav
+import ./wav_files { wav_file }
 
 pub fn packed(
   parts: [List<F32>],

@@ -3,7 +3,8 @@ import random
 import ./describe
 import ./drawn_songs { drawn_song }
 import ./packed { packed }
-import ./singers { Note, closeness, hold, mixed, rate, samples_of, sing }
+import ./singers { Note, closeness, hold, mixed, rate, noise, sing }
+import ./wav_files { samples_of }
 
 fn heard_in(playback: Playback, span: Span, gain: F32) -> List<F32> {
   written(playback, Selection { span, repeat: 1, gap: 0 }, gain)
@@ -37,7 +38,7 @@ fn trio() -> List<List<F32>> {
 
 test "with the volumes unchanged, playback is the base mix" {
   var rng = random.new(1)
-  parts = List.filled_by(each(1, 3), _ => List.filled_by(2500, _ => F32(rng.float() - 0.5)))
+  parts = List.filled_by(each(1, 3), _ => noise(edit rng, 2500))
   song = packed(parts, each(0, 100_000))
   expect heard(at_volumes(song, List.filled(parts.size, u32(100)))) == heard(base(song))
 }
@@ -124,9 +125,9 @@ test "turning up a part changes nothing while it rests" {
 test "a loud noise is heard, at a low quality or a high sample rate" {
   (sample_rate, quality) = each((44_100, 1), (96_000, 5), (192_000, 5))
   var rng = random.new(1)
-  noise = List.filled_by(40_000, _ => F32(0.1 * rng.normal()))
-  song = packed([noise], quality: quality, sample_rate: sample_rate)
-  expect closeness(heard(base(song)), noise) > 5.0
+  hiss = List.filled_by(40_000, _ => F32(0.1 * rng.normal()))
+  song = packed([hiss], quality: quality, sample_rate: sample_rate)
+  expect closeness(heard(base(song)), hiss) > 5.0
 }
 
 test "the extreme volumes give silence, and a mix that doesn't clip" {

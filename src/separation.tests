@@ -1,9 +1,10 @@
 import math { tau }
 import random
 import ./drawn_songs { drawn_song }
-import ./packed { packed }
-import ./singers { Note, hold, samples_of, sing, wav_file }
 import ./mdct
+import ./packed { packed }
+import ./singers { Note, hold, sing }
+import ./wav_files { samples_of, wav_file }
 
 fn whole_report(song: Practice, chosen: [Volume]) -> List<Passage> {
   poor_passages(song, chosen, selection.whole(song))

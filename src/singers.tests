@@ -1,6 +1,6 @@
-// Made-up recordings for the tests, at a low rate so that they're quick.
+// Made-up sounds for the tests. Notes are sung at a low rate, so that they're quick.
 import math { tau }
-import ./wav
+import random
 
 pub const rate = 3000
 
@@ -28,13 +28,25 @@ pub fn hold(pitch: F64, length: Int, level: F64 = 0.15) -> List<F32> {
   sing([Note { pitch, from: 0.0, to: F64(length) / F64(rate), level }], length)
 }
 
-pub fn wav_file(samples: [F32], sample_rate: wav.Rate = rate) -> List<u8> {
-  wav.header(sample_rate, samples.size) + wav.encode(samples, 1.0)
+// A sine wave.
+pub fn tone(pitch: F64, height: F64, length: Int, sample_rate: Int) -> List<F64> {
+  List.filled_by(length, n => height * (tau * pitch * F64(n) / F64(sample_rate)).sin())
 }
 
-pub fn samples_of(file: [u8]) -> List<F32> {
-  file[44..44 + Int(file.load_le32(40))].load_le16s(level => F32(i16.wrap(level)) / 32768.0)
+pub fn square_wave(period: Int, height: F32, length: Int) -> List<F32> {
+  List.filled_by(length, n => if n % period < period / 2 { height } else { -height })
 }
+
+// White noise, at up to half of full scale.
+pub fn noise(edit rng: random.Rng, length: Int) -> List<F32> {
+  List.filled_by(length, _ => F32(rng.float() - 0.5))
+}
+
+// Single cycles of 8-bit samples, in which silence is 128.
+pub const hum: [u8] = [48, 80, 112, 126, 112, 80, 48, 40]
+pub const buzz: [u8] = [64, 64, 64, 64, 112, 112, 112, 112]
+
+pub fn height_at(decibels: F64) -> F64 { F64(10).pow(decibels / 20.0) }
 
 // The exact mix of some parts, each at a gain.
 pub fn mixed(parts: [List<F32>], gains: [F32]) -> List<F32> {

@@ -1,25 +1,5 @@
 import random
-
-fn chunk(name: Str, body: [u8]) -> List<u8> {
-  concat([name.bytes, u32(body.size).le_bytes(), body, List.filled(body.size % 2, u8(0))])
-}
-
-fn format_body(tag: u16, channels: u16, bits: u16) -> List<u8> {
-  var body = List<u8>()
-  body.put_le16(tag)
-  body.put_le16(channels)
-  body.put_le32(8000)
-  body.put_le32(8000 * u32(channels * bits / 8))
-  body.put_le16(channels * bits / 8)
-  body.put_le16(bits)
-  body
-}
-
-fn riff(chunks: [List<u8>]) -> List<u8> { chunk("RIFF", concat(["WAVE", chunks.join([])])) }
-
-fn file_of(tag: u16, channels: u16, bits: u16, samples: [u8]) -> List<u8> {
-  riff([chunk("fmt ", format_body(tag, channels, bits)), chunk("data", samples)])
-}
+import ./wav_files { chunk, data_size_at, file_of, format_body, riff, riff_size_at }
 
 fn samples_in(file: [u8]) -> List<F32> {
   contents = locate(file.size, (at, size) => copy file[at..at + size])
@@ -64,7 +44,7 @@ test "an extensible format is read, and other chunks are skipped" {
 
 test "a file that was written to a pipe is read to its end" {
   var file = file_of(1, 1, 8, [192, 64])
-  file.store_le32(40, 0xffff_ffff)
+  file.store_le32(data_size_at, 0xffff_ffff)
   expect samples_in(file) == [0.5, -0.5]
 }
 
@@ -120,9 +100,8 @@ test "a drawn file is refused just if what isn't in a chunk could hold a second"
     (channels, width, rate) = (1 + rng.below(3), 1 + rng.below(4), 1 + rng.below(30))
     second = rate * channels * width
     counted = rng.below(3 * second)
-    var file = file_of(1, u16(channels), u16(8 * width), List.filled(counted, u8('a')))
-    file.store_le32(4, u32([0, file.size - 8, 0xffff_ffff][rng.below(3)]))
-    file.store_le32(24, u32(rate))
+    var file = file_of(1, u16(channels), u16(8 * width), List.filled(counted, u8('a')), rate)
+    file.store_le32(riff_size_at, u32([0, file.size - 8, 0xffff_ffff][rng.below(3)]))
     for _ in 0..rng.below(4) {
       file += chunk(drawn_name(edit rng).utf8_lossy(), List.filled(rng.below(2 * second), u8(0)))
     }
@@ -153,7 +132,7 @@ test "a recording whose size has wrapped around is refused" {
 
 test "a recording too long to write back is refused" {
   var start = file_of(1, 1, 8, [])
-  start.store_le32(40, max_length + 1)
+  start.store_le32(data_size_at, max_length + 1)
   expect verdict(start, 44 + max_length + 1) == Problem.too_long.message
   expect verdict(start, 1 << 32) == too_few
 }
@@ -190,7 +169,7 @@ test "the longest files are marked too, and their sizes still fit" {
   (length, riff_size) =
     each((max_length - 10, 0xffff_fffe), (max_length - 9, 0xffff_ffec), (max_length, 0xffff_fffe))
   start = header(8000, length, mark_size)
-  expect start.load_le32(4) == riff_size and start.load_le32(40) == 2 * length
+  expect start.load_le32(riff_size_at) == riff_size and start.load_le32(data_size_at) == 2 * length
   expect is_marked(44 + 2 * length + mark_size, (at, _) => if at == 0 {
     copy start
   } else {
