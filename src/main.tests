@@ -1,19 +1,18 @@
 // These tests run the real main on a simulated machine.
 import file_details
 import random
-import shlex
 import server/scenarios {
   CommandResult, check_all_or_nothing, read_file_bytes, run_command, write_file,
 }
 import ./drawn_songs { drawn_song }
-import ./singers { buzz, closeness, height_at, hold, hum, mixed, noise, square_wave, tone }
+import ./singers { closeness, height_at, hold, hum, mixed, noise, square_wave, tone }
 import ./wav { Encoding, Format }
-import ./wav_files { chunk, drone, file_of, pcm_file, recording, samples_of, wav_file }
+import ./wav_files { drone, float_tone, recording, samples_of, wav_file }
 
-fn alto() -> List<F32> { hold(440.0, 3000) }
-fn bass() -> List<F32> { hold(150.0, 2500) }
+pub fn alto() -> List<F32> { hold(440.0, 3000) }
+pub fn bass() -> List<F32> { hold(150.0, 2500) }
 
-fn with_tool(scene: fn()) {
+pub fn with_tool(scene: fn()) {
   scenarios.run(main, autostart: false, () => {
     write_file("alto.wav", wav_file(alto()))
     write_file("bass.wav", wav_file(bass()))
@@ -22,16 +21,16 @@ fn with_tool(scene: fn()) {
 }
 
 // The same, with the two parts already packed into song.choir.
-fn with_song(scene: fn()) {
+pub fn with_song(scene: fn()) {
   with_tool(() => {
     expect run_command("pack alto.wav bass.wav -o song.choir") == CommandResult {}
     scene()
   })
 }
 
-fn bytes_in(path: Str) -> List<u8> { read_file_bytes(path) else panic("{path} wasn't written") }
+pub fn bytes_in(path: Str) -> List<u8> { read_file_bytes(path) else panic("{path} wasn't written") }
 
-fn refusal(exit_code: Int, message: Str) -> CommandResult {
+pub fn refusal(exit_code: Int, message: Str) -> CommandResult {
   CommandResult { exit_code, stderr: "choirmix: {message}\n" }
 }
 
@@ -196,46 +195,6 @@ test "info and cells show what's stored" with scenarios {
   })
 }
 
-test "a tab in a name becomes an escape, which --volume takes" with scenarios {
-  with_tool(() => {
-    write_file("al\tto.wav", wav_file(bass()))
-    expect run_command("pack 'al\tto.wav' bass.wav -o song.choir") == CommandResult {}
-    expect run_command("info song.choir").stdout.lines()[0] == `parts   al\x09to, bass`
-    result = run_command(`play song.choir -v 'al\x09to=50' -o out`)
-    expect result.exit_code == 0
-      and result.stderr.contains(`al\x09to is poorly separated from bass`)
-  })
-}
-
-// These are all of Latin-1 that a file's name can hold, and every character that can't be printed,
-// which includes those that stand for bytes that aren't UTF-8.
-fn odd_characters() -> List<Char> {
-  var found = List<Char>()
-  for code in 1..=0x10_ffff {
-    char = Char.of(u32(code)) else continue
-    if char != '/' and (code < 256 or char.is_unsafe_to_print()) { found.push(char) }
-  }
-
-  found
-}
-
-test "whatever is in a name, --volume takes it as info shows it" with scenarios {
-  with_tool(
-    () => for char in odd_characters() {
-      file = "a{char}z.wav"
-      write_file(file, wav_file([0.5]))
-      expect run_command(shlex.join(["pack", file, "-o", "song.choir"])) == CommandResult {}
-      shown = run_command("info song.choir").stdout.lines()[0].trim_prefix("parts   ")
-      expect run_command(shlex.join(["play", "song.choir", "-v", "{shown}=50", "-o", "out"]))
-        == CommandResult {}
-    }
-  )
-}
-
-fn float_tone(height: F64, encoding: Encoding) -> List<u8> {
-  recording(Format { encoding, channels: 1, rate: 8000 }, tone(440.0, height, 4000, 8000))
-}
-
 // These used to round to zero: when they were squared, when they were windowed, and when they were
 // read.
 test "a silent part gets no share, however faint the other part is" with scenarios {
@@ -247,25 +206,6 @@ test "a silent part gets no share, however faint the other part is" with scenari
     expect run_command("pack silent.wav faint.wav -o song.choir")
       == CommandResult { stderr: "silent is silent\n" }
     expect run_command("cells song.choir").stdout.lines()[1..] == ["-0.064\t1.024\t0\t4000\t0\t32"]
-  })
-}
-
-// A recording whose channels all hold these samples.
-fn on_every_channel(samples: [F64], encoding: Encoding, channels: Int) -> List<u8> {
-  format = Format { encoding, channels, rate: 1000 }
-  recording(format, samples.flat_map(sample => List.filled(channels, sample)))
-}
-
-// Every encoding can hold 128ths of full scale. At this rate, a batch of blocks is 16,384 samples.
-test "a sound packs to the same file in any encoding, over more than one batch" with scenarios {
-  var rng = random.new(1)
-  samples = List.filled_by(17_000, _ => F64(rng.below(256) - 128) / 128.0)
-  with_tool(() => {
-    write_file("alto.wav", on_every_channel(samples, :signed16, 1))
-    expect run_command("pack alto.wav -o wanted") == CommandResult {}
-    write_file("alto.wav", on_every_channel(samples, each(Encoding.all), each(1, 2, 3)))
-    expect run_command("pack alto.wav -o out") == CommandResult {}
-    expect bytes_in("out") == bytes_in("wanted")
   })
 }
 
@@ -282,16 +222,6 @@ test "one sample of the faintest sound is enough to take a silent part's share" 
       == CommandResult { stderr: "silent is silent\n" }
     expect Practice.decode(bytes_in("song.choir")).map(0).cells.map(cell => cell.shares.of_part)
       == [[0, 32]]
-  })
-}
-
-test "floats can be as loud as 16-bit values, and no louder" with scenarios {
-  with_tool(() => {
-    write_file("loud.wav", float_tone(65_536.0, :float32))
-    write_file("louder.wav", float_tone(65_600.0, :float32))
-    expect run_command("pack loud.wav -o song.choir") == CommandResult {}
-    expect run_command("base song.choir -o out").stderr.starts_with("Turned everything down by 96.")
-    expect run_command("pack louder.wav -o out").exit_code == 1
   })
 }
 
@@ -470,236 +400,6 @@ test "a file that can't be read isn't replaced" with scenarios {
 
     expect run_command("pack alto.wav -o out")
       == refusal(2, "out isn't a practice file; --force replaces it")
-  })
-}
-
-test "recordings that can't be packed are named" with scenarios {
-  with_tool(() => {
-    write_file("notes.txt", "breathe at bar 12")
-    write_file("fast.wav", wav.header(8000, 1) + [0, 0])
-    expect run_command("pack alto.wav tenor.wav -o out")
-      == refusal(1, "tenor.wav: no such file or folder")
-    expect run_command("pack notes.txt -o out") == refusal(1, "notes.txt: it isn't a WAV file")
-    expect run_command("pack alto.wav fast.wav -o out")
-      == refusal(1, "alto.wav and fast.wav have different sample rates")
-    expect run_command("pack fast.wav alto.wav -o out")
-      == refusal(1, "fast.wav and alto.wav have different sample rates")
-    expect run_command("pack alto.wav ./alto.wav -o out")
-      == refusal(2, "alto.wav and ./alto.wav would have the same part name")
-
-    // This is 32-bit floats, whose one sample is a NaN.
-    write_file("nan.wav", file_of(3, 1, 32, [0xff, 0xff, 0xff, 0xff], singers.rate))
-    expect run_command("pack alto.wav nan.wav -o out")
-      == refusal(1, "nan.wav: it has a sample that isn't a number, or is far beyond full scale")
-    expect run_command("pack alto.wav -q 11 -o out").exit_code == 2
-    expect read_file_bytes("out") is none
-  })
-}
-
-test "a recording whose header counts too few samples is refused" with scenarios {
-  with_tool(() => {
-    second = drone(buzz, 1024)
-    uncounted = List.filled_by(each(1, 15) * 1024, n => buzz[n % 8])
-    write_file("alto.wav", second + uncounted)
-    expect run_command("pack alto.wav -o song.choir")
-      == refusal(1, "alto.wav: its header counts too few samples")
-    expect read_file_bytes("song.choir") is none
-
-    // A long tag is skipped, and what's left is just short of a second.
-    tag = chunk("id3 ", List.filled(2048, u8('x')))
-    write_file("alto.wav", second + tag + uncounted[..1023])
-    expect run_command("pack alto.wav -o song.choir") == CommandResult {}
-    expect Practice.decode(bytes_in("song.choir")).length == 1024
-  })
-}
-
-fn stereo(pairs: [(Int, Int)]) -> List<u8> {
-  pcm_file(pairs.flat_map(((left, right)) => [left, right]), 2)
-}
-
-fn canceled(name: Str) -> CommandResult {
-  refusal(1, "{name}: its channels cancel each other, as they do with a miswired cable")
-}
-
-test "a recording with opposite channels is refused" with scenarios {
-  with_tool(() => {
-    right = each(-16_446, -14_801)
-    write_file("alto.wav", stereo(List.filled_by(256, n => if n % 8 < 4 {
-      (16_446, right)
-    } else {
-      (-16_446, -right)
-    })))
-
-    write_file("bass.wav", drone(hum, 1024))
-    arguments = each("alto.wav bass.wav", "bass.wav alto.wav --force")
-    expect run_command("pack {arguments} -o song.choir") == canceled("alto.wav")
-    expect read_file_bytes("song.choir") is none
-  })
-}
-
-// The rule as README.md gives it, in exact numbers. Both energies are multiplied by four.
-fn plainly_cancels(pairs: [(Int, Int)]) -> Bool {
-  of_average = pairs.sum(((left, right)) => (left + right).pow(2))
-  mean = 2 * pairs.sum(((left, right)) => left.pow(2) + right.pow(2))
-  10 * of_average < mean
-}
-
-fn expect_plain_verdict(pairs: [(Int, Int)]) {
-  write_file("take.wav", stereo(pairs))
-  expect run_command("pack take.wav -o out")
-    == if plainly_cancels(pairs) { canceled("take.wav") } else { CommandResult {} }
-}
-
-test "drawn channels are refused just when their average has under a tenth of their energy" (
-  seed: u32,
-) with scenarios {
-  var rng = random.new(seed)
-  with_tool(
-    () => for _ in 0..12 {
-      // About half of these cancel.
-      percent = rng.below(110) - 100
-      expect_plain_verdict(List.filled_by(1 + rng.below(20), _ => {
-        left = rng.below(60_000) - 30_000
-        right = left * percent / 100 + rng.below(4000) - 2000
-        if rng.chance(0.5) { (left, right) } else { (right, left) }
-      }))
-    }
-  )
-}
-
-// With one channel at -0.5 times the other, the average has exactly a tenth. Then one sample tips
-// it, and one at the start tips it back only if each is counted once.
-test "every sample of a long recording counts once toward canceling" with scenarios {
-  with_tool(() => {
-    var pairs = List.filled_by(17_400, n => if n < 5000 { (8000, -4000) } else { (-50, 100) })
-    pairs[each(1, 1023, 1024, 16_319, 16_320, 16_383, 16_384, 17_399)] = (1000, -1000)
-    is_tipped_back = each(false, true)
-    if is_tipped_back { (pairs[0], pairs[2]) = ((500, 0), (0, 500)) }
-    expect plainly_cancels(pairs) != is_tipped_back
-    expect_plain_verdict(pairs)
-  })
-}
-
-test "silent channels don't cancel, and nor do other numbers of channels" with scenarios {
-  with_tool(() => {
-    levels: List<Int> =
-      each([0, 0], [9000, 0], [0, -9000], [9000, -9000, 1], [9000, -9000, 9000, -9000])
-    write_file("take.wav", pcm_file(levels, levels.size))
-    expect run_command("pack take.wav -o out").exit_code == 0
-  })
-}
-
-test "channels cancel in every encoding" with scenarios {
-  with_tool(() => {
-    encoding = each(Encoding.all)
-    for (right, exit_code) in [(-50, 0), (-51, 1), (-127, 1)] {
-      format = Format { encoding, channels: 2, rate: 1000 }
-      write_file("take.wav", recording(format, [100.0 / 128.0, F64(right) / 128.0]))
-      expect run_command("pack take.wav -o out").exit_code == exit_code
-    }
-  })
-}
-
-test "channels cancel however faint they are" with scenarios {
-  with_tool(() => {
-    (left, (factor, exit_code)) = (each(1e-20, 1e-300), each((-0.1, 0), (-0.9, 1), (-1.0, 1)))
-    format = Format { encoding: :float64, channels: 2, rate: 1024 }
-    write_file("take.wav", recording(format, [left, factor * left]))
-    expect run_command("pack take.wav -o out").exit_code == exit_code
-  })
-}
-
-test "pack warns of a very soft part" with scenarios {
-  with_tool(() => {
-    write_file("alto.wav", drone([126, 126, 127, 127], 2048))
-    write_file("bass.wav", drone([64, 64, 96, 96], 2048))
-    expect run_command("pack alto.wav bass.wav -o song.choir")
-      == CommandResult { stderr: "alto is 30 dB softer than bass, and will separate poorly\n" }
-    expect Practice.decode(bytes_in("song.choir")).names == ["alto", "bass"]
-  })
-}
-
-// The warnings as README.md gives them, for mono recordings at 1,024 Hz that are named 0, 1 and so
-// on.
-fn plain_warnings(parts: [List<Int>]) -> Text {
-  var levels = List<Int>(), loudest = 0, warnings = ""
-  for part, samples in parts {
-    levels.push(
-      samples.chunks(1024).map(second => second.sum(sample => sample * sample)).max()
-        else panic("there's a sample")
-    )
-    if levels[part] > levels[loudest] { loudest = part }
-  }
-
-  for part, level in levels {
-    if level == 0 {
-      warnings.add("{part} is silent\n")
-      continue
-    }
-
-    gap = 10.0 * (F64(levels[loudest]).log10() - F64(level).log10())
-    if gap > 15.0 {
-      warnings.add(
-        "{part} is {gap.to_fixed(0)} dB softer than {loudest}, and will separate poorly\n"
-      )
-    }
-  }
-
-  warnings
-}
-
-// With two channels, the left has all the sound, at twice the height.
-fn warnings_for(parts: [List<Int>], channels: Int = 1) -> Text {
-  for part, samples in parts {
-    levels = samples.flat_map(sample => [channels * sample] + List.filled(channels - 1, 0))
-    write_file("{part}.wav", pcm_file(levels, channels))
-  }
-
-  result = run_command("pack {List.filled_by(parts.size, part => "{part}.wav").join(" ")} -o out")
-  expect result.exit_code == 0 and result.stdout == ""
-  result.stderr
-}
-
-// Each part has a few bursts of any length and loudness, or none, or copies the part before.
-test "the warnings for drawn parts are the plain ones" (seed: u32) with scenarios {
-  var rng = random.new(seed), parts = List<List<Int>>()
-  for _ in 0..6 {
-    var samples = List.filled(1 + rng.below(20_000), 0)
-    for _ in 0..rng.below(4) {
-      (from, height) = (rng.below(samples.size), 1 + rng.below(1 << (4 + rng.below(10))))
-      for n in from..min(from + 1 + rng.below(3000), samples.size) {
-        samples[n] = rng.below(2 * height + 1) - height
-      }
-    }
-
-    parts.push(if parts.last() is some(last) and rng.chance(0.15) { copy last } else { samples })
-  }
-
-  with_tool(() => {
-    expect warnings_for(parts, 1 + seed % 3) == plain_warnings(parts)
-  })
-}
-
-// Two equal samples are 3 dB louder in one second than in two.
-test "each sample counts once, in its own second" with scenarios {
-  (at, decibels) = each((0, 17), (1022, 17), (1023, 20), (16_319, 17), (16_383, 20), (16_384, 17))
-  var soft = List.filled(at + 2, 0)
-  (soft[at], soft[at + 1]) = (1000, -1000)
-  with_tool(() => {
-    expect warnings_for([soft, [10_000]])
-      == "0 is {decibels} dB softer than 1, and will separate poorly\n"
-  })
-}
-
-test "the limit is 15 dB before rounding, and the first loudest is named" with scenarios {
-  with_tool(() => {
-    expect warnings_for([[1779], [10_000]]) == ""
-    expect warnings_for([[1778], [0], [10_000], [1670], [6000, 8000]]).lines() == [
-      "0 is 15 dB softer than 2, and will separate poorly",
-      "1 is silent",
-      "3 is 16 dB softer than 2, and will separate poorly",
-    ]
-    expect warnings_for([[0], [0, 0]]) == "0 is silent\n1 is silent\n"
   })
 }
 

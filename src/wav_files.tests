@@ -1,6 +1,6 @@
 // WAV files for the tests, built from their fields.
-import ./singers
-import ./wav { Format, Rate }
+import ./singers { tone }
+import ./wav { Encoding, Format, Rate }
 
 pub fn chunk(name: Str, body: [u8]) -> List<u8> {
   concat([name.bytes, u32(body.size).le_bytes(), body, List.filled(body.size % 2, u8(0))])
@@ -45,6 +45,11 @@ pub fn recording(format: Format, samples: [F64]) -> List<u8> {
 fn in_steps(sample: F64, bits: Int) -> Int {
   full_scale = 1 << (bits - 1)
   (sample * F64(full_scale)).to_int(-full_scale, full_scale - 1) else panic("it fits")
+}
+
+// Half a second of 440 Hz, at 8 kHz.
+pub fn float_tone(height: F64, encoding: Encoding) -> List<u8> {
+  recording(Format { encoding, channels: 1, rate: 8000 }, tone(440.0, height, 4000, 8000))
 }
 
 // A 16-bit recording of just these values, at 1,024 Hz. There a block lasts a second, and a batch
