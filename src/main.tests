@@ -441,7 +441,7 @@ test "a long song is reported to its end, and played under one name" with scenar
 }
 
 // The tenor doubles the alto for 8 of her 12 seconds.
-fn with_marked_song(scene: fn()) {
+pub fn with_marked_song(scene: fn()) {
   with_tool(() => {
     write_file("alto.wav", drone(hum, 12_288))
     write_file("tenor.wav", drone(hum, 8192))
@@ -451,114 +451,17 @@ fn with_marked_song(scene: fn()) {
   })
 }
 
-test "info ends with the marks, in order of time" with scenarios {
-  with_marked_song(() => {
-    expect run_command("info song.choir") == CommandResult {
-      stdout: """
-        parts   alto, tenor
-        length  0:12.0 at 1024 Hz
-        mix     1,275 bytes, 0.8 kbit/s
-        maps    43 bytes, 0.0 kbit/s, 44 cells
-        mark    verse-1 at 0:01.3
-        mark    B at 0:04.0
-        mark    Coda at 0:09.0
-
-        """,
-    }
-  })
-}
-
-test "marks change neither the mix nor the maps" with scenarios {
-  with_marked_song(() => {
-    expect run_command("pack alto.wav tenor.wav -o plain.choir") == CommandResult {}
-    expect Practice { ..Practice.decode(bytes_in("song.choir")), marks: [] }.encode()
-      == bytes_in("plain.choir")
-  })
-}
-
-test "a bad mark is named, and nothing is written" with scenarios {
-  with_marked_song(() => {
-    expect run_command("pack alto.wav tenor.wav --mark A=0 --mark Fine=0:12 -o late.choir")
-      == refusal(2, "mark Fine isn't before the song's end")
-    for (mark, named) in [
-      ("-x=1", "-x"),
-      ("2nd=1", "2nd"),
-      ("Da=1:5", "Da"),
-      ("Segno=0", "Segno"),
-    ] {
-      result = run_command("pack alto.wav --mark A=0 --mark {mark} -o late.choir")
-      expect result.exit_code == 2 and result.stderr.contains(named)
-    }
-
-    expect read_file_bytes("late.choir") is none
-  })
-}
-
-fn many_marks(count: Int) -> Text {
-  List
-    .filled_by(
-      count,
-      n => "--mark M{n.zero_pad(31)}={(count - n) / 100}.{((count - n) % 100).zero_pad(2)}",
-    )
-    .join(" ")
-}
-
-test "there can be 1,000 marks, and no more" with scenarios {
-  with_marked_song(() => {
-    expect run_command("pack alto.wav {many_marks(1000)} -o song.choir") == CommandResult {}
-    expect run_command("info song.choir").stdout.lines().size == 1004
-    expect run_command("base song.choir --from B -o out").stderr.count(", M") == 999
-    result = run_command("pack alto.wav {many_marks(1001)} -o out")
-    expect result.exit_code == 2 and result.stderr.contains("at most 1,000 marks")
-    expect read_file_bytes("out") is none
-  })
-}
-
 // The samples that a command writes, which may replace those of the last one.
-fn played(command: Str) -> List<F32> {
+pub fn played(command: Str) -> List<F32> {
   expect run_command("{command} -o loop.wav").exit_code == 0
   samples_of(bytes_in("loop.wav"))
 }
 
-const players: List<Text> = ["base song.choir", "play song.choir -v alto=300 --others 25"]
-
-test "a passage is the stretch that its options name" with scenarios {
-  with_marked_song(() => {
-    command = each(players)
-    all = played(command)
-    for (options, start, end) in [
-      ("--from 0 --to 12 --lead 0", 0, 12_288),
-      ("--from 0:11.999", 12_287, 12_288),
-      ("--to 0.001", 0, 1),
-      ("--to verse-1", 0, 1280),
-      ("--from verse-1 --to Coda", 1280, 9216),
-      ("--from Coda --to 1:00", 9216, 12_288),
-      ("--from 2.5 --to B --lead 0.25", 2304, 4096),
-      ("--from 11 --to 99999999999999999999 --lead 99999999999999999999:00", 0, 12_288),
-      ("--from 1.012 --to 2 --lead 0.013", 1036 - 13, 2048),
-      ("--section B", 4096, 9216),
-      ("--section Coda --lead 1", 8192, 12_288),
-      ("--section verse-1 --lead 2", 0, 4096),
-    ] {
-      expect played("{command} {options}") == all[start..end]
-    }
-  })
-}
-
-test "a passage is turned down as the whole song is, though it wouldn't clip" with scenarios {
-  with_marked_song(() => {
-    whole = run_command("base song.choir -o whole.wav")
-    expect whole.stderr == "Turned everything down by 2.8 dB, so that it doesn't clip.\n"
-    expect run_command("base song.choir --from Coda --to 1:00 -o loop.wav") == whole
-    samples = samples_of(bytes_in("loop.wav"))
-    expect samples == samples_of(bytes_in("whole.wav"))[9216..]
-    expect samples.all(sample => sample.abs() < 0.7)
-  })
-}
+pub const players: List<Text> = ["base song.choir", "play song.choir -v alto=300 --others 25"]
 
 // The times of the report's lines. The alto's poor blocks end at 7.9375 s, and the tenor's a block
 // later, since his last hop is in that one.
-fn reported_times(options: Str) -> List<Text> {
+pub fn reported_times(options: Str) -> List<Text> {
   result = run_command("play song.choir -v alto=50 --others 25 {options} -o loop.wav")
   expect result.exit_code == 0
   result.stderr.lines().map(line => "{line.cut(' ').0}")
@@ -572,238 +475,6 @@ test "the report covers what's played, with the lead, in the song's own times" w
     expect reported_times("--from 7.937") == ["0:07.9-0:07.9", "0:07.9-0:08.9"]
     expect reported_times("--from 7.938") == ["0:07.9-0:08.9"]
     expect reported_times("--section Coda") == []
-  })
-}
-
-test "every repeat is the same stretch, and there's only silence between them" with scenarios {
-  with_marked_song(() => {
-    command = each(players)
-    passage = copy played(command)[3072..5120]
-    for (options, repeat, gap) in [
-      ("--repeat 2", 2, 1024),
-      ("--repeat 3 --gap 0", 3, 0),
-      ("--repeat 99 --gap 0.001", 99, 1),
-      ("--repeat 2 --gap 1:04", 2, 65_536),
-      ("--repeat 2 --gap 1:04.001", 2, 65_537),
-      ("--gap 99999999999999999999", 1, 0),
-    ] {
-      var wanted = copy passage
-      for _ in 1..repeat { wanted += List.filled(gap, F32(0)) + passage }
-      expect played("{command} --from B --to 5 --lead 1 {options}") == wanted
-    }
-  })
-}
-
-test "three times through letter B last 19 seconds, and are reported once" with scenarios {
-  with_marked_song(() => {
-    times = reported_times("--section B --lead 1 --repeat 3 --gap 0.5")
-    expect times == ["0:03.0-0:07.9", "0:03.0-0:08.9"]
-    expect run_command("pack loop.wav -o loop.choir") == CommandResult {}
-    expect run_command("info loop.choir").stdout.lines() == [
-      "parts   loop",
-      "length  0:19.0 at 1024 Hz",
-      "mix     2,241 bytes, 0.9 kbit/s",
-      "maps    20 bytes, 0.0 kbit/s, 20 cells",
-    ]
-    expect played("base song.choir --from Coda --to 1:00").size == 3072
-  })
-}
-
-// A passage of the song `all` with its fades, worked out from the ticket's words. Where a fade
-// would be heard over another repeat, it's shortened until it isn't.
-fn plainly_faded(
-  all: [F32],
-  start: Int,
-  end: Int,
-  fade: Int,
-  repeat: Int = 1,
-  gap: Int = 0,
-) -> List<F32> {
-  (opening, closing) = (min(fade, start), min(fade, all.size - end))
-  size = end - start
-  var sound = List.filled(opening + repeat * size + (repeat - 1) * gap + closing, F32(0))
-  for turn in 0..repeat {
-    at = opening + turn * (size + gap)
-    var before = opening, after = closing
-    while turn > 0 and before - 1 > gap { before -= 1 }
-    while turn < repeat - 1 and after - 1 > gap { after -= 1 }
-    for k in 1..=before {
-      sound[at - k] += all[start - k] * F32(before - k) / F32(before)
-    }
-
-    for n in 0..size { sound[at + n] += all[start + n] }
-    for k in 1..=after {
-      sound[at + size - 1 + k] += all[end - 1 + k] * F32(after - k) / F32(after)
-    }
-  }
-
-  sound
-}
-
-// Both were rounded to 16 bits, which accounts for one step.
-fn sounds_like(heard: [F32], wanted: [F32]) -> Bool {
-  heard.size == wanted.size
-    and every n, sample in heard { sample.is_near(wanted[n], 1.01 / 32768.0) }
-}
-
-test "a passage fades in before its lead and out after it, as far as the song goes" with scenarios {
-  with_marked_song(() => {
-    command = each(players)
-    all = played(command)
-    for (options, start, end, fade) in [
-      ("--section B --lead 1 --fade 0.5", 3072, 9216, 512),
-      ("--section B --gap 0 --fade 0.5", 4096, 9216, 512),
-      ("--section B --fade 0.001", 4096, 9216, 1),
-      ("--section B --fade 0.003", 4096, 9216, 3),
-      ("--section verse-1 --fade 2", 1280, 4096, 2048),
-      ("--section verse-1 --lead 2 --fade 2", 0, 4096, 2048),
-      ("--from Coda --to 11.5 --fade 0:02", 9216, 11_776, 2048),
-      ("--from Coda --to 1:00 --fade 1", 9216, 12_288, 1024),
-      ("--section B --fade 99999999999999999999", 4096, 9216, 12_288),
-    ] {
-      expect sounds_like(played("{command} {options}"), plainly_faded(all, start, end, fade))
-    }
-  })
-}
-
-test "three times through letter B last 20.5 seconds with fades, which share the gaps"
-    with scenarios {
-  with_marked_song(() => {
-    all = played("play song.choir -v alto=50 --others 25")
-    times = reported_times("--section B --lead 1 --repeat 3 --gap 0.75 --fade 0.5")
-    expect times == ["0:03.0-0:07.9", "0:03.0-0:08.9"]
-    heard = samples_of(bytes_in("loop.wav"))
-    expect heard.size == 20 * 1024 + 512
-    expect sounds_like(heard, plainly_faded(all, 3072, 9216, 512, 3, 768))
-    expect run_command("pack loop.wav --mark Last=20.499 --mark Beyond=20.5 -o loop.choir")
-      == refusal(2, "mark Beyond isn't before the song's end")
-  })
-}
-
-// Each fade is 10 samples. The two are apart, touch, overlap, just fit, and then don't fit.
-test "whatever the gap, the fades fit in it, and each repeat is just the song" with scenarios {
-  with_marked_song(() => {
-    command = each(players)
-    all = played(command)
-    for (gap_time, gap) in [
-      ("0.021", 22),
-      ("0.02", 20),
-      ("0.015", 15),
-      ("0.01", 10),
-      ("0.009", 9),
-      ("0.008", 8),
-      ("0.001", 1),
-      ("0", 0),
-    ] {
-      heard = played("{command} --from B --to 5 --repeat 3 --gap {gap_time} --fade 0.01")
-      expect sounds_like(heard, plainly_faded(all, 4096, 5120, 10, 3, gap))
-      for turn in 0..3 {
-        expect heard[10 + turn * (1024 + gap)..][..1024] == all[4096..5120]
-      }
-    }
-  })
-}
-
-// At this rate a thousandth of a second is one sample. Lengths are drawn at every scale.
-test "drawn fades of a drawn song are the plain ones, even if it's turned down" (seed: u32)
-    with scenarios {
-  with_tool(() => {
-    write_file("song.choir", drawn_song(seed, 1000, 2, 2).encode())
-    command = `play song.choir -v "part 1=9000" --others `
-      + if seed % 2 == 0 { "0" } else { "7000" }
-    all = played(command)
-    var rng = random.new(seed), options = ""
-    start = rng.below(all.size)
-    end = start + 1 + rng.below(min(all.size - start, 1 << rng.below(12)))
-    (fade, gap) = (rng.below(1 << rng.below(12)), rng.below(1 << rng.below(12)))
-    for (name, count) in [("from", start), ("to", end), ("fade", fade), ("gap", gap)] {
-      options.add("--{name} {count / 1000}.{(count % 1000).zero_pad(3)} ")
-    }
-
-    repeat = 1 + rng.below(4)
-    heard = played("{command} {options} --repeat {repeat}")
-    expect sounds_like(heard, plainly_faded(all, start, end, fade, repeat, gap))
-    for turn in 0..repeat {
-      at = min(fade, start) + turn * (end - start + gap)
-      expect heard[at..at + end - start] == all[start..end]
-    }
-  })
-}
-
-test "a fade of 0 changes nothing, and nor does one around the whole song" with scenarios {
-  with_marked_song(() => {
-    command = each(players)
-    for (options, fade) in [("--section B --repeat 2", 0), ("", 3), ("--repeat 2 --gap 4", 3)] {
-      plain = run_command("{command} {options} -o plain.wav")
-      expect run_command("{command} {options} --fade {fade} -o loop.wav") == plain
-      expect bytes_in("loop.wav") == bytes_in("plain.wav")
-    }
-
-    expect samples_of(bytes_in("loop.wav")).size == 28 * 1024
-  })
-}
-
-// The tenor still doubles the alto during the fade in.
-test "a fade changes neither the report nor the message about clipping" with scenarios {
-  with_marked_song(() => {
-    command = "{each(players)} --from Coda --to 11.5 -o loop.wav"
-    plain = run_command(command)
-    expect plain.exit_code == 0 and plain.stderr.starts_with("Turned everything down")
-    expect run_command("{command} --fade 0:02") == plain
-    expect samples_of(bytes_in("loop.wav")).size == 5 * 1024
-  })
-}
-
-test "the help shows --fade" with scenarios {
-  with_tool(() => {
-    expect run_command("{each("play", "base")} --help").stdout.contains("--fade TIME")
-  })
-}
-
-// `play` and `base` both refuse these options, and write nothing.
-fn expect_mistake(options: Str, message: Str) {
-  for command in players {
-    result = run_command("{command} {options} -o out.wav")
-    expect result.exit_code == 2 and result.stdout == "" and result.stderr.contains(message)
-    expect read_file_bytes("out.wav") is none
-  }
-}
-
-test "a mark that the song doesn't have is refused, with those that it has" with scenarios {
-  with_marked_song(() => {
-    option = each("--from", "--to", "--section")
-    expect_mistake("{option} b", "there's no mark named b; the marks are verse-1, B, Coda\n")
-    expect run_command("pack alto.wav -o song.choir -q 1") == CommandResult {}
-    expect run_command("base song.choir {option} B -o out.wav")
-      == refusal(2, "there's no mark named B; the song has no marks")
-  })
-}
-
-test "a mistaken passage is refused" with scenarios {
-  with_marked_song(() => {
-    expect_mistake("--from 1:5", "--from 1:5 isn't a mark's name, or a time")
-    expect_mistake("--to -1", "--to -1 isn't a mark's name, or a time")
-    expect_mistake("--section 4", "there's no mark named 4")
-    for option in ["--lead", "--gap"] { expect_mistake("{option} B", "must be a time") }
-    for time in ["1:5", "-1", "B"] { expect_mistake("--section B --fade {time}", "--fade") }
-    expect_mistake(
-      "--section B --repeat 2 --gap 34952:20 --fade 2",
-      "and fades, the passage is too",
-    )
-    for count in ["0", "100", "-1", "1.5", "x"] { expect_mistake("--repeat {count}", "--repeat") }
-    for options in ["--repeat 2 --gap 34953:00", "--repeat 99 --gap 99999999999999999999"] {
-      expect_mistake(options, "too long for a WAV file")
-    }
-
-    for other in ["--from 0", "--to Coda"] {
-      expect_mistake("--section B {other}", "--section can't be given with --from or --to")
-    }
-
-    for options in [
-      "--to 0", "--from B --to 4", "--from Coda --to B", "--from 12", "--from 13 --to 14",
-    ] {
-      expect_mistake("{options} --lead 5", "the passage is empty")
-    }
   })
 }
 
