@@ -89,7 +89,10 @@ test "every cell plays at the volume that its listed shares give it, at the usua
   expect plays_as_listed(song, [200, 50, 0])
 }
 
-test "so does every cell of a drawn song" (seed: u32, percents: [u8; 4]) {
+test "every cell of a drawn song plays at the volume that its listed shares give it" (
+  seed: u32,
+  percents: [u8; 4],
+) {
   chosen = percents[..1 + seed % 4].map(percent => Volume(percent))
   expect plays_as_listed(drawn_song(seed, 44_100, chosen.size, 1), chosen)
 }
@@ -170,7 +173,10 @@ test "a span is that stretch of the whole song, at the edges of a hop, a block a
   }
 }
 
-test "so is a drawn span of a drawn song" (seed: u32, percents: [u8; 2]) {
+test "a drawn span of a drawn song is that stretch of the whole song" (
+  seed: u32,
+  percents: [u8; 2],
+) {
   song = drawn_song(seed, if seed % 2 == 0 { 1000 } else { 3000 }, 2, 3)
   playback = at_volumes(song, percents.map(percent => Volume(percent)))
   var rng = random.new(seed)

@@ -18,7 +18,7 @@ test "a file that's cut short anywhere is refused" {
   expect Practice.decode(file[..each(magic.size..file.size)]) fails :damaged
 }
 
-test "other files are refused, even with a good checksum" {
+test "files of other kinds are refused, even with a good checksum" {
   expect Practice.decode("RIFF") fails :not_practice
   expect Practice.decode(with_checksum("CHOIRMIX and nonsense")) fails :damaged
 }
@@ -28,7 +28,7 @@ test "a block is added when the last sample needs it" {
   expect block_count(8000, 15 * 512 + 1) == 2
 }
 
-test "so does one with marks" {
+test "a practice file with marks reads back" {
   song = Practice {
     ..sample(),
     marks: [Mark { name: "B", sample: 0 }, Mark { name: "A", sample: 99 }],

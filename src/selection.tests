@@ -17,7 +17,7 @@ test "the output can fill a WAV file, and not be one sample longer" {
   expect Request { ..request, gap: time_of(gap + 1) }.select(lasting(5000)) fails BadRequest { .. }
 }
 
-test "the first fade in and the last fade out count toward that" {
+test "the first fade in and the last fade out count toward the limit of a WAV file" {
   gap = wav.max_length - 2 * 1000 - 300 - 500
   request = Request { from: "0.3", to: "1.3", repeat: 2, gap: time_of(gap), fade: time_of(500) }
   expect request.select(lasting(5000)).length() == wav.max_length
@@ -31,7 +31,7 @@ test "a gap that's never played doesn't shorten the fades" {
   expect selected.pause_after(1) == Pause { length: 500, fade_out: 500 }
 }
 
-test "the lead counts toward that, every time through" {
+test "the lead counts toward the limit of a WAV file, every time through" {
   song = lasting(30_000_000)
   request = Request { from: "29000", repeat: 99, gap: time_of(0) }
   expect request.select(song).length() == 99_000_000

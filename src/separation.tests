@@ -149,14 +149,14 @@ test "the report on a drawn song is the plain one" (seed: u32, levels: [Level; 5
   expect whole_report(song, chosen) == plain_report(song, chosen, selection.whole(song))
 }
 
-test "so is the report on a long song, where passages start at all times and rivals change" {
+test "the report is the plain one on a long song, where runs start at all times and rivals change" {
   song = drawn_song(1, 1000, 4, 60)
   report = whole_report(song, [0, 50, 100, 200])
   expect report == plain_report(song, [0, 50, 100, 200], selection.whole(song)) and report.size > 30
 }
 
 // Blocks start at 960, 1,984 and so on, and these spans start and end within a sample of one.
-test "so is the report on a span, whose percentages and rivals come from its own blocks" (
+test "the report is the plain one on a span, whose percentages and rivals come from its own blocks" (
   seed: u32,
 ) {
   song = drawn_song(seed, 1000, 4, 8)

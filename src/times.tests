@@ -14,7 +14,7 @@ test milliseconds {
   "600:59"   => 36_059_000
 }
 
-test "anything else isn't a time" {
+test "text that isn't seconds, or minutes and seconds, isn't a time" {
   for text in [
     "", ".", ":", ".5", "5.", "1.2345", "1.0000", "1:5", "1:5.5", "1:005", "1:60", ":15", "1:",
     "1:02:03", "1.5:00", "1.2.3", "-1", "+1", "1:+5", "1.+5", " 1", "1 ", "1e3", "1_0", "1,5", "1s",

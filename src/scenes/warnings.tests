@@ -77,7 +77,7 @@ test "the warnings for drawn parts are the plain ones" (seed: u32) with scenario
 }
 
 // Two equal samples are 3 dB louder in one second than in two.
-test "each sample counts once, in its own second" with scenarios {
+test "each sample counts once toward a part's level, in its own second" with scenarios {
   (at, decibels) = each((0, 17), (1022, 17), (1023, 20), (16_319, 17), (16_383, 20), (16_384, 17))
   var soft = List.filled(at + 2, 0)
   (soft[at], soft[at + 1]) = (1000, -1000)
@@ -87,7 +87,8 @@ test "each sample counts once, in its own second" with scenarios {
   })
 }
 
-test "the limit is 15 dB before rounding, and the first loudest is named" with scenarios {
+test "the limit for a warning is 15 dB before rounding, and the first loudest is named"
+    with scenarios {
   with_tool(() => {
     expect warnings_for([[1779], [10_000]]) == ""
     expect warnings_for([[1778], [0], [10_000], [1670], [6000, 8000]]).lines() == [
