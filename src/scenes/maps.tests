@@ -1,9 +1,9 @@
 // The maps that `pack` stores: who gets a share, and how large they are.
 import random
 import server/scenarios { CommandResult, run_command, write_file }
-import ../main { bytes_in, with_long_song, with_tool }
+import ../main { bytes_in, refusal, with_long_song, with_tool }
 import ../practice { Practice }
-import ../singers { hold, noise }
+import ../singers { hold, noise, square_wave }
 import ../wav { Encoding, Format }
 import ../wav_files { float_tone, recording, wav_file }
 
@@ -116,5 +116,26 @@ test "by default, the maps have 1,000 bits a second for each part" with scenario
 
     // These parts would use more.
     expect map_bits(names.join(" "), 1300 * names.size) > 1000 * names.size
+  })
+}
+
+// The alto sings in the first block and the bass in the second. The third is silent.
+test "at --map-rate 0, each block is one cell, which goes to the part that sings in it"
+    with scenarios {
+  with_tool(() => {
+    sung = square_wave(4, 0.0625, 512).map(sample => sample + 0.0625)
+    rest = List.filled(512, F32(0))
+    write_file("alto.wav", wav_file(sung, 1280))
+    write_file("bass.wav", wav_file(rest + rest + sung + rest, 1280))
+    write_file("song.choir", "CHOIRMIX and then the download stopped")
+    expect run_command("info song.choir") == refusal(1, "song.choir: the practice file is damaged")
+    expect run_command("pack alto.wav bass.wav --quality 10 --map-rate 0 -o song.choir")
+      == CommandResult {}
+    expect run_command("cells song.choir").stdout.lines() == [
+      "from_s\tto_s\tlow_hz\thigh_hz\talto\tbass",
+      "-0.050\t0.800\t0\t640\t32\t0",
+      "0.750\t1.600\t0\t640\t0\t32",
+      "1.550\t2.400\t0\t640\t32\t0",
+    ]
   })
 }

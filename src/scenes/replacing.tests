@@ -9,7 +9,7 @@ import ../wav_files { drone, samples_of, wav_file }
 test "an input is never overwritten, even with --force" with scenarios {
   with_song(() => {
     write_file("take", wav_file(alto()))
-    force = each("", "--force")
+    (force, song) = (each("", "--force"), bytes_in("song.choir"))
     expect run_command("pack take -o ./take {force}") == refusal(2, "--out would overwrite take")
     expect run_command("pack bass.wav take -o take {force}")
       == refusal(2, "--out would overwrite take")
@@ -18,6 +18,7 @@ test "an input is never overwritten, even with --force" with scenarios {
       == refusal(2, "--out is the practice file, so its name can't end in .wav")
     expect run_command("{each("base", "play")} song.choir -o song.choir {force}")
       == refusal(2, "--out would overwrite song.choir")
+    expect bytes_in("song.choir") == song
     expect bytes_in("take") == wav_file(alto()) and bytes_in("alto.wav") == wav_file(alto())
   })
 }

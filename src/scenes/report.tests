@@ -6,8 +6,8 @@ import ../drawn_songs { drawn_song }
 import ../main { alto, reported_times, with_long_song, with_marked_song, with_tool }
 import ../selection
 import ../separation
-import ../singers { height_at, square_wave, tone }
-import ../wav_files { wav_file }
+import ../singers { buzz, height_at, square_wave, tone }
+import ../wav_files { drone, wav_file }
 
 test "play reports the passages where separation is poor" with scenarios {
   with_tool(() => {
@@ -123,5 +123,23 @@ test "a unison is reported from 28 dB below a high descant" with scenarios {
     expect packing.exit_code == 0 and packing.stderr.contains("tenor is 28 dB softer than descant")
     expect run_command("play song.choir -v tenor=100 --others 0 --to 3 -o out").stderr
       .starts_with("0:00.0-0:03.0  tenor is poorly separated from bass")
+  })
+}
+
+// The alto is 29 dB below the bass. While the tenor doubles him, she's 32 dB below the two of them.
+test "the choir that a soft part is compared with is the sum of the parts, and not the loudest"
+    with scenarios {
+  with_tool(() => {
+    write_file("alto.wav", drone([126, 126, 126, 126, 127, 127, 127, 127], 4096))
+    write_file("bass.wav", drone(buzz, 4096))
+    write_file("tenor.wav", drone(buzz, 2048))
+    expect run_command("pack alto.wav bass.wav tenor.wav -o song.choir")
+      == CommandResult { stderr: "alto is 29 dB softer than bass, and will separate poorly\n" }
+    result = run_command("play song.choir -v alto=50 -o out.wav")
+    expect result.exit_code == 0 and result.stdout == ""
+    expect result.stderr.lines() == [
+      "Turned everything down by 0.2 dB, so that it doesn't clip.",
+      "0:01.9-0:04.0  alto is poorly separated from bass (100% astray)",
+    ]
   })
 }
