@@ -33,6 +33,7 @@
   `--volume` must match one exactly. A tab, a line break, a direction mark or a byte that isn't
   UTF-8 becomes an escape such as `\x09` or `\x{e4}`, which `info` shows and `--volume` needs. An
   older practice file keeps its tab, which `info` shows as U+FFFD and `--volume` needs as a tab.
+  If the path begins with `{"` and has no folder, that brace becomes `\x7b` too.
 - The parts all start together, and shorter ones are padded with silence. The song must fit in a
   16-bit WAV file, which is 13 hours at 44.1 kHz.
 - A recording must be a file and not a pipe. One that's empty or cut short is refused, and so is

@@ -10,6 +10,7 @@ import ./describe
 import ./marks { BadMark, max_marks }
 import ./meter
 import ./packer { Track }
+import ./part_names
 import ./player
 import ./practice { Practice, Unreadable }
 import ./selection { BadRequest, Request, Selection }
@@ -174,7 +175,7 @@ fn pack(recordings: Recordings, out: Path, force: Bool, settings: packer.Setting
       fail bad_file(recording, problem.message)
     }
 
-    tracks.push(Track { name: part_name("{recording}"), contents })
+    tracks.push(Track { name: part_names.from_path(recording.text()), contents })
     files.push(file)
   }
 
@@ -199,15 +200,6 @@ fn explain(refusal: packer.Refusal, recordings: [cli.File]) -> Failure {
     }
     :bad_track(part, problem) => bad_file(recordings[part], problem.message)
   }
-}
-
-// A part is named after its file, without the folder or the extension. `path` is as it's shown in a
-// message, where tabs are the only unprintable characters that haven't been escaped.
-fn part_name(path: Str) -> Text {
-  (before, after) = path.cut_last('/')
-  name = after else before
-  stem = name.cut_last('.').0
-  (if stem.is_empty() { name } else { stem }).replace("\t", `\x09`)
 }
 
 // Reads a practice file for `use`, and names the file if any of it turns out to be damaged.

@@ -65,6 +65,3 @@ pub fn reported_times(options: Str) -> List<Text> {
   expect result.exit_code == 0
   result.stderr.lines().map(line => "{line.cut(' ').0}")
 }
-
-expect ["a/b.c/alto 1.wav", "bass", "x.y.wav", ".wav"].map(path => part_name(path))
-  == ["alto 1", "bass", "x.y", ".wav"]
