@@ -16,7 +16,7 @@ import ./practice { Practice, Unreadable }
 import ./selection { BadRequest, Request, Selection }
 import ./separation
 import ./shares { max_parts }
-import ./volumes { Volume }
+import ./volumes { NamedVolume, UnknownPart, Volume }
 import ./wav
 
 const map_rate_per_part = 1000
@@ -52,21 +52,6 @@ data Play {
   volume: List<NamedVolume>,           // a part's volume, such as alto=200
   others: Volume = volumes.unchanged,  // the volume of the parts that aren't named
   force: Bool,                         // replace --out even if play or base didn't write it
-}
-
-data NamedVolume { name: Text, volume: Volume }
-
-NamedVolume is Shown {
-  fn text(self) -> Text { "{@name}={@volume}" }
-}
-
-NamedVolume is FromText {
-  misfit = "must be a part's name and a whole percentage, such as alto=200"
-
-  fn read(text: Str) -> NamedVolume? {
-    (name, percent) = text.cut_last('=')
-    NamedVolume { name, volume: try Volume.of(try (try percent).parse_digits(10)) }
-  }
 }
 
 data Base {
@@ -121,6 +106,7 @@ fn main() -> u8 {
       Failure(:mistake_without_stderr) => return 2
       BadMark(bad) => (2, bad.message)
       BadRequest(bad) => (2, bad.message)
+      UnknownPart(unknown) => (2, unknown.message)
       Failure(:bad_input(message)) => (1, message)
       io.Error(error) => (1, "{error.unquoted()}")
     }
@@ -219,39 +205,13 @@ fn play(
 ) {
   refuse_to_overwrite(file, out)
   with_practice(file, song => {
-    chosen = choose_volumes(song.names, named, others)
+    chosen = volumes.choose(song.names, named, others)
     selected = request.select(song)
     write_wav(player.at_volumes(song, chosen), selected, out, force)
     for poor in separation.poor_passages(song, chosen, selected.span) {
       io.print_error(describe.passage(song, poor, selected.span))
     }
   })
-}
-
-// The last volume that's given for a name, or `others` if there's none.
-spec fn last_volume(name: Str, named: [NamedVolume], others: Volume) -> Volume {
-  last = named.last() else return others
-  if last.name == name { last.volume } else { last_volume(name, named[..named.size - 1], others) }
-}
-
-fn choose_volumes(names: [Text], named: [NamedVolume], others: Volume) -> List<Volume> {
-  claim succeeds == every given in named { names.has(given.name) }
-  claim if succeeds {
-    result.size == names.size and every part in 0..names.size {
-      if not names[..part].has(names[part]) {
-        result[part] == last_volume(names[part], named, others)
-      }
-    }
-  }
-
-  var chosen = List.filled(names.size, others)
-  for NamedVolume { name, volume } in named {
-    part = names.find(name)
-      else fail Failure.mistake("there's no part named {name}; the parts are {names.join(", ")}")
-    chosen[part] = volume
-  }
-
-  chosen
 }
 
 fn write_base(file: cli.File, out: Path, force: Bool, request: Request) {

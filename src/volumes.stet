@@ -1,4 +1,4 @@
-// What the singer's chosen volumes do to a map's cells.
+// The volumes that a singer chooses, and what they do to a map's cells.
 import ./grid { Area, band_count }
 import ./mdct { block_frames }
 import ./share_map { Cell, ShareMap }
@@ -11,6 +11,53 @@ pub const unchanged = 100
 
 // The gain that leaves a cell as it is.
 pub const unity = whole * unchanged
+
+// A volume as the singer gives it, such as alto=200.
+pub data NamedVolume { name: Text, volume: Volume }
+
+pub NamedVolume is Shown {
+  fn text(self) -> Text { "{@name}={@volume}" }
+}
+
+pub NamedVolume is FromText {
+  misfit = "must be a part's name and a whole percentage, such as alto=200"
+
+  fn read(text: Str) -> NamedVolume? {
+    (name, percent) = text.cut_last('=')
+    NamedVolume { name, volume: try Volume.of(try (try percent).parse_digits(10)) }
+  }
+}
+
+pub data UnknownPart { message: Text }
+
+// The last volume that's given for a name, or `others` if there's none.
+spec fn last_volume(name: Str, named: [NamedVolume], others: Volume) -> Volume {
+  last = named.last() else return others
+  if last.name == name { last.volume } else { last_volume(name, named[..named.size - 1], others) }
+}
+
+// Returns a volume for each of the parts.
+pub fn choose(names: [Text], named: [NamedVolume], others: Volume) -> List<Volume> {
+  claim succeeds == every given in named { names.has(given.name) }
+  claim if succeeds {
+    result.size == names.size and every part in 0..names.size {
+      if not names[..part].has(names[part]) {
+        result[part] == last_volume(names[part], named, others)
+      }
+    }
+  }
+
+  var chosen = List.filled(names.size, others)
+  for NamedVolume { name, volume } in named {
+    part = names.find(name) else fail UnknownPart {
+      message: "there's no part named {name}; the parts are {names.join(", ")}",
+    }
+
+    chosen[part] = volume
+  }
+
+  chosen
+}
 
 // A cell that's to be multiplied by `gain / unity`.
 pub data Change { area: Area, gain: Int }
