@@ -1,4 +1,6 @@
-// The command line, and everything that touches a file.
+// The command line, and the files that each command reads.
+part output
+
 import cli
 import file_details
 import io
@@ -74,14 +76,8 @@ Play is cli.Cli {
 
 Base is cli.Cli { out as "-o --out FILE" }
 
-// What a command writes, which is all that it may replace unless it's forced.
-table Kind      | description: Str {
-  practice_file | "a practice file"
-  playback      | "a WAV file that play or base wrote"
-}
-
 // Why a run stops. A mistake is in the command line.
-type Failure = mistake(Text) | bad_input(Text) | mistake_without_stderr
+type Failure = mistake(Text) | bad_input(Text)
 
 // Nothing is written until every file that was read has been found to be some other file.
 claim never uses files except [
@@ -90,40 +86,50 @@ claim never uses files except [
   io.File.read_exact,
   io.read,
   io.is_same_file,
-  save,
+  Output.save,
 ]
 
-claim before save(out, _, _, _) {
-  every io.open(input) returned _ { io.is_same_file(input, out) returned false }
-    and every io.read(input, _) returned _ { io.is_same_file(input, out) returned false }
+claim before Output.save(output, _) {
+  every io.open(input) returned _ { io.is_same_file(input, output.path) returned false }
+    and every io.read(input, _) returned _ { io.is_same_file(input, output.path) returned false }
 }
 
 fn main() -> u8 {
   command = cli.read<Command>("choirmix") catch e { return cli.report(e) }
   run(command) catch e {
-    (code, message) = match e {
-      Failure(:mistake(message)) => (2, message)
-      Failure(:mistake_without_stderr) => return 2
-      BadMark(bad) => (2, bad.message)
-      BadRequest(bad) => (2, bad.message)
-      UnknownPart(unknown) => (2, unknown.message)
-      Failure(:bad_input(message)) => (1, message)
-      io.Error(error) => (1, "{error.unquoted()}")
+    return match e {
+      Failure(:mistake(message)) => report(2, message)
+      BadMark(bad) => report(2, bad.message)
+      BadRequest(bad) => report(2, bad.message)
+      UnknownPart(unknown) => report(2, unknown.message)
+      FileInTheWay(found) => report(2, found.message, found.stream)
+      Failure(:bad_input(message)) => report(1, message)
+      io.Error(error) => report(1, "{error.unquoted()}")
     }
-
-    return io.report(u8(code), "choirmix: {system.unquoted_line(message)}")
   }
 
   0
 }
 
+// Says why the run stopped, and returns its exit code.
+fn report(code: u8, message: Str, stream: Stream = :stderr) -> u8 {
+  line: LogLine = "choirmix: {system.unquoted_line(message)}"
+  match stream {
+    :stderr => return io.report(code, line)
+    :stdout => Console.print("{line}")
+    :neither => {}
+  }
+
+  code
+}
+
 fn run(command: Command) {
   // Each command saves its own kind of file, and is only forced if the user said so.
-  claim before save(_, kind, force, _) {
+  claim before Output.save(output, _) {
     match command {
-      :pack(_, options) => kind is :practice_file and force == options.force
-      :play(_, options, _) => kind is :playback and force == options.force
-      :base(_, options, _) => kind is :playback and force == options.force
+      :pack(_, options) => output.kind is :practice_file and output.force == options.force
+      :play(_, options, _) => output.kind is :playback and output.force == options.force
+      :base(_, options, _) => output.kind is :playback and output.force == options.force
       else => false
     }
   }
@@ -133,26 +139,29 @@ fn run(command: Command) {
       map_rate = options.map_rate else u32(map_rate_per_part * recordings.size)
       given = options.mark.map(mark => marks.read(mark.text()))
       settings = packer.Settings { quality: options.quality, map_rate, marks: given }
-      pack(recordings, options.out.path(), options.force, settings)
+      output = Output { path: options.out.path(), kind: :practice_file, force: options.force }
+      pack(recordings, settings, output)
     }
-    :play(file, options, request) =>
-      play(file, options.out.path(), options.force, options.volume, options.others, request)
-    :base(file, options, request) => write_base(file, options.out.path(), options.force, request)
+    :play(file, options, request) => {
+      output = Output { path: options.out.path(), kind: :playback, force: options.force }
+      play(file, options.volume, options.others, request, output)
+    }
+    :base(file, options, request) => {
+      output = Output { path: options.out.path(), kind: :playback, force: options.force }
+      write_base(file, request, output)
+    }
     :info(file) =>
       with_practice(file, song => io.with_stdout(add => add("{describe.summary(song)}\n")))
     :cells(file) => with_practice(file, song => io.with_stdout(add => describe.cells(song, add)))
   }
 }
 
-fn pack(recordings: Recordings, out: Path, force: Bool, settings: packer.Settings) {
-  // Without this, `pack --force -o *.wav` would replace the first recording.
-  if out.display().lower_ascii().ends_with(".wav") {
-    fail Failure.mistake("--out is the practice file, so its name can't end in .wav")
-  }
+fn pack(recordings: Recordings, settings: packer.Settings, output: Output) {
+  output.check_is_not_named_wav()
 
   var files = List<io.File>(), tracks = List<Track>()
   for recording in recordings {
-    refuse_to_overwrite(recording, out)
+    output.check_is_not_input(recording)
     file = io.open(recording.path())
     contents = wav.locate(
       file.size(),
@@ -173,7 +182,7 @@ fn pack(recordings: Recordings, out: Path, force: Bool, settings: packer.Setting
     fail explain(refusal, recordings)
   }
 
-  save(out, :practice_file, force, add => add(song.encode()))
+  output.save(add => add(song.encode()))
   for warning in meter.warnings(levels) { io.print_error(describe.warning(song, warning)) }
 }
 
@@ -195,125 +204,30 @@ fn with_practice<E>(file: cli.File, use: fn(Practice) fails E | Unreadable) {
   }
 }
 
-fn play(
-  file: cli.File,
-  out: Path,
-  force: Bool,
-  named: [NamedVolume],
-  others: Volume,
-  request: Request,
-) {
-  refuse_to_overwrite(file, out)
+fn play(file: cli.File, named: [NamedVolume], others: Volume, request: Request, output: Output) {
+  output.check_is_not_input(file)
   with_practice(file, song => {
     chosen = volumes.choose(song.names, named, others)
     selected = request.select(song)
-    write_wav(player.at_volumes(song, chosen), selected, out, force)
+    write_wav(player.at_volumes(song, chosen), selected, output)
     for poor in separation.poor_passages(song, chosen, selected.span) {
       io.print_error(describe.passage(song, poor, selected.span))
     }
   })
 }
 
-fn write_base(file: cli.File, out: Path, force: Bool, request: Request) {
-  refuse_to_overwrite(file, out)
-  with_practice(file, song => write_wav(player.base(song), request.select(song), out, force))
+fn write_base(file: cli.File, request: Request, output: Output) {
+  output.check_is_not_input(file)
+  with_practice(file, song => write_wav(player.base(song), request.select(song), output))
 }
 
-fn write_wav(playback: player.Playback, selected: Selection, out: Path, force: Bool) {
+fn write_wav(playback: player.Playback, selected: Selection, output: Output) {
   gain = player.gain_to_fit(playback.peak())
-  save(out, :playback, force, add => playback.write_wav(selected, gain, add))
+  output.save(add => playback.write_wav(selected, gain, add))
   if gain < 1.0 {
     decibels = (-20.0 * gain.log10()).to_fixed(1)
     io.print_error("Turned everything down by {decibels} dB, so that it doesn't clip.")
   }
-}
-
-fn save<E>(
-  out: Path,
-  kind: Kind,
-  force: Bool,
-  fill: fn(fn([u8]) fails io.Error) fails E | io.Error,
-) {
-  claim never uses files except [io.stat, io.is_same_file, may_replace, io.save_or_print]
-  claim before io.save_or_print(path, _) {
-    path == out and (force or may_replace(out, kind) returned true)
-  }
-
-  if not force and not may_replace(out, kind) { fail refuse_to_replace(out, kind) }
-
-  // A pipe has nothing to clean up, and a write to it may block, so a signal ends the run at once.
-  if io.stat(out) is some(found) and found.kind is not :file { return io.save_or_print(out, fill) }
-
-  // Otherwise a signal stops the writing at its next piece, so that the temporary file is removed.
-  (_, received) = sockets.until_signal([:int, :term, :hup], 5s, () => {
-    io.save_or_print(out, add => fill(piece => {
-      if not tasks.yield_now() { fail io.error(out, :canceled) }
-      add(piece)
-    }))
-  })
-
-  if received is some(signal) { Signals.exit_with_signal(signal) }
-}
-
-// If a stream has the file open, a message there would be lost, or be written into the file.
-fn refuse_to_replace(out: Path, kind: Kind) -> Failure {
-  message = "{out.display()} isn't {kind.description}; --force replaces it"
-  if not io.is_same_file(out, "/dev/stderr") { return :mistake(message) }
-  if not io.is_same_file(out, "/dev/stdout") {
-    Console.print("choirmix: {system.unquoted_line(message)}")
-  }
-
-  :mistake_without_stderr
-}
-
-// It was found to be missing, empty, a standard stream, or not a file at all.
-spec fn has_nothing_to_lose(out: Path) -> Bool {
-  io.stat(out) returned none
-    or is_standard_stream(out) returned true
-    or any io.stat(path) returned some(found) {
-      path == out and (found.kind is not :file or found.size == 0)
-    }
-}
-
-// Whether writing to `out` would lose nothing but a file of this kind.
-fn may_replace(out: Path, kind: Kind) -> Bool {
-  claim never uses files except [files.read]
-  claim every contents: List<u8> {
-    if succeeds and result and io.holds(out.display(), contents) {
-      has_nothing_to_lose(out) or match kind {
-        :practice_file => contents.starts_with("CHOIRMIX")
-        :playback => wav.has_mark(contents)
-      }
-    }
-  }
-
-  found = io.stat(out) else return true
-  if found.kind is not :file or found.size == 0 or is_standard_stream(out) { return true }
-
-  file = io.open(out) catch io.Error { reason: :denied, .. } { return false }
-  match kind {
-    :practice_file =>
-      file.read_exact(0, practice.magic.size) is some(start) and start == practice.magic.bytes
-    :playback => wav.is_marked(file.size(), (at, size) => read_exact(file, at, size))
-  }
-}
-
-const stream_names: List<Text> = [
-  "/dev/stdout", "/dev/fd/1", "/proc/self/fd/1", "/dev/stderr", "/dev/fd/2", "/proc/self/fd/2",
-]
-
-// After `>> log`, /dev/stdout is a link to that file, but it's printed to and not replaced. This
-// goes by name, since a stream may also have a recording open that some other link leads to.
-fn is_standard_stream(out: Path) -> Bool {
-  if stream_names.has(out.display()) { return true }
-  if io.stat_no_follow(out)?.kind is not some(:link) { return false }
-
-  target = file_details.link_target(out) catch io.Error { reason: :denied, .. } { return false }
-  stream_names.any(name => name.bytes == target)
-}
-
-fn refuse_to_overwrite(input: cli.File, out: Path) {
-  if io.is_same_file(input.path(), out) { fail Failure.mistake("--out would overwrite {input}") }
 }
 
 fn read_exact(file: io.File, at: Int, size: Int) -> List<u8> {
