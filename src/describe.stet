@@ -5,7 +5,7 @@ import ./mdct { block_frames }
 import ./meter { Warning }
 import ./practice { Practice }
 import ./selection { Span }
-import ./separation { Passage }
+import ./separation { PoorRun }
 
 pub fn summary(song: Practice) -> Text {
   var cells = 0
@@ -40,7 +40,7 @@ pub fn cells<E>(song: Practice, add: fn([u8]) fails E) {
 }
 
 // The times are the song's own, cut to the span that's played.
-pub fn passage(song: Practice, poor: Passage, played: Span) -> Text {
+pub fn poor_run(song: Practice, poor: PoorRun, played: Span) -> Text {
   from = max(practice.frame_start(poor.block * block_frames, song.hop()), played.start)
   to = min(practice.frame_start(poor.end_block * block_frames, song.hop()), played.end)
   times = "{clock_time(song, from)}-{clock_time(song, to)}"

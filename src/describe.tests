@@ -12,7 +12,11 @@ fn lasting(seconds: Int) -> Practice {
 
 fn reported(block: Int, end_block: Int) -> Text {
   song = lasting(4000)
-  passage(song, Passage { part: 1, block, end_block, percent: 34, rival: 0 }, selection.whole(song))
+  poor_run(
+    song,
+    PoorRun { part: 1, block, end_block, percent: 34, rival: 0 },
+    selection.whole(song),
+  )
 }
 
 test reported {
@@ -50,8 +54,8 @@ test "a name can't control the terminal, or add a line" {
   song = Practice { ..drawn_song(1, 1000, 2, 1), names: ["\u{1b}[2J", "a\nb"] }
   var listing = List<u8>()
   cells(song, line => listing.extend(line))
-  found = Passage { part: 0, block: 0, end_block: 1, percent: 50, rival: 1 }
-  poor = passage(song, found, selection.whole(song))
+  found = PoorRun { part: 0, block: 0, end_block: 1, percent: 50, rival: 1 }
+  poor = poor_run(song, found, selection.whole(song))
   for text in [summary(song), poor, listing.utf8_lossy()] {
     expect not text.contains("\u{1b}") and not text.contains("a\nb")
   }

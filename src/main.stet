@@ -210,8 +210,8 @@ fn play(file: cli.File, named: [NamedVolume], others: Volume, request: Request, 
     chosen = volumes.choose(song.names, named, others)
     selected = request.select(song)
     write_wav(player.at_volumes(song, chosen), selected, output)
-    for poor in separation.poor_passages(song, chosen, selected.span) {
-      io.print_error(describe.passage(song, poor, selected.span))
+    for poor in separation.poor_runs(song, chosen, selected.span) {
+      io.print_error(describe.poor_run(song, poor, selected.span))
     }
   })
 }

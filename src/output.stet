@@ -79,7 +79,7 @@ fn may_replace(out: Path, kind: Kind) -> Bool {
     if succeeds and result and io.holds(out.display(), contents) {
       has_nothing_to_lose(out) or match kind {
         :practice_file => contents.starts_with("CHOIRMIX")
-        :playback => wav.has_mark(contents)
+        :playback => wav.has_stamp(contents)
       }
     }
   }
@@ -91,7 +91,7 @@ fn may_replace(out: Path, kind: Kind) -> Bool {
   match kind {
     :practice_file =>
       file.read_exact(0, practice.magic.size) is some(start) and start == practice.magic.bytes
-    :playback => wav.is_marked(file.size(), (at, size) => read_exact(file, at, size))
+    :playback => wav.is_stamped(file.size(), (at, size) => read_exact(file, at, size))
   }
 }
 

@@ -79,14 +79,14 @@ pub fn Playback.write_wav<E>(self, selected: Selection, gain: F32, add: fn([u8])
   }
 
   length = selected.length() else panic("a selection that's too long was refused")
-  add(wav.header(@song.rate, length, wav.mark_size))
+  add(wav.header(@song.rate, length, wav.stamp_size))
   for turn in 0..selected.repeat {
     @write_pause(selected.span, selected.pause_after(turn), gain, add)
     @write_passage(selected.span, gain, add)
   }
 
   @write_pause(selected.span, selected.pause_after(selected.repeat), gain, add)
-  add(wav.mark(length))
+  add(wav.stamp(length))
 }
 
 fn Playback.write_passage<E>(self, passage: Span, gain: F32, add: fn([u8]) fails E) {

@@ -13,7 +13,7 @@ fn heard_in(playback: Playback, span: Span, gain: F32) -> List<F32> {
 fn written(playback: Playback, selected: Selection, gain: F32) -> List<F32> {
   var file = List<u8>()
   playback.write_wav(selected, gain, bytes => file.extend(bytes))
-  expect wav.is_marked(file.size, (at, size) => copy file[at..at + size])
+  expect wav.is_stamped(file.size, (at, size) => copy file[at..at + size])
   samples_of(file)
 }
 

@@ -1,4 +1,4 @@
-// Finds the passages where the parts can't be told apart at the chosen volumes.
+// Finds the runs of blocks in which the parts can't be told apart at the chosen volumes.
 import ./practice { Practice }
 import ./selection { Span }
 import ./shares { Shares, whole }
@@ -6,7 +6,7 @@ import ./volumes { Volume }
 
 // A run of blocks in which a part is poorly separated. `percent` of its sound follows a volume that
 // isn't its own, and more of that follows `rival`'s than any other part's.
-pub data Passage { part: Int, block: Int, end_block: Int, percent: Int, rival: Int }
+pub data PoorRun { part: Int, block: Int, end_block: Int, percent: Int, rival: Int }
 
 // How many 32nds of one part's sound in one block go astray to each part.
 type Stray = List<u8>
@@ -16,7 +16,7 @@ spec fn overlaps(block: Int, hop: Int, span: Span) -> Bool {
   (16 * block - 1) * hop < span.end and span.start < (16 * block + 15) * hop
 }
 
-pub fn poor_passages(song: Practice, chosen: [Volume], span: Span) -> List<Passage> {
+pub fn poor_runs(song: Practice, chosen: [Volume], span: Span) -> List<PoorRun> {
   require chosen.size == song.names.size, span.end <= song.length
 
   // Every block that's played is judged by its own map, and is reported just if it's poor. No other
@@ -51,7 +51,7 @@ pub fn poor_passages(song: Practice, chosen: [Volume], span: Span) -> List<Passa
     for part, follows in song.map(index).follows { strays[part].push(stray(part, follows, chosen)) }
   }
 
-  find_passages(strays)
+  find_runs(strays)
 }
 
 // Following a part that has the same volume does no harm.
@@ -68,38 +68,37 @@ fn stray(part: Int, follows: Shares, chosen: [Volume]) -> Stray {
 
 spec fn is_over_a_fifth(stray: [u8]) -> Bool { stray.sum() >= 7 }
 
-// The passage's blocks are all poor, and those on either side aren't.
-spec fn is_whole_run(passage: Passage, blocks: [Stray]) -> Bool {
-  0 <= passage.block < passage.end_block <= blocks.size
-    and every block in passage.block..passage.end_block { is_over_a_fifth(blocks[block]) }
-    and (passage.block == 0 or not is_over_a_fifth(blocks[passage.block - 1]))
-    and (passage.end_block == blocks.size or not is_over_a_fifth(blocks[passage.end_block]))
+// The run's blocks are all poor, and those on either side aren't.
+spec fn is_whole_run(run: PoorRun, blocks: [Stray]) -> Bool {
+  0 <= run.block < run.end_block <= blocks.size
+    and every block in run.block..run.end_block { is_over_a_fifth(blocks[block]) }
+    and (run.block == 0 or not is_over_a_fifth(blocks[run.block - 1]))
+    and (run.end_block == blocks.size or not is_over_a_fifth(blocks[run.end_block]))
 }
 
-spec fn taken_by(other: Int, run: [Stray]) -> Int { run.sum(stray => stray.get(other) else 0) }
+spec fn taken_by(other: Int, blocks: [Stray]) -> Int {
+  blocks.sum(stray => stray.get(other) else 0)
+}
 
 // Over the whole run, no part takes more than the rival.
-spec fn is_worst(rival: Int, run: [Stray]) -> Bool {
-  run.size > 0
-    and 0 <= rival < run[0].size
-    and every other in 0..run[0].size { taken_by(other, run) <= taken_by(rival, run) }
+spec fn is_worst(rival: Int, blocks: [Stray]) -> Bool {
+  blocks.size > 0
+    and 0 <= rival < blocks[0].size
+    and every other in 0..blocks[0].size { taken_by(other, blocks) <= taken_by(rival, blocks) }
 }
 
-spec fn is_right(passage: Passage, blocks: [Stray]) -> Bool {
-  is_whole_run(passage, blocks)
-    and is_worst(passage.rival, blocks[passage.block..passage.end_block])
+spec fn is_right(run: PoorRun, blocks: [Stray]) -> Bool {
+  is_whole_run(run, blocks) and is_worst(run.rival, blocks[run.block..run.end_block])
 }
 
-spec fn is_reported(part: Int, block: Int, passages: [Passage]) -> Bool {
-  any passage in passages {
-    passage.part == part and passage.block <= block < passage.end_block
-  }
+spec fn is_reported(part: Int, block: Int, runs: [PoorRun]) -> Bool {
+  any run in runs { run.part == part and run.block <= block < run.end_block }
 }
 
 // `strays` has a list of blocks for each part.
-fn find_passages(strays: [List<Stray>]) -> List<Passage> {
-  claim every passage in result {
-    0 <= passage.part < strays.size and is_right(passage, strays[passage.part])
+fn find_runs(strays: [List<Stray>]) -> List<PoorRun> {
+  claim every run in result {
+    0 <= run.part < strays.size and is_right(run, strays[run.part])
   }
 
   // No poor block goes unreported.
@@ -112,32 +111,32 @@ fn find_passages(strays: [List<Stray>]) -> List<Passage> {
   // They're in the order that they start.
   claim every i in 1..result.size { result[i - 1].block <= result[i].block }
 
-  var passages = List<Passage>()
-  for part, blocks in strays { passages.append(passages_of(part, blocks)) }
-  passages.sorted_by(passage => passage.block)
+  var runs = List<PoorRun>()
+  for part, blocks in strays { runs.append(runs_of(part, blocks)) }
+  runs.sorted_by(run => run.block)
 }
 
-fn passages_of(part: Int, blocks: [Stray]) -> List<Passage> {
-  claim every passage in result { passage.part == part and is_right(passage, blocks) }
+fn runs_of(part: Int, blocks: [Stray]) -> List<PoorRun> {
+  claim every run in result { run.part == part and is_right(run, blocks) }
   claim every block, stray in blocks {
     if is_over_a_fifth(stray) { is_reported(part, block, result) }
   }
 
-  var passages = List<Passage>(), start = 0
+  var runs = List<PoorRun>(), start = 0
   for block, stray in blocks {
     invariant every k in start..block { is_over_a_fifth(blocks[k]) }
     invariant start == 0 or not is_over_a_fifth(blocks[start - 1])
     invariant every k in 0..start {
-      if is_over_a_fifth(blocks[k]) { is_reported(part, k, passages) }
+      if is_over_a_fifth(blocks[k]) { is_reported(part, k, runs) }
     }
 
     if is_poor(stray) { continue }
-    if start < block { passages.push(summarize(part, start, blocks[start..block])) }
+    if start < block { runs.push(summarize(part, start, blocks[start..block])) }
     start = block + 1
   }
 
-  if start < blocks.size { passages.push(summarize(part, start, blocks[start..])) }
-  passages
+  if start < blocks.size { runs.push(summarize(part, start, blocks[start..])) }
+  runs
 }
 
 // More than a fifth astray means that the part, played alone, is under 7 dB above its error. Two
@@ -148,16 +147,16 @@ fn is_poor(stray: [u8]) -> Bool {
   5 * stray.sum(share => Int(share)) > whole
 }
 
-fn summarize(part: Int, block: Int, run: [Stray]) -> Passage {
-  claim result.part == part and result.block == block and result.end_block == block + run.size
-  claim is_worst(result.rival, run)
+fn summarize(part: Int, block: Int, blocks: [Stray]) -> PoorRun {
+  claim result.part == part and result.block == block and result.end_block == block + blocks.size
+  claim is_worst(result.rival, blocks)
 
-  totals = List.filled_by(run[0].size, other => run.sum(stray => Int(stray[other])))
-  Passage {
+  totals = List.filled_by(blocks[0].size, other => blocks.sum(stray => Int(stray[other])))
+  PoorRun {
     part,
     block,
-    end_block: block + run.size,
-    percent: 100 * totals.sum() / (whole * run.size),
+    end_block: block + blocks.size,
+    percent: 100 * totals.sum() / (whole * blocks.size),
     rival: totals.find_max_by(total => total) else panic("there's a part"),
   }
 }

@@ -6,8 +6,8 @@ import ./packed { packed }
 import ./singers { Note, hold, sing }
 import ./wav_files { samples_of, wav_file }
 
-fn whole_report(song: Practice, chosen: [Volume]) -> List<Passage> {
-  poor_passages(song, chosen, selection.whole(song))
+fn whole_report(song: Practice, chosen: [Volume]) -> List<PoorRun> {
+  poor_runs(song, chosen, selection.whole(song))
 }
 
 // A block lasts 0.68 s. The second part joins the first for blocks 2 and 3, a little out of tune.
@@ -21,10 +21,10 @@ fn unison_in_the_middle() -> Practice {
 }
 
 test "a unison is reported for both of its parts, and nothing else is" {
-  passages = whole_report(unison_in_the_middle(), [200, 100, 100])
-  expect passages.map(found => (found.part, found.block, found.end_block, found.rival))
+  runs = whole_report(unison_in_the_middle(), [200, 100, 100])
+  expect runs.map(found => (found.part, found.block, found.end_block, found.rival))
     == [(0, 2, 4, 1), (1, 2, 4, 0)]
-  expect passages.all(found => 25 <= found.percent <= 55)
+  expect runs.all(found => 25 <= found.percent <= 55)
 }
 
 test "a unison doesn't matter if its parts have one volume" {
@@ -35,7 +35,7 @@ test "a unison doesn't matter if its parts have one volume" {
 test "a soft part that has no share at all is reported" {
   song = packed([hold(392.0, 1500, 0.03), hold(392.0, 1500, 0.3)])
   expect whole_report(song, [400, 100])
-    == [Passage { part: 0, block: 0, end_block: 1, percent: 100, rival: 1 }]
+    == [PoorRun { part: 0, block: 0, end_block: 1, percent: 100, rival: 1 }]
 }
 
 test "a part that's only a murmur isn't reported" {
@@ -90,14 +90,13 @@ test "whether a part is judged depends on the levels, and never on pitch" (seed:
 
       song = packed([loud, soft, soft], sample_rate: rate)
       second_block = Span { start: 16 * song.hop(), end: 17 * song.hop() }
-      expect poor_passages(song, [0, 0, 100], second_block).any(found => found.part == 2)
-        == is_judged
+      expect poor_runs(song, [0, 0, 100], second_block).any(found => found.part == 2) == is_judged
     }
   }
 }
 
 // The report as NOTES.md gives it, a block at a time. A tie for the rival goes to the earlier part.
-fn plain_report(song: Practice, chosen: [Volume], span: Span) -> List<Passage> {
+fn plain_report(song: Practice, chosen: [Volume], span: Span) -> List<PoorRun> {
   var is_played = List.filled(song.blocks.size, false), current = 0
   hop = song.hop()
   for sample in span.start..span.end {
@@ -106,7 +105,7 @@ fn plain_report(song: Practice, chosen: [Volume], span: Span) -> List<Passage> {
   }
 
   follows = List.filled_by(song.blocks.size, block => song.map(block).follows)
-  var report = List<Passage>()
+  var report = List<PoorRun>()
   for block in 0..follows.size {
     for part in 0..chosen.size {
       is_bad = List.filled_by(follows.size, at => {
@@ -123,7 +122,7 @@ fn plain_report(song: Practice, chosen: [Volume], span: Span) -> List<Passage> {
       }
 
       percent = 100 * astray.sum() / 32 / (end_block - block)
-      report.push(Passage { part, block, end_block, percent, rival })
+      report.push(PoorRun { part, block, end_block, percent, rival })
     }
   }
 
@@ -165,8 +164,7 @@ test "the report is the plain one on a span, whose percentages and rivals come f
     ends = List.filled_by(2, _ => (1024 * rng.below(9) - 65 + rng.below(3)).clamp(0, song.length))
     if ends[0] == ends[1] { continue }
     span = Span { start: min(ends[0], ends[1]), end: max(ends[0], ends[1]) }
-    expect poor_passages(song, [0, 50, 100, 200], span)
-      == plain_report(song, [0, 50, 100, 200], span)
+    expect poor_runs(song, [0, 50, 100, 200], span) == plain_report(song, [0, 50, 100, 200], span)
   }
 }
 

@@ -2,7 +2,7 @@
 // at 1.
 
 const header_size = 44
-pub const mark_size = 20
+pub const stamp_size = 20
 
 // A WAV file counts its bytes, and its bytes per second, in 32 bits. These are the most that fit in
 // the files that we write.
@@ -225,15 +225,15 @@ pub fn header(rate: Rate, length: Length, extra: u8 = 0) -> List<u8> {
 
 // A chunk that follows the samples in the files that we write, to tell them from recordings.
 // Players skip it. It has the length, since an editor may keep a chunk that it doesn't know.
-pub fn mark(length: Length) -> List<u8> {
+pub fn stamp(length: Length) -> List<u8> {
   var output = copy "chmx".bytes
-  output.put_le32(mark_size - 8)
+  output.put_le32(stamp_size - 8)
   output.extend("choirmix")
   output.put_le32(u32(length))
   output
 }
 
-pub spec fn has_mark(file: [u8]) -> Bool {
+pub spec fn has_stamp(file: [u8]) -> Bool {
   file.starts_with("RIFF")
     and file.size > 20
     and file[file.size - 20..file.size - 16] == "chmx".bytes
@@ -241,12 +241,12 @@ pub spec fn has_mark(file: [u8]) -> Bool {
 }
 
 // Whether a file is as we write one in all but its samples. `read` is as for `locate`.
-pub fn is_marked<E>(file_size: Size, read: fn(Int, Int) -> List<u8> fails E) -> Bool {
-  length = Length.of((file_size - header_size - mark_size) / 2) else return false
+pub fn is_stamped<E>(file_size: Size, read: fn(Int, Int) -> List<u8> fails E) -> Bool {
+  length = Length.of((file_size - header_size - stamp_size) / 2) else return false
   start = read(0, header_size)
   rate = Rate.of(start.load_le32(24)) else return false
   end = header_size + 2 * length
-  start == header(rate, length, mark_size) and read(end, file_size - end) == mark(length)
+  start == header(rate, length, stamp_size) and read(end, file_size - end) == stamp(length)
 }
 
 // The loudest sample that 16 bits can hold.

@@ -144,36 +144,36 @@ test "what's written is a plain 16-bit file" (first: i16, second: i16) {
 }
 
 fn is_taken_for_ours(file: [u8]) -> Bool {
-  is_marked(file.size, (at, size) => copy file[at..at + size])
+  is_stamped(file.size, (at, size) => copy file[at..at + size])
 }
 
-fn marked_file() -> List<u8> {
-  header(8000, 2, mark_size) + encode([0.5, -0.5], 1.0) + mark(2)
+fn stamped_file() -> List<u8> {
+  header(8000, 2, stamp_size) + encode([0.5, -0.5], 1.0) + stamp(2)
 }
 
-test "the mark is an ordinary chunk, after the samples" {
+test "the stamp is an ordinary chunk, after the samples" {
   chunks = [chunk("fmt ", format_body(1, 1, 16)), chunk("data", [0, 0x40, 0, 0xc0])]
-  expect marked_file() == riff(chunks + [chunk("chmx", concat(["choirmix", u32(2).le_bytes()]))])
-  expect is_taken_for_ours(marked_file()) and not is_taken_for_ours(riff(chunks))
+  expect stamped_file() == riff(chunks + [chunk("chmx", concat(["choirmix", u32(2).le_bytes()]))])
+  expect is_taken_for_ours(stamped_file()) and not is_taken_for_ours(riff(chunks))
 }
 
 test "a change to anything but the samples makes a file someone else's" {
-  var file = marked_file()
+  var file = stamped_file()
   at = each(0..file.size)
   expect not is_taken_for_ours(file[..at]) and not is_taken_for_ours(file + [0])
   file[at] ^= 1
   expect is_taken_for_ours(file) == (44 <= at < 48)
 }
 
-test "the longest files are marked too, and their sizes still fit" {
+test "the longest files are stamped too, and their sizes still fit" {
   (length, riff_size) =
     each((max_length - 10, 0xffff_fffe), (max_length - 9, 0xffff_ffec), (max_length, 0xffff_fffe))
-  start = header(8000, length, mark_size)
+  start = header(8000, length, stamp_size)
   expect start.load_le32(riff_size_at) == riff_size and start.load_le32(data_size_at) == 2 * length
-  expect is_marked(44 + 2 * length + mark_size, (at, _) => if at == 0 {
+  expect is_stamped(44 + 2 * length + stamp_size, (at, _) => if at == 0 {
     copy start
   } else {
-    mark(length)
+    stamp(length)
   })
 }
 

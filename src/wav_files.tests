@@ -64,7 +64,7 @@ pub fn drone(cycle: [u8], length: Int, rate: Rate = 1024) -> List<u8> {
   file_of(1, 1, 8, List.filled_by(length, n => cycle[n % cycle.size]), rate)
 }
 
-// A 16-bit mono file, as `play` would write it but for the chunk that shows that it did.
+// A 16-bit mono file, as `play` would write it but for its stamp.
 pub fn wav_file(samples: [F32], rate: Rate = singers.rate) -> List<u8> {
   wav.header(rate, samples.size) + wav.encode(samples, 1.0)
 }

@@ -8,7 +8,7 @@ import ../wav_files { samples_of, wav_file }
 test "the base mix is the sum of the parts, and as long as the longest" with scenarios {
   with_song(() => {
     expect run_command("base song.choir -o base.wav") == CommandResult {}
-    expect bytes_in("base.wav").starts_with(wav.header(3000, 3000, wav.mark_size))
+    expect bytes_in("base.wav").starts_with(wav.header(3000, 3000, wav.stamp_size))
     expect closeness(samples_of(bytes_in("base.wav")), mixed([alto(), bass()], [1.0, 1.0])) > 30.0
   })
 }

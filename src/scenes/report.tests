@@ -9,7 +9,7 @@ import ../separation
 import ../singers { buzz, height_at, square_wave, tone }
 import ../wav_files { drone, wav_file }
 
-test "play reports the passages where separation is poor" with scenarios {
+test "play reports the times at which separation is poor" with scenarios {
   with_tool(() => {
     write_file("tenor.wav", wav_file(alto()))
     expect run_command("pack alto.wav tenor.wav bass.wav -o song.choir") == CommandResult {}
@@ -23,13 +23,13 @@ test "play reports the passages where separation is poor" with scenarios {
   })
 }
 
-test "play prints every poor passage, in order" with scenarios {
+test "play prints every poor run, in order" with scenarios {
   with_tool(() => {
     song = drawn_song(1, 1000, 3, 20)
     write_file("song.choir", song.encode())
     all = selection.whole(song)
-    passages = separation.poor_passages(song, [0, 0, 100], all)
-    report = passages.map(poor => describe.passage(song, poor, all))
+    runs = separation.poor_runs(song, [0, 0, 100], all)
+    report = runs.map(poor => describe.poor_run(song, poor, all))
     result = run_command(`play song.choir -v "part 3=100" --others 0 -o out`)
     expect result.stderr.lines().map(line => "{line}") == report and report.size > 8
   })
