@@ -1,26 +1,30 @@
 // Compresses one block of the mix, with loss.
 //
-// A bin is stored as a level from -127 to 127, and stands for (level × step)², with the level's
-// sign. So weak bins are stored more finely than strong ones, and a quiet part is still there when
-// it's turned up. A block is a byte for each frame's step, and then the range-coded levels, a row
-// at a time from the lowest bin. A block that's all zeros takes no bytes.
+// A bin is stored as a multiple of its frame's step, from -127 to 127, and stands for
+// (multiple × step)², with the multiple's sign. So weak bins are stored more finely than strong
+// ones, and a quiet part is still there when it's turned up. A block is a byte for each frame's
+// step, and then the range-coded multiples, a row at a time from the lowest bin. A block that's all
+// zeros takes no bytes.
 import ./mdct { Hop, Row, block_frames, hush_energy }
 import ./range_coder { Decoder, Encoder, Model }
 
 pub type Quality = Int where 1 <= it <= 10
 
-const max_level = 127
+const max_multiple = 127
 
 // The steps are an eighth of an octave apart. The finest loses less than a 16-bit sample does.
 const steps: List<F32> = List.filled_by(256, code => F32((F64(code) / 8.0 - 8.0).exp2()))
 
-type Levels = [i8; block_frames]
+type Multiples = [i8; block_frames]
 
 pub fn encode(rows: [Row], quality: Quality) -> List<u8> {
-  var codes = choose_steps(rows, quality), levels = quantize(rows, steps_of(codes))
-  while refine_lost_frames(rows, levels, edit codes) { levels = quantize(rows, steps_of(codes)) }
-  if levels.all(row => is_zero(row)) { return [] }
-  concat([codes, encode_levels(levels)])
+  var codes = choose_steps(rows, quality), multiples = quantize(rows, steps_of(codes))
+  while refine_lost_frames(rows, multiples, edit codes) {
+    multiples = quantize(rows, steps_of(codes))
+  }
+
+  if multiples.all(row => is_zero(row)) { return [] }
+  concat([codes, encode_multiples(multiples)])
 }
 
 // Returns none if the block is too short to hold its steps.
@@ -29,15 +33,15 @@ pub simd fn decode(stored: [u8], hop: Hop) -> List<Row>? {
   if stored.is_empty() { return rows }
 
   step = steps_of(try stored.slice(0, block_frames))
-  decode_levels(stored[block_frames..], hop, (bin, levels) => {
-    for lane in 0..block_frames { rows[bin][lane] = value_of(levels[lane], step[lane]) }
+  decode_multiples(stored[block_frames..], hop, (bin, multiples) => {
+    for lane in 0..block_frames { rows[bin][lane] = value_of(multiples[lane], step[lane]) }
   })
 
   rows
 }
 
-inline fn value_of(level: i8, step: F32) -> F32 {
-  root = F32(level) * step
+inline fn value_of(multiple: i8, step: F32) -> F32 {
+  root = F32(multiple) * step
   root * root.abs()
 }
 
@@ -47,9 +51,9 @@ fn steps_of(codes: [u8]) -> Row {
   step
 }
 
-// Each frame gets the finest step that keeps within two limits. The first is on its highest level,
-// which sets how exact a clean tone is. The second is on the sum of its levels, so that hiss
-// doesn't take more bits than singing does.
+// Each frame gets the finest step that keeps within two limits. The first is on its highest
+// multiple, which sets how exact a clean tone is. The second is on the sum of its multiples, so
+// that hiss doesn't take more bits than singing does.
 simd fn choose_steps(rows: [Row], quality: Quality) -> [u8; block_frames] {
   var highest = [F32(0); block_frames], total = [F32(0); block_frames]
   for row in rows {
@@ -72,14 +76,18 @@ simd fn choose_steps(rows: [Row], quality: Quality) -> [u8; block_frames] {
 // A noise with every pitch at once, such as a clap, can get a step that's larger than all its bins.
 // So this gives a finer step to each frame whose error is over a quarter of its energy, unless it's
 // only a hush. Returns whether there were any. The finest step leaves none.
-simd fn refine_lost_frames(rows: [Row], levels: [Levels], edit codes: [u8; block_frames]) -> Bool {
-  require levels.size == rows.size
+simd fn refine_lost_frames(
+  rows: [Row],
+  multiples: [Multiples],
+  edit codes: [u8; block_frames],
+) -> Bool {
+  require multiples.size == rows.size
 
   step = steps_of(codes)
   var energy = [F32(0); block_frames], error = [F32(0); block_frames]
   for bin, row in rows {
     for lane in 0..block_frames {
-      miss = row[lane] - value_of(levels[bin][lane], step[lane])
+      miss = row[lane] - value_of(multiples[bin][lane], step[lane])
       energy[lane] += row[lane] * row[lane]
       error[lane] += miss * miss
     }
@@ -97,22 +105,22 @@ simd fn refine_lost_frames(rows: [Row], levels: [Levels], edit codes: [u8; block
   found
 }
 
-simd fn quantize(rows: [Row], step: Row) -> List<Levels> {
-  var levels = List.filled(rows.size, [i8(0); block_frames])
+simd fn quantize(rows: [Row], step: Row) -> List<Multiples> {
+  var multiples = List.filled(rows.size, [i8(0); block_frames])
   for bin, row in rows {
     for lane in 0..block_frames {
       // Rounding down a little more often than up saves more in bits than it adds in error.
       root = (row[lane].abs().sqrt() / step[lane] + 0.4).copysign(row[lane])
-      levels[bin][lane] = i8(root.to_int_clamped(-max_level, max_level))
+      multiples[bin][lane] = i8(root.to_int_clamped(-max_multiple, max_multiple))
     }
   }
 
-  levels
+  multiples
 }
 
-inline fn is_zero(levels: Levels) -> Bool { levels == [i8(0); block_frames] }
+inline fn is_zero(multiples: Multiples) -> Bool { multiples == [i8(0); block_frames] }
 
-// A level's size is coded as its number of bits, in unary, and then the bits below the highest.
+// A multiple's size is coded as its number of bits, in unary, and then the bits below the highest.
 const max_width = 7
 const context_count = 16
 
@@ -122,8 +130,8 @@ type Models {
   second_bit: [[Model; max_width]; context_count] = [[Model.new(); max_width]; context_count],
 }
 
-// The sizes of the levels in the row being coded and the two below it, which predict the next one.
-// Each has two spare lanes before its first frame, and one after its last.
+// The sizes of the multiples in the row being coded and the two below it, which predict the next
+// one. Each has two spare lanes before its first frame, and one after its last.
 type Neighbors { current: Sizes = no_sizes, below: Sizes = no_sizes, far_below: Sizes = no_sizes }
 type Sizes = [u8; block_frames + 3]
 
@@ -149,17 +157,17 @@ inline fn Neighbors.next_row(edit self) {
   @current = no_sizes
 }
 
-fn encode_levels(rows: [Levels]) -> List<u8> {
+fn encode_multiples(rows: [Multiples]) -> List<u8> {
   var encoder = Encoder.new(), models = Models {}, neighbors = Neighbors {}
   for row in rows {
     neighbors.next_row()
     encoder.put(edit models.row_is_zero[neighbors.row_context()], is_zero(row))
     if is_zero(row) { continue }
 
-    for lane, level in row {
-      size = u8(level.abs())
+    for lane, multiple in row {
+      size = u8(multiple.abs())
       put_size(edit encoder, edit models, neighbors.context(lane), size)
-      if size != 0 { encoder.put_even(level < 0) }
+      if size != 0 { encoder.put_even(multiple < 0) }
       neighbors.note(lane, size)
     }
   }
@@ -168,7 +176,7 @@ fn encode_levels(rows: [Levels]) -> List<u8> {
 }
 
 // Calls `visit` with each row that isn't all zeros.
-inline fn decode_levels(stored: [u8], hop: Hop, visit: fn(Int, Levels)) {
+inline fn decode_multiples(stored: [u8], hop: Hop, visit: fn(Int, Multiples)) {
   var decoder = Decoder(stored), models = Models {}, neighbors = Neighbors {}
   for bin in 0..hop {
     neighbors.next_row()

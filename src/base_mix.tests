@@ -1,6 +1,6 @@
 import random
 
-type Level = i8 where it >= -max_level
+type Multiple = i8 where it >= -max_multiple
 
 // Peaks of `height` every 20 bins, over noise that's 40 dB lower.
 fn harmonics(height: F64) -> List<Row> {
@@ -27,12 +27,12 @@ fn decibels_above_error(rows: [Row], quality: Quality) -> F64 {
   10.0 * (signal / error).log10()
 }
 
-test "levels read back exactly" (placed: List<(u8, u8, Level)>) {
+test "the bins' multiples read back exactly" (placed: List<(u8, u8, Multiple)>) {
   var rows = List.filled(64, [i8(0); block_frames])
-  for (bin, lane, level) in placed { rows[bin % 64][lane % 16] = level }
+  for (bin, lane, multiple) in placed { rows[bin % 64][lane % 16] = multiple }
 
   var decoded = List.filled(64, [i8(0); block_frames])
-  decode_levels(encode_levels(rows), 64, (bin, row) => decoded[bin] = row)
+  decode_multiples(encode_multiples(rows), 64, (bin, row) => decoded[bin] = row)
   expect decoded == rows
 }
 
@@ -43,14 +43,14 @@ test "the error is as small at any loudness" {
 // Noise up to some pitch, of an even or a random size, with a tone that may be lost in it or far
 // above it. The noise is from 80 dB below full scale to 20 dB above.
 fn drawn_frame(edit rng: random.Rng, hop: Hop) -> List<F64> {
-  (level, is_even) = (10.0.pow(5.0 * rng.float() - 4.0), rng.chance(0.3))
+  (height, is_even) = (10.0.pow(5.0 * rng.float() - 4.0), rng.chance(0.3))
   width = hop >> rng.below(4)
   var bins = List.filled(hop, 0.0)
   for edit value in bins[..width] {
-    value = level * if is_even { 1.0 } else { rng.normal() }
+    value = height * if is_even { 1.0 } else { rng.normal() }
   }
 
-  bins[rng.below(hop)] += level * 10.0.pow(4.0 * rng.float() - 1.0)
+  bins[rng.below(hop)] += height * 10.0.pow(4.0 * rng.float() - 1.0)
   bins
 }
 

@@ -17,7 +17,7 @@ pub spec fn is_choice(maps: [List<u8>], blocks: [Drafts]) -> Bool {
 }
 
 // Picks one draft for each block. All the blocks go down the prices together, so a byte buys about
-// as much in each, and what a solo doesn't need is left for the passages where parts collide.
+// as much in each, and what a solo doesn't need is left for the blocks where parts collide.
 pub fn choose(blocks: [Drafts], budget: Int) -> List<List<u8>> {
   claim is_choice(result, blocks)
 

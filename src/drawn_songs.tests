@@ -43,8 +43,8 @@ fn drawn_layout(edit rng: random.Rng) -> Layout {
 fn drawn_tiles(edit rng: random.Rng, parts: Int) -> Tiles {
   habits = List.filled_by(parts, _ => (rng.below(4), rng.float().powi(2)))
   tiles_where(parts, (part, band, _) => {
-    (habit, level) = habits[part]
+    (habit, energy) = habits[part]
     is_singing = habit < 2 or (habit == 2 and band * parts / 256 == part)
-    if is_singing { level * rng.float().powi(4) } else { 0.0 }
+    if is_singing { energy * rng.float().powi(4) } else { 0.0 }
   })
 }

@@ -235,18 +235,18 @@ fn pack_block(
   }
 
   var mix = List.filled(transform.hop, [F32(0); block_frames]), measured = List<Measured>()
-  var levels = List<F64>()
+  var mean_squares = List<F64>()
   for part, excerpt in excerpts {
-    (rows, level) = excerpt.analyze(index, transform) catch problem {
+    (rows, mean_square) = excerpt.analyze(index, transform) catch problem {
       fail Refusal.bad_track(part, problem)
     }
 
     measured.push(grid.measure(rows, transform.hop))
-    levels.push(level)
+    mean_squares.push(mean_square)
     add_rows(edit mix, rows)
   }
 
-  (base_mix.encode(mix, quality), draft_maps(measured, levels, transform.hop))
+  (base_mix.encode(mix, quality), draft_maps(measured, mean_squares, transform.hop))
 }
 
 // The energies are zero just where the spectra are.
@@ -272,7 +272,7 @@ spec fn are_tiles_of(tiles: Tiles, spectra: [List<Row>], hop: Hop) -> Bool {
   }
 }
 
-fn draft_maps(measured: [Measured], levels: [F64], hop: Hop) -> Drafts {
+fn draft_maps(measured: [Measured], mean_squares: [F64], hop: Hop) -> Drafts {
   claim every spectra: List<List<Row>> {
     if are_measures(measured, spectra, hop) {
       every stored in result.maps {
@@ -287,15 +287,15 @@ fn draft_maps(measured: [Measured], levels: [F64], hop: Hop) -> Drafts {
     if are_measures(measured, spectra, hop) { are_tiles_of(tiles, spectra, hop) }
   }
 
-  Drafts { maps: planner.propose(tiles).map(layout => draft_map(layout, tiles, levels)) }
+  Drafts { maps: planner.propose(tiles).map(layout => draft_map(layout, tiles, mean_squares)) }
 }
 
-fn draft_map(layout: Layout, tiles: Tiles, levels: [F64]) -> List<u8> {
+fn draft_map(layout: Layout, tiles: Tiles, mean_squares: [F64]) -> List<u8> {
   claim ShareMap.decode(result, tiles.of_part.size) is some(map)
     and map.follows.size == tiles.of_part.size
     and every cell in map.cells { respects_silence(cell, tiles) }
 
-  ShareMap.measure(layout, tiles, levels).encode()
+  ShareMap.measure(layout, tiles, mean_squares).encode()
 }
 
 simd fn add_rows(edit sums: [Row], rows: [Row]) {

@@ -146,7 +146,7 @@ fn find_rests(sums: [Energy], parts: Int) -> List<List<Int>> {
 
     for part, energy in energies {
       if energy > 0 { continue }
-      for level in 0..frame.bit_width() { _ = rests[frame >> level].push_unique(part) }
+      for shift in 0..frame.bit_width() { _ = rests[frame >> shift].push_unique(part) }
     }
   }
 

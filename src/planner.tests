@@ -121,9 +121,9 @@ test "no map merges a rest with singing, whoever rests and whenever" (rests: [u1
 }
 
 test "silence, or one part alone, is one cell" {
-  level = each(0.0, 1.0)
+  energy = each(0.0, 1.0)
   expect finest_cells(tiles_where(each(1, 3), (part, _, _) => if part == 0 {
-    level
+    energy
   } else {
     0.0
   })).size == 1

@@ -54,22 +54,22 @@ pub fn Playback.peak(self) -> F32 {
 
 // Returns what to multiply the whole song by, so that it doesn't clip.
 pub fn gain_to_fit(peak: F32) -> F32 {
-  if peak > wav.max_level { wav.max_level / peak } else { 1.0 }
+  if peak > wav.max_output { wav.max_output / peak } else { 1.0 }
 }
 
 pub fn Playback.write_wav<E>(self, selected: Selection, gain: F32, add: fn([u8]) fails E) {
   // Every time through is the same span, and there's one pause before each and one after the last.
-  claim before Playback.write_passage(playback, span, level, _) {
+  claim before Playback.write_passage(playback, span, given_gain, _) {
     identical(playback, self)
       and span == selected.span
-      and identical(level, gain)
+      and identical(given_gain, gain)
       and Playback.write_pause.calls.size == Playback.write_passage.calls.size + 1
   }
 
-  claim before Playback.write_pause(playback, span, pause, level, _) {
+  claim before Playback.write_pause(playback, span, pause, given_gain, _) {
     identical(playback, self)
       and span == selected.span
-      and identical(level, gain)
+      and identical(given_gain, gain)
       and pause == selected.pause_after(Playback.write_passage.calls.size)
   }
 

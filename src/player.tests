@@ -139,16 +139,18 @@ test "the extreme volumes give silence, and a mix that doesn't clip" {
 
   loudest = heard(at_volumes(song, List.filled(3, u32.max_value())))
   plain = base(song)
-  expect peak_of(loudest) == wav.max_level
-  expect closeness(loudest, mixed([heard(plain)], [wav.max_level / plain.peak()])) > 60.0
+  expect peak_of(loudest) == wav.max_output
+  expect closeness(loudest, mixed([heard(plain)], [wav.max_output / plain.peak()])) > 60.0
 }
 
 test "the loudest moment sets the gain, wherever it is" {
   from = each(0.1, 6.0, 11.5)
-  song = packed([sing([Note { pitch: 392.0, from, to: from + 0.3, level: 0.5 }], 12 * rate)])
+  song = packed([sing([Note { pitch: 392.0, from, to: from + 0.3, height: 0.5 }], 12 * rate)])
   plain = heard(base(song))
-  expect closeness(heard(at_volumes(song, [400])), mixed([plain], [wav.max_level / peak_of(plain)]))
-    > 60.0
+  expect closeness(
+    heard(at_volumes(song, [400])),
+    mixed([plain], [wav.max_output / peak_of(plain)]),
+  ) > 60.0
 }
 
 test "every sample comes back, at the edges of a block and of a batch" {
@@ -195,9 +197,9 @@ test "a fade is one straight line, at the edges of a pause's pieces" {
   expect played.size == fade + 10 + fade and played[fade..fade + 10] == all[span.start..span.end]
   for k in 1..=fade {
     // Both files were rounded to 16 bits.
-    level = F32(fade - k) / F32(fade)
-    expect played[fade - k].is_near(all[span.start - k] * level, 1.01 / 32768.0)
-    expect played[fade + 9 + k].is_near(all[span.end - 1 + k] * level, 1.01 / 32768.0)
+    factor = F32(fade - k) / F32(fade)
+    expect played[fade - k].is_near(all[span.start - k] * factor, 1.01 / 32768.0)
+    expect played[fade + 9 + k].is_near(all[span.end - 1 + k] * factor, 1.01 / 32768.0)
   }
 }
 

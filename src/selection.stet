@@ -53,7 +53,7 @@ pub fn Selection.length(self) -> Length? {
 }
 
 // What the sample that's `k` places outside a passage is multiplied by, in units of 1 / `fade`.
-spec fn level(fade: Int, k: Int) -> Int { max(fade - k, 0) }
+spec fn fade_factor(fade: Int, k: Int) -> Int { max(fade - k, 0) }
 
 // The pause that comes once the span has been played this many times.
 pub fn Selection.pause_after(self, turns: Int) -> Pause {
@@ -61,8 +61,9 @@ pub fn Selection.pause_after(self, turns: Int) -> Pause {
   // is as long as will fit.
   claim if turns != 0 and turns != @repeat {
     result.length == @gap
-      and result.fade_out == (if level(@fade_out, @gap + 1) == 0 { @fade_out } else { @gap + 1 })
-      and result.fade_in == (if level(@fade_in, @gap + 1) == 0 { @fade_in } else { @gap + 1 })
+      and result.fade_out
+        == (if fade_factor(@fade_out, @gap + 1) == 0 { @fade_out } else { @gap + 1 })
+      and result.fade_in == (if fade_factor(@fade_in, @gap + 1) == 0 { @fade_in } else { @gap + 1 })
   }
 
   // The file opens with a whole fade in, and closes with a whole fade out.
@@ -77,14 +78,14 @@ pub fn Selection.pause_after(self, turns: Int) -> Pause {
   // A fade is never cut off with a click, since it's silent by the pause's far end.
   claim every k: Int {
     if k > result.length {
-      level(result.fade_out, k) == 0 and level(result.fade_in, k) == 0
+      fade_factor(result.fade_out, k) == 0 and fade_factor(result.fade_in, k) == 0
     }
   }
 
-  // Two fades that overlap are no louder than the song, since their levels add up to at most 1.
+  // Two fades that overlap are no louder than the song, since their factors add up to at most 1.
   claim every k in 1..=result.length {
-    level(result.fade_out, k) * result.fade_in
-        + level(result.fade_in, result.length + 1 - k) * result.fade_out
+    fade_factor(result.fade_out, k) * result.fade_in
+        + fade_factor(result.fade_in, result.length + 1 - k) * result.fade_out
       <= result.fade_out * result.fade_in
   }
 

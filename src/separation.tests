@@ -51,11 +51,11 @@ test "maps too coarse to separate anything are reported as that" {
 }
 
 test "a part is judged down to 30 dB below the choir, and 60 dB below full scale" {
-  // This note's mean square is 0.625 of its level's square, so 0.00126 is at 60 dB. It fills a
+  // This note's mean square is 0.625 of its height's square, so 0.00126 is at 60 dB. It fills a
   // block.
-  (level, other, is_judged) =
+  (height, other, is_judged) =
     each((0.0106, 0.3, true), (0.0085, 0.3, false), (0.0015, 0.01, true), (0.0011, 0.01, false))
-  song = packed([hold(200.0, 1920, level), hold(200.0, 1920, other)])
+  song = packed([hold(200.0, 1920, height), hold(200.0, 1920, other)])
   expect whole_report(song, [400, 100]).any(found => found.part == 0) == is_judged
 }
 
@@ -77,14 +77,14 @@ fn drawn_sound(edit rng: random.Rng, rate: Int, mean_square: F64) -> List<F32> {
 
 // The last two parts are the same, so the last is poor whenever it's judged. It's a twentieth of a
 // decibel to one side of a limit, and well above the other limit.
-test "whether a part is judged depends on the levels, and never on pitch" (seed: u32) {
+test "whether a part is judged depends on how loud the parts are, and never on pitch" (seed: u32) {
   var rng = random.new(seed)
   rate = [8000, 16_000, 44_100][rng.below(3)]
   for (limit, choir) in [(1e-6, 1e-4), (1e-4, 0.1)] {
     for is_judged in [false, true] {
-      level = limit * F64(10).pow(if is_judged { 0.005 } else { -0.005 })
-      soft = drawn_sound(edit rng, rate, level)
-      loud = drawn_sound(edit rng, rate, choir - 2.0 * level)
+      mean_square = limit * F64(10).pow(if is_judged { 0.005 } else { -0.005 })
+      soft = drawn_sound(edit rng, rate, mean_square)
+      loud = drawn_sound(edit rng, rate, choir - 2.0 * mean_square)
       stored = samples_of(wav_file(soft))
       expect (stored.sum(sample => F64(sample).powi(2)) / F64(stored.size) > limit) == is_judged
 
@@ -140,10 +140,10 @@ fn plain_astray(blocks: [List<Shares>], part: Int, chosen: [Volume]) -> List<Int
   astray
 }
 
-type Level = soft | plain | loud
+type Setting = soft | plain | loud
 
-test "the report on a drawn song is the plain one" (seed: u32, levels: [Level; 5]) {
-  chosen = levels[..2 + seed % 4].map(level => Volume(100 * Int(level)))
+test "the report on a drawn song is the plain one" (seed: u32, settings: [Setting; 5]) {
+  chosen = settings[..2 + seed % 4].map(setting => Volume(100 * Int(setting)))
   song = drawn_song(seed, 1000, chosen.size, 8)
   expect whole_report(song, chosen) == plain_report(song, chosen, selection.whole(song))
 }
@@ -155,7 +155,7 @@ test "the report is the plain one on a long song, where runs start at all times 
 }
 
 // Blocks start at 960, 1,984 and so on, and these spans start and end within a sample of one.
-test "the report is the plain one on a span, whose percentages and rivals come from its own blocks" (
+test "the report is the plain one on a span, with percentages and rivals from its own blocks" (
   seed: u32,
 ) {
   song = drawn_song(seed, 1000, 4, 8)

@@ -71,9 +71,9 @@ pub spec fn respects_silence(cell: Cell, tiles: Tiles) -> Bool {
 }
 
 // The shares come from the tiles alone, so they keep the rules whatever layout was proposed.
-// `levels` has each part's mean square in the block.
-pub fn ShareMap.measure(take layout: Layout, tiles: Tiles, levels: [F64]) -> ShareMap {
-  require levels.size == tiles.of_part.size
+// `mean_squares` says how loud each part is in the block, with every pitch counting alike.
+pub fn ShareMap.measure(take layout: Layout, tiles: Tiles, mean_squares: [F64]) -> ShareMap {
+  require mean_squares.size == tiles.of_part.size
 
   claim result.follows.size == tiles.of_part.size
   claim every cell in result.cells { respects_silence(cell, tiles) }
@@ -83,9 +83,11 @@ pub fn ShareMap.measure(take layout: Layout, tiles: Tiles, levels: [F64]) -> Sha
     if step is :keep(precision) { cells.push(measure_cell(area, precision, tiles)) }
   }
 
-  faint = faint_level(levels)
-  follows =
-    List.filled_by(tiles.parts(), part => measure_follows(part, cells, tiles, levels[part] > faint))
+  faint = faint_limit(mean_squares)
+  follows = List.filled_by(
+    tiles.parts(),
+    part => measure_follows(part, cells, tiles, mean_squares[part] > faint),
+  )
   ShareMap(layout, cells, follows)
 }
 
@@ -97,9 +99,10 @@ fn measure_cell(area: Area, precision: Precision, tiles: Tiles) -> Cell {
   Cell { area, shares: Shares.of(energies, precision) }
 }
 
-// A part that's no louder than this is taken to be room noise, with nothing to separate. It's 30 dB
-// below the choir, or a hush. The tiles can't tell, since they count the treble for more.
-fn faint_level(levels: [F64]) -> F64 { max(levels.sum() / 1000.0, hush_energy) }
+// A part whose mean square is no more than this is taken to be room noise, with nothing to
+// separate. It's 30 dB below the choir, or a hush. The tiles can't tell, since they count the
+// treble for more.
+fn faint_limit(mean_squares: [F64]) -> F64 { max(mean_squares.sum() / 1000.0, hush_energy) }
 
 fn measure_follows(part: Int, cells: [Cell], tiles: Tiles, is_judged: Bool) -> Shares {
   claim result.of_part.size == tiles.of_part.size and result.precision is :fine

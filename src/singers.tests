@@ -5,7 +5,7 @@ import random
 pub const rate = 3000
 
 // A pitch in Hz, held from one second to another. It has two harmonics, and fades in and out.
-pub data Note { pitch: F64, from: F64, to: F64, level: F64 = 0.15 }
+pub data Note { pitch: F64, from: F64, to: F64, height: F64 = 0.15 }
 
 pub fn sing(notes: [Note], length: Int) -> List<F32> {
   List.filled_by(length, n => {
@@ -15,7 +15,7 @@ pub fn sing(notes: [Note], length: Int) -> List<F32> {
       fade = (min(time - note.from, note.to - time) / 0.03).clamp(0.0, 1.0)
       phase = tau * note.pitch * time
       if fade > 0.0 {
-        sample += note.level * fade * (phase.sin() + 0.5 * (2.0 * phase).sin())
+        sample += note.height * fade * (phase.sin() + 0.5 * (2.0 * phase).sin())
       }
     }
 
@@ -24,8 +24,8 @@ pub fn sing(notes: [Note], length: Int) -> List<F32> {
 }
 
 // One note that lasts for the whole recording.
-pub fn hold(pitch: F64, length: Int, level: F64 = 0.15) -> List<F32> {
-  sing([Note { pitch, from: 0.0, to: F64(length) / F64(rate), level }], length)
+pub fn hold(pitch: F64, length: Int, height: F64 = 0.15) -> List<F32> {
+  sing([Note { pitch, from: 0.0, to: F64(length) / F64(rate), height }], length)
 }
 
 // A sine wave.

@@ -4,7 +4,7 @@ import ./mdct { block_frames }
 import ./share_map { Cell, ShareMap }
 import ./shares { Shares, whole }
 
-// A percentage of the level at which the part was recorded.
+// How loud to play a part, as a percentage of how it was recorded.
 pub type Volume = u32
 
 pub const unchanged = 100

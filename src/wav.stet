@@ -250,14 +250,14 @@ pub fn is_stamped<E>(file_size: Size, read: fn(Int, Int) -> List<u8> fails E) ->
 }
 
 // The loudest sample that 16 bits can hold.
-pub const max_level: F32 = 32767.0 / 32768.0
+pub const max_output: F32 = 32767.0 / 32768.0
 
 // Returns the samples, times `gain`, in 16 bits. The caller chooses a gain at which they fit.
 pub simd fn encode(samples: [F32], gain: F32) -> List<u8> {
   var output = List.filled(2 * samples.size, u8(0))
   for i, sample in samples {
-    level = (sample * gain * 32768.0).round_half_even().to_int_clamped(-32768, 32767)
-    output.store_le16(2 * i, u16.wrap(level))
+    rounded = (sample * gain * 32768.0).round_half_even().to_int_clamped(-32768, 32767)
+    output.store_le16(2 * i, u16.wrap(rounded))
   }
 
   output

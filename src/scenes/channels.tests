@@ -75,9 +75,9 @@ test "every sample of a long recording counts once toward canceling" with scenar
 
 test "silent channels don't cancel, and nor do other numbers of channels" with scenarios {
   with_tool(() => {
-    levels: List<Int> =
+    values: List<Int> =
       each([0, 0], [9000, 0], [0, -9000], [9000, -9000, 1], [9000, -9000, 9000, -9000])
-    write_file("take.wav", pcm_file(levels, levels.size))
+    write_file("take.wav", pcm_file(values, values.size))
     expect run_command("pack take.wav -o out").exit_code == 0
   })
 }

@@ -96,8 +96,8 @@ test "the maps keep to --map-rate when the coarsest ones aren't the smallest" wi
   with_tool(() => {
     names = List.filled_by(12, part => "{part}.wav")
     for part, name in names {
-      level = if part == 11 { 0.08 } else { 0.04 }
-      write_file(name, wav_file(hold(700.0 + 55.0 * F64(part), 18_000, level)))
+      height = if part == 11 { 0.08 } else { 0.04 }
+      write_file(name, wav_file(hold(700.0 + 55.0 * F64(part), 18_000, height)))
     }
 
     expect map_bits(names.join(" "), 900) <= 900

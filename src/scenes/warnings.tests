@@ -47,8 +47,8 @@ fn plain_warnings(parts: [List<Int>]) -> Text {
 // With two channels, the left has all the sound, at twice the height.
 fn warnings_for(parts: [List<Int>], channels: Int = 1) -> Text {
   for part, samples in parts {
-    levels = samples.flat_map(sample => [channels * sample] + List.filled(channels - 1, 0))
-    write_file("{part}.wav", pcm_file(levels, channels))
+    values = samples.flat_map(sample => [channels * sample] + List.filled(channels - 1, 0))
+    write_file("{part}.wav", pcm_file(values, channels))
   }
 
   result = run_command("pack {List.filled_by(parts.size, part => "{part}.wav").join(" ")} -o out")
