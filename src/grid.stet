@@ -59,8 +59,11 @@ pub fn Area.halves(self, axis: Axis) -> (Area, Area) {
   }
 }
 
-// One part's energy in each tile, as it's measured.
-pub type Measured = [Row; band_count]
+// One part's energy in each tile, with the treble counted for more.
+pub type Energies = [Row; band_count]
+
+// What's measured of one part in a block. In its mean square, every pitch counts alike.
+pub data Measured { energies: Energies, mean_square: F64 }
 
 // Whether all the bins of a tile are zero.
 pub spec fn is_blank(rows: [Row], hop: Hop, band: Int, frame: Int) -> Bool {
@@ -69,7 +72,7 @@ pub spec fn is_blank(rows: [Row], hop: Hop, band: Int, frame: Int) -> Bool {
 
 // A voice's upper harmonics are weak, but they carry the words. So energy counts for more from
 // about 500 Hz up, by 3 dB an octave for three octaves.
-pub simd fn measure(rows: [Row], hop: Hop) -> Measured {
+pub simd fn measure(rows: [Row], hop: Hop) -> Energies {
   require rows.size == hop
 
   claim every band in 0..band_count {
@@ -78,13 +81,13 @@ pub simd fn measure(rows: [Row], hop: Hop) -> Measured {
     }
   }
 
-  var measured = [[F32(0); block_frames]; band_count]
+  var energies = [[F32(0); block_frames]; band_count]
   for band in 0..band_count {
     lift = (F32(band_starts[band]) / 48.0).clamp(1.0, 8.0)
-    measured[band] = measure_band(rows[band_edge(band, hop)..band_edge(band + 1, hop)], lift)
+    energies[band] = measure_band(rows[band_edge(band, hop)..band_edge(band + 1, hop)], lift)
   }
 
-  measured
+  energies
 }
 
 inline fn measure_band(rows: [Row], lift: F32) -> Row {
@@ -123,14 +126,14 @@ pub fn Tiles.of(parts: [Measured], hop: Hop) -> Tiles {
   claim every part in 0..parts.size {
     every band in 0..band_count {
       every frame in 0..block_frames {
-        (result.of_part[part][band][frame] == 0) == (parts[part][band][frame] == 0.0)
+        (result.of_part[part][band][frame] == 0) == (parts[part].energies[band][frame] == 0.0)
       }
     }
   }
 
   var loudest = F32.smallest_normal()
   for measured in parts {
-    for row in measured {
+    for row in measured.energies {
       for energy in row {
         loudest = if energy > loudest { energy } else { loudest }
       }
@@ -140,7 +143,7 @@ pub fn Tiles.of(parts: [Measured], hop: Hop) -> Tiles {
   scale = F64(max_tile_energy) / F64(loudest)
   var of_part = List.filled(parts.size, [[TileEnergy(0); block_frames]; band_count])
   for part, measured in parts {
-    for band, row in measured {
+    for band, row in measured.energies {
       for frame, energy in row {
         units = (F64(energy) * scale).ceil().to_int_clamped(1, max_tile_energy)
         of_part[part][band][frame] = if energy == 0.0 { 0 } else { units }

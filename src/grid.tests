@@ -1,7 +1,12 @@
-fn measured_with(bin: Int, frame: Int, value: F32) -> Measured {
+fn energies_with(bin: Int, frame: Int, value: F32) -> Energies {
   var rows = List.filled(2048, [F32(0); block_frames])
   rows[bin][frame] = value
   measure(rows, 2048)
+}
+
+// The tiles don't depend on the mean square.
+fn measured_with(bin: Int, frame: Int, value: F32) -> Measured {
+  Measured { energies: energies_with(bin, frame, value), mean_square: 1.0 }
 }
 
 test "the bands cover every bin once" {
@@ -22,10 +27,10 @@ test "the bands are where the first version put them" {
 }
 
 test "a bin's energy goes to its own tile, and counts for more in the treble" {
-  low = measured_with(5, 3, 2.0)
+  low = energies_with(5, 3, 2.0)
   expect low[5][3] == 4.0 and low.count(row => row.any(energy => energy > 0.0)) == 1
-  expect measured_with(48, 0, 2.0)[48][0] == 4.0 and measured_with(96, 0, 2.0)[96][0] == 8.0
-  expect measured_with(2047, 0, 2.0)[255][0] == 32.0
+  expect energies_with(48, 0, 2.0)[48][0] == 4.0 and energies_with(96, 0, 2.0)[96][0] == 8.0
+  expect energies_with(2047, 0, 2.0)[255][0] == 32.0
 }
 
 test "a faint part isn't silent, and a silent one is" {

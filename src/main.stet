@@ -7,11 +7,12 @@ import io
 import sockets
 import system
 import tasks
+import ./arrangement
 import ./base_mix { Quality }
 import ./describe
 import ./marks { BadMark, max_marks }
 import ./meter
-import ./packer { Track }
+import ./packer { Packed, Track }
 import ./part_names
 import ./player
 import ./practice { Practice, Unreadable }
@@ -174,7 +175,7 @@ fn pack(recordings: Recordings, settings: packer.Settings, output: Output) {
     files.push(file)
   }
 
-  (song, levels) = packer.pack(
+  Packed { song, levels } = packer.pack(
     tracks,
     settings,
     (part, at, size) => read_exact(files[part], at, size),
@@ -222,8 +223,8 @@ fn write_base(file: cli.File, request: Request, output: Output) {
 }
 
 fn write_wav(playback: player.Playback, selected: Selection, output: Output) {
-  gain = player.gain_to_fit(playback.peak())
-  output.save(add => playback.write_wav(selected, gain, add))
+  gain = arrangement.gain_to_fit(playback.peak())
+  output.save(add => arrangement.write_wav(playback, selected, gain, add))
   if gain < 1.0 {
     decibels = (-20.0 * gain.log10()).to_fixed(1)
     io.print_error("Turned everything down by {decibels} dB, so that it doesn't clip.")

@@ -20,5 +20,5 @@ pub fn packed(
   }
 
   settings = packer.Settings { quality, map_rate }
-  packer.pack(tracks, settings, (part, at, size) => copy files[part][at..at + size]).0
+  packer.pack(tracks, settings, (part, at, size) => copy files[part][at..at + size]).song
 }

@@ -27,18 +27,26 @@ pub type Refusal = same_name(Int, Int) | different_rates(Int, Int) | bad_track(I
 // The bytes of a track, from its sample `start` on.
 type Excerpt { format: wav.Format, start: Int, bytes: List<u8> }
 
-// Also returns each part's level. `read` is given a track's position, and an offset and a size
-// inside its file.
+// A part's bins in a block, and its mean square there.
+data Analysis { rows: List<Row>, mean_square: F64 }
+
+// A block's compressed mix, and the maps to choose from.
+data PackedBlock { mix: List<u8>, drafts: Drafts }
+
+// The practice file, and each part's level, which isn't stored in it.
+pub data Packed { song: Practice, levels: List<Level> }
+
+// `read` is given a track's position, and an offset and a size inside its file.
 pub fn pack<E>(
   tracks: [Track],
   settings: Settings,
   read: fn(Int, Int, Int) -> List<u8> fails E,
-) -> (Practice, List<Level>) {
+) -> Packed {
   require 1 <= tracks.size <= max_parts
 
   // Every block is stored in its own place, with its own mix and one of its own maps.
   claim if succeeds {
-    every index, block in result.0.blocks {
+    every index, block in result.song.blocks {
       any own: Drafts {
         was_packed(index, block.mix, own) and own.maps.has(block.map)
       }
@@ -67,8 +75,8 @@ pub fn pack<E>(
     }
 
     batch = pack_batch(first, end, excerpts, transform, settings.quality)
-    mixes.append(batch.map(packed => packed.0))
-    drafts.append(batch.map(packed => packed.1))
+    mixes.append(batch.map(packed => packed.mix))
+    drafts.append(batch.map(packed => packed.drafts))
 
     // An excerpt's first hop was also in the batch before.
     parallel.each_index(tracks.size, part => {
@@ -85,15 +93,15 @@ pub fn pack<E>(
   maps = choose_maps(drafts, settings.map_rate, rate, length)
   blocks = List.filled_by(count, i => Block { mix: mixes[i], map: maps[i] })
   song = Practice { names: tracks.map(track => track.name), rate, length, blocks, marks: placed }
-  (song, meters.map(meter => meter.level()))
+  Packed { song, levels: meters.map(meter => meter.level()) }
 }
 
 // Whether this mix and these drafts were made for the block at this position.
 spec fn was_packed(index: Int, mix: [u8], drafts: Drafts) -> Bool {
   any pack_batch(first, _, _, _, _) returned batch {
     first <= index < first + batch.size
-      and batch[index - first].0 == mix
-      and batch[index - first].1 == drafts
+      and batch[index - first].mix == mix
+      and batch[index - first].drafts == drafts
   }
 }
 
@@ -161,9 +169,8 @@ fn Excerpt.block_samples(self, index: Int, hop: Hop) -> List<F32> {
   @samples(practice.frame_start(index * block_frames, hop), mdct.block_span(hop))
 }
 
-// A part's bins in a block, and its mean square there.
-fn Excerpt.analyze(self, index: Int, transform: Transform) -> (List<Row>, F64) {
-  claim if succeeds { result.0.size == transform.hop }
+fn Excerpt.analyze(self, index: Int, transform: Transform) -> Analysis {
+  claim if succeeds { result.rows.size == transform.hop }
 
   // A part whose samples are zero for all of an area's time counts as silent there.
   claim if succeeds and @block_samples(index, transform.hop) returns samples {
@@ -171,13 +178,13 @@ fn Excerpt.analyze(self, index: Int, transform: Transform) -> (List<Row>, F64) {
       if every frame in area.frame..area.end_frame {
         mdct.has_no_samples(samples, frame, transform.hop)
       } {
-        has_no_sound(result.0, transform.hop, area)
+        has_no_sound(result.rows, transform.hop, area)
       }
     }
   }
 
   samples = @block_samples(index, transform.hop)
-  (transform.forward(samples), transform.mean_square(samples))
+  Analysis { rows: transform.forward(samples), mean_square: transform.mean_square(samples) }
 }
 
 // Whether a part has nothing in any bin of an area.
@@ -205,7 +212,7 @@ fn pack_batch(
   excerpts: [Excerpt],
   transform: Transform,
   quality: Quality,
-) -> List<(List<u8>, Drafts)> {
+) -> List<PackedBlock> {
   claim if succeeds {
     result.size == end - first and every i, packed in result {
       if pack_block(first + i, excerpts, transform, quality) returns wanted { packed == wanted }
@@ -215,19 +222,18 @@ fn pack_batch(
   parallel.filled_by(end - first, i => pack_block(first + i, excerpts, transform, quality))
 }
 
-// Returns the block's compressed mix, and the maps to choose from.
 fn pack_block(
   index: Int,
   excerpts: [Excerpt],
   transform: Transform,
   quality: Quality,
-) -> (List<u8>, Drafts) {
+) -> PackedBlock {
   // Whichever map is chosen, what the player reads from its bytes keeps the rule about silence.
   claim every spectra: List<List<Row>> {
     if succeeds and spectra.size == excerpts.size and every part, excerpt in excerpts {
-      excerpt.analyze(index, transform) returns found and identical(found.0, spectra[part])
+      excerpt.analyze(index, transform) returns found and identical(found.rows, spectra[part])
     } {
-      every stored in result.1.maps {
+      every stored in result.drafts.maps {
         ShareMap.decode(stored, excerpts.size) is some(map)
           and gives_silence_nothing(map, spectra, transform.hop)
       }
@@ -235,18 +241,16 @@ fn pack_block(
   }
 
   var mix = List.filled(transform.hop, [F32(0); block_frames]), measured = List<Measured>()
-  var mean_squares = List<F64>()
   for part, excerpt in excerpts {
-    (rows, mean_square) = excerpt.analyze(index, transform) catch problem {
+    Analysis { rows, mean_square } = excerpt.analyze(index, transform) catch problem {
       fail Refusal.bad_track(part, problem)
     }
 
-    measured.push(grid.measure(rows, transform.hop))
-    mean_squares.push(mean_square)
+    measured.push(Measured { energies: grid.measure(rows, transform.hop), mean_square })
     add_rows(edit mix, rows)
   }
 
-  (base_mix.encode(mix, quality), draft_maps(measured, mean_squares, transform.hop))
+  PackedBlock { mix: base_mix.encode(mix, quality), drafts: draft_maps(measured, transform.hop) }
 }
 
 // The energies are zero just where the spectra are.
@@ -258,7 +262,7 @@ spec fn are_measures(measured: [Measured], spectra: [List<Row>], hop: Hop) -> Bo
 spec fn is_measure(measured: Measured, rows: [Row], hop: Hop) -> Bool {
   rows.size == hop and every band in 0..band_count {
     every frame in 0..block_frames {
-      (measured[band][frame] == 0.0) == is_blank(rows, hop, band, frame)
+      (measured.energies[band][frame] == 0.0) == is_blank(rows, hop, band, frame)
     }
   }
 }
@@ -272,7 +276,7 @@ spec fn are_tiles_of(tiles: Tiles, spectra: [List<Row>], hop: Hop) -> Bool {
   }
 }
 
-fn draft_maps(measured: [Measured], mean_squares: [F64], hop: Hop) -> Drafts {
+fn draft_maps(measured: [Measured], hop: Hop) -> Drafts {
   claim every spectra: List<List<Row>> {
     if are_measures(measured, spectra, hop) {
       every stored in result.maps {
@@ -287,6 +291,7 @@ fn draft_maps(measured: [Measured], mean_squares: [F64], hop: Hop) -> Drafts {
     if are_measures(measured, spectra, hop) { are_tiles_of(tiles, spectra, hop) }
   }
 
+  mean_squares = measured.map(part => part.mean_square)
   Drafts { maps: planner.propose(tiles).map(layout => draft_map(layout, tiles, mean_squares)) }
 }
 

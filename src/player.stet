@@ -1,20 +1,16 @@
-// Turns a practice file back into sound.
+// Turns a practice file back into sound, by decoding its blocks and joining them.
 import parallel
 import ./base_mix
-import ./grid { band_count, band_edge }
-import ./mdct { Hop, Row, Transform, block_frames }
+import ./mdct { Hop, Transform, block_frames }
 import ./practice { Practice, Unreadable }
-import ./selection { Pause, Selection, Span }
-import ./volumes { Change, Volume, follow_shares, gain_at }
-import ./wav
+import ./scaling
+import ./selection { Span }
+import ./volumes { Change, Volume, follow_shares }
 
 const batch_blocks = 16
 
-// A gap or a fade can last for hours, so a pause is written this many samples at a time.
-const pause_piece = 1 << 16
-
 // All that decides what's heard.
-pub type Playback { song: read Practice, chosen: List<Volume> }
+pub type Playback { pub readonly song: read Practice, chosen: List<Volume> }
 
 // The mix as it was stored, which doesn't depend on the maps.
 pub fn base(song: Practice) -> Playback {
@@ -52,91 +48,6 @@ pub fn Playback.peak(self) -> F32 {
   highest
 }
 
-// Returns what to multiply the whole song by, so that it doesn't clip.
-pub fn gain_to_fit(peak: F32) -> F32 {
-  if peak > wav.max_output { wav.max_output / peak } else { 1.0 }
-}
-
-pub fn Playback.write_wav<E>(self, selected: Selection, gain: F32, add: fn([u8]) fails E) {
-  // Every time through is the same span, and there's one pause before each and one after the last.
-  claim before Playback.write_passage(playback, span, given_gain, _) {
-    identical(playback, self)
-      and span == selected.span
-      and identical(given_gain, gain)
-      and Playback.write_pause.calls.size == Playback.write_passage.calls.size + 1
-  }
-
-  claim before Playback.write_pause(playback, span, pause, given_gain, _) {
-    identical(playback, self)
-      and span == selected.span
-      and identical(given_gain, gain)
-      and pause == selected.pause_after(Playback.write_passage.calls.size)
-  }
-
-  claim if succeeds {
-    Playback.write_passage.calls.size == selected.repeat
-      and Playback.write_pause.calls.size == selected.repeat + 1
-  }
-
-  length = selected.length() else panic("a selection that's too long was refused")
-  add(wav.header(@song.rate, length, wav.stamp_size))
-  for turn in 0..selected.repeat {
-    @write_pause(selected.span, selected.pause_after(turn), gain, add)
-    @write_passage(selected.span, gain, add)
-  }
-
-  @write_pause(selected.span, selected.pause_after(selected.repeat), gain, add)
-  add(wav.stamp(length))
-}
-
-fn Playback.write_passage<E>(self, passage: Span, gain: F32, add: fn([u8]) fails E) {
-  claim before Playback.each_stretch(playback, span, _) {
-    identical(playback, self) and span == passage
-  }
-
-  claim if succeeds { Playback.each_stretch.calls.size == 1 }
-
-  @each_stretch(passage, samples => add(wav.encode(samples, gain)))
-}
-
-fn Playback.write_pause<E>(self, passage: Span, pause: Pause, gain: F32, add: fn([u8]) fails E) {
-  // Whatever its fades are, it's written in pieces that come to just its length.
-  claim before wav.encode(samples, _) {
-    samples.size == min(pause_piece, pause.length - pause_piece * wav.encode.calls.size)
-  }
-
-  claim if succeeds { wav.encode.calls.size == pause.length.ceil_div(pause_piece) }
-
-  for done in 0..pause.length by pause_piece {
-    invariant done == pause_piece * wav.encode.calls.size
-
-    var piece = List.filled(min(pause_piece, pause.length - done), F32(0))
-    @add_fade(passage, pause.fade_out, passage.end + done, edit piece)
-    @add_fade(passage, pause.fade_in, passage.start - pause.length + done, edit piece)
-    add(wav.encode(piece, gain))
-  }
-}
-
-// Adds what `piece` holds of a fade that lasts `length` samples. The piece is on one side of the
-// passage, and starts at the song's sample `first`, though it may reach beyond the song.
-fn Playback.add_fade(self, passage: Span, length: Size, first: Int, edit piece: [F32]) {
-  require first + piece.size <= passage.start or first >= passage.end
-
-  start = max(first, passage.start - length)
-  end = min(first + piece.size, passage.end + length)
-  if start >= end { return }
-
-  var at = start
-  @each_stretch(
-    Span { start, end },
-    samples => for sample in samples {
-      places_outside = if at < passage.start { passage.start - at } else { at + 1 - passage.end }
-      piece[at - first] += sample * F32(F64(length - places_outside) / F64(length))
-      at += 1
-    },
-  )
-}
-
 // Whether `joined` is `own`, with `overlap` added to its start.
 spec fn is_joined(joined: [F32], own: [F32], overlap: [F32]) -> Bool {
   joined.size == own.size and every n, sample in joined {
@@ -162,7 +73,7 @@ spec fn Playback.ends_as(self, transform: Transform, block: Int, samples: [F32])
 }
 
 // Calls `visit` with all of a span's samples, in order.
-fn Playback.each_stretch<E>(self, span: Span, visit: fn([F32]) fails E) {
+pub fn Playback.each_stretch<E>(self, span: Span, visit: fn([F32]) fails E) {
   require span.end <= @song.length
 
   // The blocks are taken in order, from one that starts by the span's start to the one that holds
@@ -297,64 +208,8 @@ fn Playback.decode_block(self, index: Int, transform: Transform) -> List<F32> {
 
   var rows = base_mix.decode(@song.blocks[index].mix, transform.hop) else fail Unreadable.damaged
   changes = @changes(index)
-  if not changes.is_empty() { apply(changes, transform.hop, edit rows) }
+  if not changes.is_empty() { scaling.apply(changes, transform.hop, edit rows) }
   transform.inverse(rows)
-}
-
-// Whether each bin of a band has been multiplied by its frame's factor.
-spec fn is_scaled(now: [Row], was: [Row], band: Int, hop: Hop, factor: Row) -> Bool {
-  every bin in band_edge(band, hop)..band_edge(band + 1, hop) {
-    every frame in 0..block_frames { identical(now[bin][frame], was[bin][frame] * factor[frame]) }
-  }
-}
-
-simd fn apply(changes: [Change], hop: Hop, edit rows: [Row]) {
-  require rows.size == hop
-
-  // Every bin of every band is multiplied, once, by its tile's gain.
-  claim every band in 0..band_count {
-    is_scaled(rows, old rows, band, hop, factors_of(changes)[band])
-  }
-
-  factors = factors_of(changes)
-  for band, factor in factors {
-    invariant every done in 0..band { band_edge(done + 1, hop) <= band_edge(band, hop) }
-    invariant every done in 0..band { is_scaled(rows, old rows, done, hop, factors[done]) }
-    invariant every bin in band_edge(band, hop)..hop { identical(rows[bin], (old rows)[bin]) }
-
-    scale(edit rows[band_edge(band, hop)..band_edge(band + 1, hop)], factor)
-  }
-}
-
-inline fn factors_of(changes: [Change]) -> [Row; band_count] {
-  claim every band in 0..band_count {
-    every frame in 0..block_frames {
-      identical(result[band][frame], F32(gain_at(changes, band, frame)) / 3200.0)
-    }
-  }
-
-  var factors = [[as_factor(volumes.unity); block_frames]; band_count]
-  for Change { area, gain } in changes {
-    for band in area.band..area.end_band {
-      factors[band][area.frame..area.end_frame].fill(as_factor(gain))
-    }
-  }
-
-  factors
-}
-
-inline fn as_factor(gain: Int) -> F32 { F32(gain) / F32(volumes.unity) }
-
-inline fn scale(edit rows: [Row], factor: Row) {
-  claim every bin in 0..rows.size {
-    every frame in 0..block_frames {
-      identical(rows[bin][frame], (old rows)[bin][frame] * factor[frame])
-    }
-  }
-
-  for edit row in rows {
-    for lane in 0..block_frames { row[lane] *= factor[lane] }
-  }
 }
 
 simd fn peak_of(samples: [F32]) -> F32 {

@@ -1,24 +1,27 @@
 import math { pi, tau }
 import random
+import ./arrangement
 import ./describe
 import ./drawn_songs { drawn_song }
 import ./packed { packed }
+import ./selection { Selection }
 import ./singers { Note, closeness, hold, mixed, rate, noise, sing }
+import ./wav
 import ./wav_files { samples_of }
 
 fn heard_in(playback: Playback, span: Span, gain: F32) -> List<F32> {
   written(playback, Selection { span, repeat: 1, gap: 0 }, gain)
 }
 
-fn written(playback: Playback, selected: Selection, gain: F32) -> List<F32> {
+pub fn written(playback: Playback, selected: Selection, gain: F32) -> List<F32> {
   var file = List<u8>()
-  playback.write_wav(selected, gain, bytes => file.extend(bytes))
+  arrangement.write_wav(playback, selected, gain, bytes => file.extend(bytes))
   expect wav.is_stamped(file.size, (at, size) => copy file[at..at + size])
   samples_of(file)
 }
 
-fn heard(playback: Playback) -> List<F32> {
-  heard_in(playback, selection.whole(playback.song), gain_to_fit(playback.peak()))
+pub fn heard(playback: Playback) -> List<F32> {
+  heard_in(playback, selection.whole(playback.song), arrangement.gain_to_fit(playback.peak()))
 }
 
 // Three parts whose harmonics never meet, though the upper two swap notes.
@@ -185,22 +188,6 @@ test "a drawn span of a drawn song is that stretch of the whole song" (
   start = rng.below(song.length)
   end = start + 1 + rng.below(song.length - start)
   expect heard_in(playback, Span { start, end }, 1.0) == heard(playback)[start..end]
-}
-
-test "a fade is one straight line, at the edges of a pause's pieces" {
-  song = drawn_song(1, 1000, 1, 130)
-  all = heard(base(song))
-  fade = each(pause_piece - 1, pause_piece, pause_piece + 1, pause_piece + 500)
-  span = Span { start: 66_100, end: 66_110 }
-  selected = Selection { span, repeat: 1, gap: 0, fade_in: fade, fade_out: fade }
-  played = written(base(song), selected, 1.0)
-  expect played.size == fade + 10 + fade and played[fade..fade + 10] == all[span.start..span.end]
-  for k in 1..=fade {
-    // Both files were rounded to 16 bits.
-    factor = F32(fade - k) / F32(fade)
-    expect played[fade - k].is_near(all[span.start - k] * factor, 1.01 / 32768.0)
-    expect played[fade + 9 + k].is_near(all[span.end - 1 + k] * factor, 1.01 / 32768.0)
-  }
 }
 
 test "a block that can't be read is refused, even if the file's checksum was good" {

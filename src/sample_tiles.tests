@@ -5,10 +5,12 @@ import ./share_map { ShareMap }
 
 // `energy` is given a part, a band and a frame.
 pub fn tiles_where(parts: Int, energy: fn(Int, Int, Int) -> F64) -> Tiles {
-  var measured: List<Measured> = List.filled(parts, [[F32(0); 16]; 256])
+  var measured = List.filled(parts, Measured { energies: [[F32(0); 16]; 256], mean_square: 1.0 })
   for part in 0..parts {
     for band in 0..256 {
-      for frame in 0..16 { measured[part][band][frame] = F32(energy(part, band, frame)) }
+      for frame in 0..16 {
+        measured[part].energies[band][frame] = F32(energy(part, band, frame))
+      }
     }
   }
 
