@@ -48,6 +48,26 @@ pub fn Format.stride(self) -> Int { @channels * @encoding.size }
 // Where a file's samples are, and how many each channel has.
 pub data Contents { format: Format, offset: Size, length: Length }
 
+// A chunk as its header gives it. Its `size` bytes follow the header, from `start` on.
+data Chunk { name: List<u8>, start: Int, size: Int }
+
+// A program that writes to a pipe doesn't know a chunk's size, and stores all ones.
+const unknown_size = 0xffff_ffff
+
+// Returns none if the file has no room for a chunk's header at this offset.
+fn read_chunk<E>(at: Int, file_size: Size, read: fn(Int, Int) -> List<u8> fails E) -> Chunk? {
+  if at > file_size - 8 { return none }
+  var fields = read(at, 8)
+  size = Int(fields.load_le32(4))
+  fields.truncate(4)
+  Chunk { name: fields, start: at + 8, size }
+}
+
+fn Chunk.fits_in(self, file_size: Size) -> Bool { @size <= file_size - @start }
+
+// Where the next chunk begins. One of odd size is followed by a pad byte.
+fn Chunk.end(self) -> Int { @start + @size + @size % 2 }
+
 // Finds the samples without reading them. `read` is given an offset and a size inside the file.
 pub fn locate<E>(file_size: Size, read: fn(Int, Int) -> List<u8> fails E) -> Contents {
   riff = read(0, min(file_size, 12))
@@ -56,33 +76,29 @@ pub fn locate<E>(file_size: Size, read: fn(Int, Int) -> List<u8> fails E) -> Con
   }
 
   var at = 12, found: Format? = none
-  while at + 8 <= file_size {
-    chunk = read(at, 8)
-    at += 8
-
-    // A program that writes to a pipe doesn't know the size, and stores all ones.
-    declared = chunk.load_le32(4)
-    size = if declared == 0xffff_ffff { file_size - at } else { Int(declared) }
-    if size > file_size - at { fail Problem.cut_short }
-    if chunk.starts_with("fmt ") { found = parse_format(read(at, min(size, 40))) }
-    if chunk.starts_with("data") {
+  loop {
+    var chunk = read_chunk(at, file_size, read) else fail Problem.cut_short
+    if chunk.size == unknown_size { chunk.size = file_size - chunk.start }
+    if not chunk.fits_in(file_size) { fail Problem.cut_short }
+    if chunk.name == "fmt ".bytes { found = parse_format(read(chunk.start, min(chunk.size, 40))) }
+    if chunk.name == "data".bytes {
       format = found else fail Problem.bad_format
-      if has_leftover(at + size + size % 2, file_size, format.rate * format.stride(), read) {
+      if has_leftover(chunk.end(), file_size, format.rate * format.stride(), read) {
         fail Problem.undercounted
       }
 
-      if size < format.stride() { fail Problem.empty }
-      length = Length.of(size / format.stride()) else fail Problem.too_long
-      return Contents { format, offset: at, length }
+      if chunk.size < format.stride() { fail Problem.empty }
+      length = Length.of(chunk.size / format.stride()) else fail Problem.too_long
+      return Contents { format, offset: chunk.start, length }
     }
 
-    at += size + size % 2
+    at = chunk.end()
   }
-
-  fail Problem.cut_short
 }
 
 // Whether `least` bytes or more are left in the file, after the whole chunks that begin at `start`.
+// These bytes may be samples, so a chunk only counts if its name is text and its own size fits. All
+// ones is no special size here, since samples can look like that.
 fn has_leftover<E>(
   start: Int,
   file_size: Size,
@@ -91,12 +107,9 @@ fn has_leftover<E>(
 ) -> Bool {
   var at = start
   while file_size - at >= least {
-    if file_size - at < 8 { return true }
-    chunk = read(at, 8)
-    at += 8
-    size = Int(chunk.load_le32(4))
-    if size > file_size - at or not chunk[..4].all(byte => byte is ' '..='~') { return true }
-    at += size + size % 2
+    chunk = read_chunk(at, file_size, read) else return true
+    if not chunk.fits_in(file_size) or not chunk.name.all(byte => byte is ' '..='~') { return true }
+    at = chunk.end()
   }
 
   false
@@ -162,6 +175,8 @@ inline fn average(bytes: [u8], channels: Int, encoding: Encoding, edit samples: 
       (left, right) = (encoding.load(bytes, 2 * i), encoding.load(bytes, 2 * i + 1))
       if left.abs() > F64(max_sample) { too_loud += 1 }
       if right.abs() > F64(max_sample) { too_loud += 1 }
+
+      // The sum starts from 0.0, as the loop below does, so two negative zeros give the same bits.
       samples[i] = F32(above_silence(0.0 + left + right) / 2.0)
     }
 
