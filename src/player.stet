@@ -2,7 +2,7 @@
 import parallel
 import ./base_mix
 import ./mdct { Hop, Transform, block_frames }
-import ./practice { Practice, Unreadable }
+import ./practice { Practice, Unreadable, block_end, block_start }
 import ./scaling
 import ./selection { Span }
 import ./volumes { Change, Volume, follow_shares }
@@ -20,6 +20,7 @@ pub fn base(song: Practice) -> Playback {
 pub fn at_volumes(song: Practice, chosen: [Volume]) -> Playback {
   require chosen.size == song.names.size
 
+  // Volumes are in percent, so 100 is one that the singer has left alone.
   claim if succeeds and every volume in chosen { volume == 100 } { identical(result, base(song)) }
   claim if succeeds { result.chosen == chosen and identical(result.song, song) }
 
@@ -55,7 +56,8 @@ spec fn is_joined(joined: [F32], own: [F32], overlap: [F32]) -> Bool {
   }
 }
 
-// A block's last hop, which overlaps the next block's first.
+// A block's last hop, which overlaps the next block's first. A block decodes to 17 hops, since its
+// 16 frames start a hop apart and each lasts for two.
 spec fn last_hop(samples: [F32]) -> [F32] { samples[samples.size - samples.size / 17..] }
 
 // Whether these are the song's samples from a block's start, which don't depend on what's played.
@@ -72,15 +74,19 @@ spec fn Playback.ends_as(self, transform: Transform, block: Int, samples: [F32])
     and every n in transform.hop..own.size { identical(samples[n], own[n]) }
 }
 
+// The last block whose first hop is over by the span's start, since that hop can't be right without
+// the block before. Block 0's is over as the song starts, and each other's 16 hops after the last.
+spec fn first_needed(span: Span, hop: Int) -> Int { span.start / (16 * hop) }
+
 // Calls `visit` with all of a span's samples, in order.
 pub fn Playback.each_stretch<E>(self, span: Span, visit: fn([F32]) fails E) {
   require span.end <= @song.length
 
   // The blocks are taken in order, from one that starts by the span's start to the one that holds
   // its end.
-  claim before cut(_, block, hop, _) { block == span.start / (16 * hop) + cut.calls.size }
+  claim before cut(_, block, hop, _) { block == first_needed(span, hop) + cut.calls.size }
   claim if succeeds {
-    span.end <= (16 * (span.start / (16 * @song.hop()) + cut.calls.size) - 1) * @song.hop()
+    span.end <= block_start(first_needed(span, @song.hop()) + cut.calls.size, @song.hop())
   }
 
   // What's cut from each is the song's own sound there. Its first hop is right if the span has it.
@@ -89,7 +95,7 @@ pub fn Playback.each_stretch<E>(self, span: Span, visit: fn([F32]) fails E) {
       and hop == @song.hop()
       and any Transform.new(size) returned transform {
         size == hop
-          and if span.start < 16 * block * hop {
+          and if span.start < block_start(block, hop) + hop {
             @sounds_as(transform, block, samples)
           } else {
             @ends_as(transform, block, samples)
@@ -187,9 +193,9 @@ fn join(edit samples: [F32], edit overlap: [F32]) {
 // Those of the samples in a block's time that are in the span, which may be none.
 fn cut(span: Span, block: Int, hop: Hop, samples: [F32]) -> [F32] {
   claim result.size
-    == max(min(span.end, (16 * block + 15) * hop) - max(span.start, (16 * block - 1) * hop), 0)
+    == max(min(span.end, block_end(block, hop)) - max(span.start, block_start(block, hop)), 0)
   claim every n, sample in result {
-    identical(sample, samples[max(span.start - (16 * block - 1) * hop, 0) + n])
+    identical(sample, samples[max(span.start - block_start(block, hop), 0) + n])
   }
 
   start = practice.frame_start(block * block_frames, hop)

@@ -40,11 +40,19 @@ pub fn block_count(rate: Rate, length: Length) -> Int {
 // The first sample that a frame covers. Frame 0 starts a hop before the song does.
 pub fn frame_start(frame: Int, hop: Hop) -> Int { (frame - 1) * hop }
 
-// The block whose time holds a sample. That runs from its first frame's start to the next block's.
+// Where a block's time starts. A block has 16 frames, a hop apart, and the first block starts a hop
+// before the song. Claims spell out such numbers, so that a slip in the code's can't change them
+// too.
+pub spec fn block_start(block: Int, hop: Int) -> Int { (16 * block - 1) * hop }
+
+// Where it ends, 16 hops later, which is where the next block's starts.
+pub spec fn block_end(block: Int, hop: Int) -> Int { (16 * block + 15) * hop }
+
+// The block whose time holds a sample.
 pub fn block_at(sample: Int, hop: Hop) -> Int {
   require sample >= -hop
 
-  claim (16 * result - 1) * hop <= sample < (16 * result + 15) * hop
+  claim block_start(result, hop) <= sample < block_end(result, hop)
 
   (sample + hop) / (block_frames * hop)
 }

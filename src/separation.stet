@@ -1,5 +1,5 @@
 // Finds the runs of blocks in which the parts can't be told apart at the chosen volumes.
-import ./practice { Practice }
+import ./practice { Practice, block_end, block_start }
 import ./selection { Span }
 import ./shares { Shares, whole }
 import ./volumes { Volume }
@@ -13,7 +13,7 @@ type Stray = List<u8>
 
 // A block's time, as the report counts it, has a sample in common with the span.
 spec fn overlaps(block: Int, hop: Int, span: Span) -> Bool {
-  (16 * block - 1) * hop < span.end and span.start < (16 * block + 15) * hop
+  block_start(block, hop) < span.end and span.start < block_end(block, hop)
 }
 
 pub fn poor_runs(song: Practice, chosen: [Volume], span: Span) -> List<PoorRun> {
@@ -66,6 +66,7 @@ fn stray(part: Int, follows: Shares, chosen: [Volume]) -> Stray {
   })
 }
 
+// A fifth of 32 is 6.4.
 spec fn is_over_a_fifth(stray: [u8]) -> Bool { stray.sum() >= 7 }
 
 // The run's blocks are all poor, and those on either side aren't.
