@@ -6,6 +6,7 @@ import wave
 
 RATE = 44100
 PARTS = ["soprano", "alto", "tenor", "bass"]
+RECORDINGS = [f"{name}.wav" for name in PARTS]
 
 # One MIDI note for each part and each second. The tenor joins the alto from 0:08 to 0:11.
 CHORDS = [
@@ -52,6 +53,14 @@ def save(path, samples, repeats=1):
         file.setparams((1, 2, RATE, 0, "NONE", ""))
         for _ in range(repeats):
             file.writeframes(samples)
+
+
+def record(repeats=1):
+    """Saves RECORDINGS in this folder, and returns each part's samples for one time through."""
+    voices = [sing(part) for part in range(len(PARTS))]
+    for path, voice in zip(RECORDINGS, voices):
+        save(path, voice, repeats)
+    return voices
 
 
 def load(path):

@@ -7,8 +7,7 @@ import sys
 
 sys.dont_write_bytecode = True
 from chorale import save, sing
-
-PROGRAM = os.environ["PROGRAM"]
+from program import PROGRAM, run
 
 
 def stop_while_writing(command, sign):
@@ -35,8 +34,8 @@ def stop_while_writing(command, sign):
 
 
 save("alto.wav", sing(1), repeats=38)
-subprocess.run([PROGRAM, "pack", "alto.wav", "-o", "song.choir"], check=True)
-subprocess.run([PROGRAM, "base", "song.choir", "-o", "whole.wav"], check=True)
+run("pack", "alto.wav", "-o", "song.choir")
+run("base", "song.choir", "-o", "whole.wav")
 for command in ["base", "play"]:
     for sign in [signal.SIGINT, signal.SIGTERM, signal.SIGHUP]:
         assert any(stop_while_writing(command, sign) for _ in range(5)), (command, sign)

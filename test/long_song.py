@@ -5,17 +5,14 @@ At 1,024 Hz a block lasts a second, so these 19 hours have more blocks than the 
 44.1 kHz. In each second the tenor either doubles the alto or rests.
 """
 import itertools
-import os
 import random
-import subprocess
+import sys
 import wave
 
+sys.dont_write_bytecode = True
+from program import run
+
 RATE, HOP, SECONDS = 1024, 64, 68_400
-
-
-def run(*arguments):
-    command = [os.environ["PROGRAM"], *arguments]
-    return subprocess.run(command, capture_output=True, check=True, text=True)
 
 
 def record(path, sings):

@@ -1,18 +1,11 @@
 #!/usr/bin/env python3
 """Plays passages with the built program, $PROGRAM, at 44.1 kHz and at the largest sizes."""
-import os
 import random
-import subprocess
 import sys
 
 sys.dont_write_bytecode = True
-from chorale import PARTS, RATE, load, save, sing
-
-PROGRAM = os.environ["PROGRAM"]
-
-
-def run(*arguments, check=True):
-    return subprocess.run([PROGRAM, *arguments], capture_output=True, check=check, text=True)
+from chorale import RATE, RECORDINGS, load, record
+from program import measure, run
 
 
 def clock_time(ms):
@@ -25,12 +18,10 @@ def samples_in(ms):
 
 # Four minutes, with the most marks and the longest names, in no order.
 rng = random.Random(1)
-recordings = [f"{name}.wav" for name in PARTS]
-for part, path in enumerate(recordings):
-    save(path, sing(part), repeats=15)
+record(repeats=15)
 marks = {f"M{n:031}": ms for n, ms in enumerate(rng.sample(range(240_000), 1000))}
 given = [f"--mark={name}={clock_time(ms)}" for name, ms in marks.items()]
-run("pack", *recordings, *given, "-o", "song.choir")
+run("pack", *RECORDINGS, *given, "-o", "song.choir")
 
 names = sorted(marks, key=marks.get)
 assert [line.split()[1] for line in run("info", "song.choir").stdout.splitlines()[4:]] == names
@@ -56,11 +47,9 @@ for first, last, repeat in [(0, 1, 99), (500, 501, 99), (100, 900, 2), (998, 999
 twice = ["base", "song.choir", "--to", "1", "--repeat", "2", "-o", "/dev/stdout", "--gap"]
 megabytes = []
 for gap in [1000, 48_693_773]:
-    with subprocess.Popen([PROGRAM, *twice, clock_time(gap)], stdout=subprocess.PIPE) as child:
-        size = sum(map(len, iter(lambda: child.stdout.read(1 << 20), b"")))
-        _, status, usage = os.wait4(child.pid, 0)
-    assert status == 0 and size == 44 + 2 * (2 * RATE + samples_in(gap)) + 20
-    megabytes.append(usage.ru_maxrss / (1 << 20 if sys.platform == "darwin" else 1 << 10))
+    taken, size = measure(*twice, clock_time(gap))
+    assert size == 44 + 2 * (2 * RATE + samples_in(gap)) + 20
+    megabytes.append(taken)
 assert megabytes[1] < megabytes[0] + 10, megabytes
 refused = run(*twice, clock_time(48_693_774), check=False)
 assert (refused.returncode, refused.stdout) == (2, "") and "too long" in refused.stderr

@@ -5,31 +5,18 @@ import subprocess
 import sys
 
 sys.dont_write_bytecode = True
-from chorale import PARTS, closeness, load, save, sing
+from chorale import PARTS, RECORDINGS, closeness, load, record, save
+from program import PROGRAM, contents, run
 
-
-def run(*arguments, check=True):
-    return subprocess.run([os.environ["PROGRAM"], *arguments], capture_output=True, check=check)
-
-
-def contents(path):
-    with open(path, "rb") as file:
-        return file.read()
-
-
-voices = [sing(part) for part in range(4)]
-recordings = [f"{name}.wav" for name in PARTS]
-for path, voice in zip(recordings, voices):
-    save(path, voice)
-
-run("pack", *recordings, "-o", "song.choir")
-assert os.path.getsize("song.choir") < sum(map(os.path.getsize, recordings)) / 40
+voices = record()
+run("pack", *RECORDINGS, "-o", "song.choir")
+assert os.path.getsize("song.choir") < sum(map(os.path.getsize, RECORDINGS)) / 40
 
 run("base", "song.choir", "-o", "base.wav")
 assert closeness(load("base.wav"), [sum(samples) for samples in zip(*voices)]) > 25
 
 # The WAV can go down a pipe.
-unchanged = run("play", "song.choir", "-o", "/dev/stdout")
+unchanged = run("play", "song.choir", "-o", "/dev/stdout", text=False)
 assert unchanged.stdout == contents("base.wav") and unchanged.stderr == b""
 
 # An input isn't overwritten under another name either.
@@ -45,9 +32,8 @@ os.symlink("alto.wav", "take")
 before = contents("alto.wav")
 for name, output in [("take", "/dev/null"), ("alto.wav", "alto.wav")]:
     with open(output, "ab") as file:
-        arguments = [os.environ["PROGRAM"], "base", "song.choir", "-o", name]
-        refused = subprocess.run(arguments, stdout=file, stderr=subprocess.PIPE)
-    assert refused.returncode == 2 and b"--force" in refused.stderr, name
+        refused = run("base", "song.choir", "-o", name, check=False, stdout=file)
+    assert refused.returncode == 2 and "--force" in refused.stderr, name
     assert contents("alto.wav") == before, name
 
 # A standard stream is added to, even if it goes to a file that has something else in it.
@@ -59,14 +45,13 @@ for name, stream in [
     with open("log", "wb") as file:
         file.write(b"earlier")
         file.flush()
-        arguments = [os.environ["PROGRAM"], "base", "song.choir", "-o", name]
-        subprocess.run(arguments, check=True, **{stream: file})
+        run("base", "song.choir", "-o", name, **{stream: file})
     assert contents("log") == b"earlier" + contents("base.wav"), name
 
 # A device and a named pipe need no --force.
-run("pack", *recordings, "-o", "/dev/null")
+run("pack", *RECORDINGS, "-o", "/dev/null")
 os.mkfifo("pipe")
-with subprocess.Popen([os.environ["PROGRAM"], "base", "song.choir", "-o", "pipe"]) as child:
+with subprocess.Popen([PROGRAM, "base", "song.choir", "-o", "pipe"]) as child:
     assert contents("pipe") == contents("base.wav") and child.wait(60) == 0
 
 # Each singer can bring their part forward. The base mix is under 2 dB from what they want.
@@ -74,19 +59,18 @@ for part, name in enumerate(PARTS):
     played = run("play", "song.choir", "-v", f"{name}=120", "--others", "40", "-o", "out.wav")
     wanted = [0.4 * sum(samples) + 0.8 * samples[part] for samples in zip(*voices)]
     assert closeness(load("out.wav"), wanted) > 10, name
-    has_unison = b"0:08.1-0:11.1  tenor is poorly separated from alto" in played.stderr
+    has_unison = "0:08.1-0:11.1  tenor is poorly separated from alto" in played.stderr
     assert has_unison == (name in ["alto", "tenor"]), played.stderr
 
 # The soprano rests from 0:13 to 0:15.
 for line in run("cells", "song.choir").stdout.splitlines()[1:]:
-    start, end, _, _, *shares = map(float, line.split(b"\t"))
+    start, end, _, _, *shares = map(float, line.split("\t"))
     assert sum(shares) == 32, line
     assert shares[0] == 0 or not 13 <= start < end <= 15, line
 
 # Ten minutes take many batches.
-for path, voice in zip(recordings, voices):
-    save(path, voice, repeats=38)
-run("pack", *recordings, "-o", "long.choir")
+record(repeats=38)
+run("pack", *RECORDINGS, "-o", "long.choir")
 run("base", "long.choir", "-o", "base.wav")
 run("play", "long.choir", "-o", "out.wav")
 assert contents("out.wav") == contents("base.wav")
@@ -105,13 +89,12 @@ assert len(load("out.wav")) == 30_000
 if os.path.exists("/dev/full"):
     for command in ["info", "cells", "base -o /dev/stdout", "play -o /dev/stdout"]:
         with open("/dev/full", "wb") as full:
-            arguments = [os.environ["PROGRAM"], *command.split(), "song.choir"]
-            failed = subprocess.run(arguments, stdout=full, stderr=subprocess.PIPE)
+            failed = run(*command.split(), "song.choir", check=False, stdout=full)
         assert failed.returncode == 1, (command, failed)
-        assert failed.stderr == b"choirmix: standard output: the disk is full\n", (command, failed)
+        assert failed.stderr == "choirmix: standard output: the disk is full\n", (command, failed)
 
 # A recording of over 4 GB has a size that has wrapped around. The file is sparse.
 os.truncate("alto.wav", os.path.getsize("alto.wav") + 2**32)
 refused = run("pack", "alto.wav", "-o", "wrapped.choir", check=False)
-assert refused.stderr == b"choirmix: alto.wav: its header counts too few samples\n"
+assert refused.stderr == "choirmix: alto.wav: its header counts too few samples\n"
 assert refused.returncode == 1 and not os.path.exists("wrapped.choir")

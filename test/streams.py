@@ -1,22 +1,11 @@
 #!/usr/bin/env python3
 """Checks that the built program, $PROGRAM, keeps a file that one of its streams has open."""
 import os
-import shlex
-import subprocess
 import sys
 
 sys.dont_write_bytecode = True
 from chorale import save, sing
-
-
-def shell(line):
-    program = shlex.quote(os.environ["PROGRAM"])
-    return subprocess.run(f"{program} {line}", shell=True, capture_output=True, timeout=60)
-
-
-def contents(path):
-    with open(path, "rb") as file:
-        return file.read()
+from program import contents, shell
 
 
 def expect_kept(line, before):
