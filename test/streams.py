@@ -1,62 +1,27 @@
 #!/usr/bin/env python3
-"""Checks that the built program, $PROGRAM, keeps a file that one of its streams has open."""
+"""Has the built program, $PROGRAM, write to standard streams, pipes and devices."""
 import os
+import subprocess
 import sys
 
 sys.dont_write_bytecode = True
-from chorale import save, sing
-from program import contents, shell
+from chorale import RECORDINGS, record
+from program import PROGRAM, contents, run, shell
 
-
-def expect_kept(line, before):
-    with open("keep.wav", "wb") as file:
-        file.write(before)
-    refused = shell(line)
-    assert contents("keep.wav") == before, line
-    assert refused.returncode == 2, (line, refused)
-    return refused
-
-
-save("alto.wav", sing(1)[:4000])
+record()
 recording = contents("alto.wav")
-assert shell("pack alto.wav -o song.choir").returncode == 0
-os.symlink("keep.wav", "link.wav")
-os.symlink("keep.wav", "link.choir")
+run("pack", *RECORDINGS, "-o", "song.choir")
+run("base", "song.choir", "-o", "base.wav")
 
-# The message is on whichever stream can still show it.
-for command in [
-    "base song.choir -o link.wav", "play song.choir -o link.wav", "pack alto.wav -o link.choir",
-]:
-    assert b"--force" in expect_kept(f"{command} 1< keep.wav", recording).stderr
-    assert b"--force" in expect_kept(f"{command} 2< keep.wav", recording).stdout
+# The WAV can go down a pipe.
+unchanged = run("play", "song.choir", "-o", "/dev/stdout", text=False)
+assert unchanged.stdout == contents("base.wav") and unchanged.stderr == b""
 
-# Whatever name leads to the file, and however the streams have it open.
-os.mkdir("dev")
-os.link("keep.wav", "hard")
-links = {
-    "absolute": os.path.abspath("keep.wav"),
-    "twice": "link.wav",
-    "to-hard": "hard",
-    "dev/stdout": "../keep.wav",
-    "lookalike": "dev/stdout",
-}
-for name, target in links.items():
-    os.symlink(target, name)
-
-for command in ["base song.choir", "play song.choir", "pack alto.wav"]:
-    for name in ["hard", "link.choir", *links]:
-        for before in [recording, b"fLaC and then a recording of another kind"]:
-            for mode in ["<", "<>", ">>"]:
-                for streams in ["0", "1", "2", "12"]:
-                    redirections = " ".join(f"{stream}{mode} keep.wav" for stream in streams)
-                    refused = expect_kept(f"{command} -o {name} {redirections}", before)
-                    has_message = b"--force" in refused.stdout + refused.stderr
-                    assert has_message == (streams != "12"), (name, redirections, refused)
-
-# --force still replaces it.
-assert shell("base song.choir -o base.wav").returncode == 0
-assert shell("base song.choir -o link.wav --force 1< keep.wav").returncode == 0
-assert contents("keep.wav") == contents("base.wav")
+# A device and a named pipe need no --force.
+run("pack", *RECORDINGS, "-o", "/dev/null")
+os.mkfifo("pipe")
+with subprocess.Popen([PROGRAM, "base", "song.choir", "-o", "pipe"]) as child:
+    assert contents("pipe") == contents("base.wav") and child.wait(60) == 0
 
 # A stream's own name, or a link to that name, only ever writes to the stream.
 for stream, word in [(1, "stdout"), (2, "stderr")]:
@@ -77,3 +42,23 @@ for stream, word in [(1, "stdout"), (2, "stderr")]:
                 result = shell(f"{command} {stream}{mode} log")
                 assert result.returncode == exit_code and contents("log") == after, (command, mode)
         os.remove("shown")
+
+# A stream that's partway through a file is written from there, even if it isn't set to append.
+os.symlink("/dev/stdout", "shown")
+for name, stream in [
+    ("/dev/stdout", "stdout"), ("/dev/fd/1", "stdout"), ("shown", "stdout"),
+    ("/dev/stderr", "stderr"),
+]:
+    with open("log", "wb") as file:
+        file.write(b"earlier")
+        file.flush()
+        run("base", "song.choir", "-o", name, **{stream: file})
+    assert contents("log") == b"earlier" + contents("base.wav"), name
+
+# A full disk is a file that can't be used, whichever command meets it.
+if os.path.exists("/dev/full"):
+    for command in ["info", "cells", "base -o /dev/stdout", "play -o /dev/stdout"]:
+        with open("/dev/full", "wb") as full:
+            failed = run(*command.split(), "song.choir", check=False, stdout=full)
+        assert failed.returncode == 1, (command, failed)
+        assert failed.stderr == "choirmix: standard output: the disk is full\n", (command, failed)
