@@ -1,32 +1,46 @@
 # choirmix
 
-Stores a choir's separately recorded parts as one small practice file, from which each singer can
-bring their own part forward. The file holds a lossy mono mix, and a map of what share each
-part has at each time and pitch. Cells of the map are merged where the shares barely change, and
-the bits that this saves go where the parts collide.
+choirmix helps the singers in a choir to learn their parts. The director records each part
+separately, and packs the recordings into one small practice file. From that file, each singer makes
+a WAV file in which their own part is as loud as they like, and the others are softer.
 
-Build it with `stet build -o choirmix`. The director packs one WAV file for each part:
+The practice file is small because it doesn't hold the recordings. It holds one compressed mono mix
+of them, called the base mix, and maps that say what share of it each part has at each time and
+pitch. A map is made of cells, which are merged where the shares barely change. The bits that this
+saves go where the parts collide.
 
-    ./choirmix pack soprano.wav alto.wav tenor.wav bass.wav -o song.choir
+## From recordings to a singer's WAV file
+You need `stet` to build the program. If you have no recordings yet, Python 3 can make up a
+16-second chorale for four voices. Run these from the top of the project:
 
-It warns, on standard error, of each part that's wholly silent or more than 15 dB below the loudest
-part. A part's level is the energy of its loudest second, counting seconds from its start.
+    stet build -o choirmix
+    python3 test/chorale.py demo
+    cd demo
 
-    alto is 30 dB softer than bass, and will separate poorly
+The director packs one WAV file for each part. Each part is named after its file.
 
-A singer chooses volumes, in percent, and gets a WAV file to listen to:
+    ../choirmix pack soprano.wav alto.wav tenor.wav bass.wav -o song.choir
 
-    ./choirmix play song.choir --volume alto=200 --others 50 -o alto-forward.wav
+That turns 5.6 MB of recordings into a practice file of 100 KB. A singer then chooses volumes, in
+percent. This makes the alto twice as loud as she was recorded, and the others half as loud:
 
-Parts that sing the same note can't be pulled apart, so `play` lists such passages on standard
-error. "Astray" is how much of a part's sound follows a volume other than its own.
+    ../choirmix play song.choir --volume alto=200 --others 50 -o alto-forward.wav
 
+Open alto-forward.wav in any audio player to hear it. Parts that sing the same note can't be pulled
+apart, so `play` also prints a report, on standard error, of the times when they're poorly
+separated. "Astray" is how much of a part's sound follows a volume other than its own.
+
+    0:02.2-0:04.4  alto is poorly separated from bass (25% astray)
+    0:02.2-0:02.9  bass is poorly separated from alto (28% astray)
     0:07.4-0:11.1  alto is poorly separated from tenor (33% astray)
+    0:08.1-0:11.1  tenor is poorly separated from alto (29% astray)
 
-To practice one passage, the director gives the song rehearsal marks, and the singer names one:
+## Practicing one passage
+The director can give the song rehearsal marks, and the singer can then name one. This writes letter
+B five times, each with the two seconds that lead up to it, and fades it in and out:
 
-    ./choirmix pack soprano.wav alto.wav --mark A=0:04 --mark B=1:15 -o song.choir
-    ./choirmix play song.choir -v alto=200 --section B --lead 2 --repeat 5 --fade 0.5 -o letter-b.wav
+    ../choirmix pack soprano.wav alto.wav tenor.wav bass.wav --mark B=0:08 --mark C=0:12 -o song.choir
+    ../choirmix play song.choir -v alto=200 --section B --lead 2 --repeat 5 --fade 0.5 -o letter-b.wav
 
 A time is seconds, or minutes and seconds, with up to three decimals, such as `75`, `1:15` or
 `1:15.25`. It's rounded to the nearest sample, with halves going up. A mark's name is 1 to 32 ASCII
@@ -49,38 +63,50 @@ file longer. Between repeats, the fades take their time from the gap, and are ad
 overlap. There a fade that's too long for the gap is shortened to fit, so that it's never heard over
 the passage. So with `--gap 0`, only the file's two ends fade.
 
-If the whole song would clip, a passage is turned down by just as much, so every passage plays at
-one level, and so do its fades. The report covers only what's played, without the fades, once, in
-the song's own times. A mistaken time, mark or count, an empty passage, or an output too long for a
-WAV file gives exit code 2.
+If the whole song would clip, it's turned down, and a passage and its fades are turned down by just
+as much. The report covers only what's played, without the fades, once, in the song's own times. A
+mistaken time, mark or count, an empty passage, or an output too long for a WAV file gives exit
+code 2.
 
-The other commands show what's stored:
+## Seeing what's stored
+Three more commands show what's in a practice file:
 
-    ./choirmix base song.choir -o mix.wav    # the base mix, without using the maps
-    ./choirmix info song.choir               # the parts, the length, the sizes and the marks
-    ./choirmix cells song.choir              # each cell's seconds, hertz and shares, in 32nds
+    ../choirmix base song.choir -o mix.wav    # the base mix, without using the maps
+    ../choirmix info song.choir               # the parts, the length, the sizes and the marks
+    ../choirmix cells song.choir              # each cell's seconds, hertz and shares, in 32nds
 
+## Packing your own recordings
 `pack` takes `--quality` for the mix, from 1 to 10 (5 by default), and `--map-rate` for the most
-bits a second that the maps may take (1,000 for each part by default). It reads 8 to 32-bit PCM and
-float WAV files, which must have one sample rate. Each recording's channels are averaged. A
-two-channel one is refused if, over its whole length, that average has less than a tenth of the
-channels' mean energy, as it does with a miswired cable.
+bits a second that the maps may take (1,000 for each part by default).
+
+It warns, on standard error, of each part that's wholly silent or more than 15 dB below the loudest
+part. It goes by a part's level, which is the energy of its loudest second, counting seconds from
+its start. A warning looks like this:
+
+    alto is 30 dB softer than bass, and will separate poorly
+
+It reads 8 to 32-bit PCM and float WAV files, which must have one sample rate. Each recording's
+channels are averaged. A two-channel one is refused if, over its whole length, that average has less
+than a tenth of the channels' mean energy, as it does with a miswired cable.
 
 A recording is also refused if its header counts too few samples, as it may after a recorder crashes
 or passes 4 GB. That's when the bytes after the counted samples, and after any whole chunks that
 follow them, could hold a second or more. Anything less is ignored.
 
+## Which files are replaced
 A command only replaces an empty file or its own kind. For `pack` that's a practice file, even a
-damaged one, and for `play` and `base` it's a WAV file that either of them wrote. Anything else may
-be a recording, so it's left alone, with exit code 2, unless you give `--force`. That goes for WAV
-files from earlier versions too, which aren't marked. A link is judged by the file that it leads to,
-but `-o /dev/stdout` writes wherever the shell sends standard output.
+damaged one. For `play` and `base` it's a WAV file that either of them wrote, which they know by a
+small stamp that they add at its end. Anything else may be a recording, so it's left alone, with
+exit code 2, unless you give `--force`. That goes for WAV files from earlier versions too, which
+have no stamp. A link is judged by the file that it leads to, but `-o /dev/stdout` writes wherever
+the shell sends standard output.
 
-On a synthesized four-part chorale at 44.1 kHz, the mix takes 46 kbit/s and the maps 4 kbit/s. The
-mix is 27 dB above its error, and a part played alone is 6 to 10 dB above. Five minutes of it pack
-in 0.5 s and play in 0.2 s on four cores. An hour of it takes about 75 MB of memory to pack, and 65
-MB to play at any volumes. More parts, a higher quality or noisier recordings take more. It hasn't
-been tried on real singers.
+## Size, sound and speed
+These figures are for the made-up chorale, since the program hasn't been tried on real singers. At
+44.1 kHz, the mix takes 46 kbit/s and the maps 4 kbit/s. The mix is 27 dB above its error, and a
+part played alone is 6 to 10 dB above. Five minutes of it pack in 0.5 s and play in 0.2 s on four
+cores. An hour of it takes about 75 MB of memory to pack, and 65 MB to play at any volumes. More
+parts, a higher quality or noisier recordings take more.
 
 ## Limits
 - **Up to about 8 parts work well.** With synthesized singers, a part played alone is about 8 dB
@@ -110,9 +136,15 @@ been tried on real singers.
   shell open that file for writing.
 
 ## What's proved
-Except where it says otherwise, a proof doesn't rule out a crash, or the refusal of a good file.
-Each is about one step of a command. That the commands hand each step the right values, and that a
-practice file reads back as it was packed, are only tested.
+Stet's compiler proves the statements below for every input, except where they say that something is
+only tested, which means that it has been tried on examples. Unless it says so, a proof doesn't rule
+out a crash, or the refusal of a good file. Each is about one step of a command. That the commands
+hand each step the right values, and that a practice file reads back as it was packed, are only
+tested.
+
+A song is cut into blocks, which last under a second at the usual rates. A block has 16 overlapping
+frames, and each frame's sound is split by pitch into frequency bins, which are grouped in bands. A
+cell of a map covers some of a block's frames and some of its bands.
 
 **The shares**
 - The shares in every cell add up to exactly one whole, whether they were just measured or were
@@ -122,9 +154,8 @@ practice file reads back as it was packed, are only tested.
   time. This is proved from a block's decoded samples to what the player reads from the bytes of
   each map that could be chosen for it. Reading the samples from the WAV files, and that a faint
   sound still reaches some bin, are only tested.
-- However long the song is, each block (under a second of it, at the usual rates) is packed in its
-  place, with its own mix and one of its own maps. That its mix is the sum of the recordings at that
-  time is only tested.
+- However long the song is, each block is packed in its place, with its own mix and one of its own
+  maps. That its mix is the sum of the recordings at that time is only tested.
 - Each part's share of a cell is less than one step from its fraction of the energy. A step is a
   32nd or a quarter, except in a cell that's given wholly to one part. There it's only proved that a
   silent part isn't chosen over one that sounds. Choosing the loudest, choosing the step and
@@ -169,7 +200,7 @@ practice file reads back as it was packed, are only tested.
   only tested.
 - The lengths worked out for the fades are right: the first and last are whole, and one between
   repeats is shortened only as much as the gap needs. Straight fades of those lengths never reach
-  another repeat, and their levels add up to at most 1 where they overlap. That the fades in the
+  another repeat, and their factors add up to at most 1 where they overlap. That the fades in the
   file have those lengths, are straight and hold the right sound is only tested.
 
 **Files**
@@ -177,18 +208,21 @@ practice file reads back as it was packed, are only tested.
   That doesn't cover files that another program swaps meanwhile, or where the shell sends what's
   printed.
 - Without `--force`, `pack` only writes over a file that begins with `CHOIRMIX`, and `play` and
-  `base` only over one that ends with the tag that they add. Any of them may write to an empty file,
-  a pipe, a device or a standard stream. Again, that's if no other program changes it meanwhile.
-  Telling which names are standard streams, and that a command does replace its own kind, are only
-  tested.
+  `base` only over one that ends with the stamp that they add. Any of them may write to an empty
+  file, a pipe, a device or a standard stream. Again, that's if no other program changes it
+  meanwhile. Telling which names are standard streams, and that a command does replace its own kind,
+  are only tested.
 
 ## What's checked at run time
 A practice file's checksum is checked whenever it's read, before any of it is used. So are
 its marks' names, order and places.
 
 ## What's only tested
-- The transform matches its definition, the mix's levels read back as they were written, and the
-  merging finds as cheap a map as a plain search.
+Some of these tests use inputs that are drawn at random, and some compare the program with a slow,
+plain version of the same rule.
+
+- The transform matches its definition, the mix's stored bins read back as they were written, and
+  the merging finds as cheap a map as a plain search.
 - No frame of the mix is lost, unless it's only a hush, on drawn frames at every quality.
 - No part's rest is merged with singing, on drawn rests and on whole songs.
 - At rates from 8 to 192 kHz, playback matches a plain player that works from what `cells` prints.
@@ -199,6 +233,7 @@ its marks' names, order and places.
   change neither the report nor the message about clipping, and `--fade 0` changes nothing.
 - The report matches a plain one on drawn songs and passages, unisons are reported, and faint parts
   aren't. Both limits hold to a twentieth of a decibel, on hiss and on drawn tones from 60 Hz up.
+  The choir that a part is compared with is the sum of the parts.
 - In a song of 68,400 blocks, `cells` and the report both show just when a tenor doubles the alto.
 - A recording is refused just when its two channels cancel, on drawn ones and in every encoding.
 - A recording is refused just when a second or more is left over after its samples and chunks, on
@@ -209,3 +244,13 @@ its marks' names, order and places.
 - `--volume` takes each name as `info` shows it, whatever unprintable character the file's name has.
 - A kill or a power cut leaves the old output or the new one. Ctrl-C leaves nothing else beside it.
 - Playing at other volumes takes hardly more memory than writing the base mix.
+
+## Working on the code
+`stet prove --thorough` checks the proofs, and `stet test --thorough --scripts` runs every test.
+NOTES.md has the rules that a change has to keep.
+
+- src/main.stet is the command line, and src/output.stet has the rules for replacing files.
+- Packing starts in src/packer.stet. Playing starts in src/player.stet, and src/arrangement.stet
+  lays out the WAV file. src/separation.stet makes the report.
+- A module's own tests are beside it. Those in src/scenes/ run whole commands on a simulated
+  machine, and the scripts in test/ run the built program.

@@ -1,7 +1,12 @@
-"""Four made-up singers, with vibrato, vowels and room noise."""
+"""Four made-up singers, with vibrato, vowels and room noise.
+
+`python3 test/chorale.py FOLDER` makes that folder, and saves their recordings in it.
+"""
 import array
 import math
+import os
 import random
+import sys
 import wave
 
 RATE = 44100
@@ -72,3 +77,11 @@ def closeness(heard, wanted):
     """How far the wanted sound is above the error, in decibels."""
     error = sum((a - b) ** 2 for a, b in zip(heard, wanted, strict=True))
     return 10 * math.log10(sum(b * b for b in wanted) / error)
+
+
+if __name__ == "__main__":
+    if len(sys.argv) != 2 or os.path.exists(sys.argv[1]):
+        sys.exit("Give the name of a new folder for the recordings.")
+    os.makedirs(sys.argv[1])
+    os.chdir(sys.argv[1])
+    record()
